@@ -1,0 +1,79 @@
+// Who is calling, and which tables they may write. All accounts work for one supplier and may read
+// everything. A statement takes each table from one of these functions, so a handler can't write
+// to a table unless it has a caller of the right role.
+
+import error
+import json { Json }
+import keys
+import sql { Row, Rows, Writable }
+import server/auth
+import server/http { SignedIn, Staff }
+import server/row_ids { Id }
+import server/tables
+import server/verbs { NoDatabase }
+
+// ## Callers
+
+// The library knows a role by its number, and takes the last for `Staff`. The others aren't ranks.
+pub type Role = analyst | sales | shipping | admin
+pub Role is Json
+pub Role is Row
+
+// The first migration adds this account.
+const admin_id: Str = "1"
+
+data TokenOwner is Row { id: Int, role: Role }
+
+// The first admin's token is a setting. Every other is stored, as its hash.
+pub fn sign_in(request: http.SignInRequest, admin_token: keys.Key) -> auth.SignIn<Text> {
+  proof = auth.verify_key("ADMIN_TOKEN", request.bearer(), admin_token) catch e {
+    return auth.key_unavailable(e)
+  }
+
+  if proof is not none {
+    return auth.by_proof_lookup(proof, _ => :found(copy admin_id, Int(Role.admin)))
+  }
+
+  auth.by_hash(request.bearer(), hash => {
+    owner = Accounts.whole().find_by_token<TokenOwner>("token_hash", hash) else return :unknown
+    :found("{owner.id}", Int(owner.role))
+  })
+}
+
+// Returns the caller's account, or fails with 403 unless they have exactly this role.
+fn account_with(role: Role, caller: SignedIn<Text>) -> Int {
+  claim succeeds == (caller.role == Int(role))
+
+  if caller.role != Int(role) { fail error.forbidden("This is for the {role} role.") }
+  caller.id.to_int() else panic("sign_in gives each caller a number")
+}
+
+fn roles_other_than(allowed: Role) -> List<Str> {
+  Role.all.filter(role => role != allowed).map(role => role.name)
+}
+
+pub check Sales { pub readonly id: Int }
+
+pub Sales is verbs.Caller<Text> {
+  checks = roles_other_than(:sales)
+  fn admit(take by: SignedIn<Text>, _: (), edit _tx: NoDatabase) -> Sales {
+    Sales { id: account_with(:sales, by) }
+  }
+}
+
+// ## Tables
+
+pub type Accounts {}
+Accounts is tables.Shared { name = "account" }
+
+pub fn accounts_for(_: Staff<Text>) -> Writable<Accounts, sql.Everyone> { Accounts.rows() }
+
+pub type Retailers {}
+Retailers is tables.Shared { name = "retailer" }
+
+pub Retailers is row_ids.Table {
+  Key = Int
+  fn column() -> row_ids.Column { Retailers.whole().ids_in("id") }
+}
+
+pub fn retailers_for(_: Sales) -> Writable<Retailers, sql.Everyone> { Retailers.rows() }

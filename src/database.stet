@@ -1,0 +1,37 @@
+// The tables. The tests check every statement in the program against them.
+import server/db
+import server/idempotency_sql
+
+pub type Migrations {}
+
+// At startup the server runs any of these that it hasn't run before. To change a table, add a step
+// at the end, and never edit one that has run.
+pub Migrations is db.Schema {
+  steps = [
+    // Another app has another id, so neither starts on the other's database.
+    db.app_id("62a3823922b0b9b1"),
+    idempotency_sql.create_table,
+    db.step(
+      "create_account",
+      """
+        create table account (
+          id bigserial primary key,
+          name text not null,
+          role text not null,
+          token_hash bytea unique);
+        insert into account (name, role) values ('admin', 'admin')
+        """,
+    ),
+    db.step(
+      "create_retailer",
+      """
+        create table retailer (
+          id bigserial primary key,
+          name text not null,
+          dispute_window_days integer not null check (dispute_window_days > 0),
+          late_fee_percent numeric(5, 2) not null check (late_fee_percent between 0 and 100));
+        create unique index retailer_entered_once on retailer (lower(name))
+        """,
+    ),
+  ]
+}
