@@ -8,3 +8,8 @@ pub type Percent = Decimal(2)
 pub type FeeRate = Percent where 0 <= it <= 100
 
 pub type WindowDays = Int where 1 <= it <= 3650
+
+// Every amount is in the supplier's one currency.
+pub type Money = Decimal(2)
+pub type Total = Money where it >= 0
+pub type Amount = Money where 0 < it <= 1_000_000_000
