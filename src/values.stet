@@ -1,5 +1,6 @@
 // The values that come in from outside, with their limits. The limits are generous, and keep the
 // worth of the largest invoice within what a Money can hold.
+import time { Date }
 
 pub type Name = Text
   where it.char_count() <= 100 and not it.is_blank(), "must have 1 to 100 characters"
@@ -13,3 +14,26 @@ pub type WindowDays = Int where 1 <= it <= 3650
 pub type Money = Decimal(2)
 pub type Total = Money where it >= 0
 pub type Amount = Money where 0 < it <= 1_000_000_000
+pub type Price = Money where 0 <= it <= 1_000_000
+
+pub type Units = Int where 1 <= it <= 1_000_000
+pub type UnitsOrNone = Int where 0 <= it <= 1_000_000
+
+pub type Day = Date where 2000 <= it.year <= 2999, "must be in the years 2000 to 2999"
+
+// A product's SKU, a promotion's code or a document's number. People type these, so " inv-1" and
+// "INV-1" are read as the same code.
+pub type Code { spelling: Text }
+
+pub Code is Shown {
+  fn text(self) -> Text { @spelling }
+}
+
+pub Code is FromText {
+  misfit = "must have 1 to 64 printable ASCII characters"
+  fn read(text: Str) -> Code? {
+    trimmed = text.trim()
+    if not (1 <= trimmed.size <= 64 and trimmed.bytes.all(b => b is ' '..='~')) { return none }
+    Code { spelling: trimmed.upper_ascii() }
+  }
+}

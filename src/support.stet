@@ -1,0 +1,151 @@
+// Works out what the evidence shows that the supplier owes on each ground, before any credits or
+// deductions are counted against it.
+import json { Json }
+import ./values { Code, Day, FeeRate, Money, Price, Total, Units, UnitsOrNone }
+
+// What one signed receipt says of one product.
+pub data Arrival { delivered_on: Day, units: UnitsOrNone }
+
+// One product on an invoice. It has an arrival for each of the invoice's receipts.
+pub data Item { sku: Code, units: Units, unit_price: Price, arrivals: List<Arrival> = [] }
+
+pub data Shipment {
+  shipped_on: Day,
+  deliver_by: Day?,
+  late_fee_percent: FeeRate,
+  items: List<Item>,
+}
+
+// An allowance for each unit of some products. Both of its dates are included.
+pub data Deal { starts_on: Day, ends_on: Day, allowances: Map<Code, Price> }
+
+pub type Finding =
+  | no_receipt
+  | not_on_invoice
+  | delivered_in_full
+  | delivered_short
+  | unknown_promotion
+  | shipped_outside_dates
+  | no_qualifying_units
+  | qualifies
+  | no_delivery_date
+  | delivered_on_time
+  | delivered_late
+
+pub Finding is Json
+
+// `units` are the ones that are missing, that qualify or that were late.
+pub data Support { finding: Finding, units: Int = 0, owed: Total = 0 }
+
+// ## Shortages
+
+spec fn signed_for(item: Item) -> Int { item.arrivals.sum(arrival => arrival.units) }
+
+// Only a receipt can show that something is missing.
+spec fn shown_missing(item: Item) -> Int {
+  if item.arrivals.is_empty() { 0 } else { max(item.units - signed_for(item), 0) }
+}
+
+fn Item.missing(self) -> UnitsOrNone {
+  claim result == shown_missing(self) and result <= @units
+
+  if @arrivals.is_empty() { return 0 }
+  max(@units - @arrivals.sum(arrival => arrival.units), 0)
+}
+
+pub fn for_shortage(shipment: Shipment, sku: Code) -> Support {
+  claim match shipment.items.first_where(item => item.sku == sku) {
+    some(item) => result.owed == item.unit_price * shown_missing(item)
+    none => result.owed == 0
+  }
+
+  // The harm: paying for goods that were signed for.
+  claim if shipment.items.all(item => item.sku != sku or signed_for(item) >= item.units) {
+    result.owed == 0
+  }
+
+  item = shipment.items.first_where(item => item.sku == sku)
+    else return Support { finding: :not_on_invoice }
+  if item.arrivals.is_empty() { return Support { finding: :no_receipt } }
+
+  units = item.missing()
+  if units == 0 { return Support { finding: :delivered_in_full } }
+  Support { finding: :delivered_short, units, owed: item.unit_price * units }
+}
+
+// ## Promotions
+
+spec fn allowance_earned(item: Item, deal: Deal) -> Money {
+  (deal.allowances.get(item.sku) else 0) * (item.units - shown_missing(item))
+}
+
+// A unit that never arrived doesn't qualify, since its whole price is owed as a shortage.
+fn Deal.qualifying_units(self, item: Item) -> UnitsOrNone {
+  if @allowances.has(item.sku) { item.units - item.missing() } else { 0 }
+}
+
+fn Deal.earned_by(self, item: Item) -> Total {
+  claim result == allowance_earned(item, self)
+
+  per_unit = @allowances.get(item.sku) else return 0
+  per_unit * @qualifying_units(item)
+}
+
+// `agreed` is none if sales staff have entered no such promotion.
+pub fn for_promotion(shipment: Shipment, agreed: Deal?) -> Support {
+  claim if agreed is some(deal) and deal.starts_on <= shipment.shipped_on <= deal.ends_on {
+    result.owed == shipment.items.sum(item => allowance_earned(item, deal))
+  } else {
+    result.owed == 0
+  }
+
+  // The harm: paying for a promotion that none of the invoice's products were in.
+  claim if agreed is some(deal) and shipment.items.all(item => not deal.allowances.has(item.sku)) {
+    result.owed == 0
+  }
+
+  deal = agreed else return Support { finding: :unknown_promotion }
+  if shipment.shipped_on < deal.starts_on or shipment.shipped_on > deal.ends_on {
+    return Support { finding: :shipped_outside_dates }
+  }
+
+  units = shipment.items.sum(item => deal.qualifying_units(item))
+  Support {
+    finding: if units == 0 { :no_qualifying_units } else { :qualifies },
+    units,
+    owed: shipment.items.sum(item => deal.earned_by(item)),
+  }
+}
+
+// ## Late delivery
+
+// Units beyond those that were invoiced don't count, and the ones that came on time count first.
+fn Item.late_units(self, deliver_by: Day) -> UnitsOrNone {
+  claim if @arrivals.all(arrival => arrival.delivered_on <= deliver_by) { result == 0 }
+
+  late = @arrivals.sum(arrival => if arrival.delivered_on > deliver_by { arrival.units } else { 0 })
+  on_time =
+    @arrivals.sum(arrival => if arrival.delivered_on > deliver_by { 0 } else { arrival.units })
+  min(late, max(@units - on_time, 0))
+}
+
+pub fn for_late_delivery(shipment: Shipment) -> Support {
+  // The harm: paying a fee when no receipt is dated after the day that the goods were due.
+  claim if result.owed > 0 {
+    shipment.deliver_by is some(due)
+      and shipment.items.any(item => { item.arrivals.any(arrival => arrival.delivered_on > due) })
+  }
+
+  deliver_by = shipment.deliver_by else return Support { finding: :no_delivery_date }
+  if shipment.items.all(item => item.arrivals.is_empty()) {
+    return Support { finding: :no_receipt }
+  }
+
+  units = shipment.items.sum(item => item.late_units(deliver_by))
+  if units == 0 { return Support { finding: :delivered_on_time } }
+
+  worth = shipment.items.sum(item => item.unit_price * item.late_units(deliver_by))
+  fee = worth.mul_div(shipment.late_fee_percent.units, 100_00, :down)
+    else panic("a fee is at most the worth of the goods")
+  Support { finding: :delivered_late, units, owed: fee }
+}
