@@ -61,6 +61,15 @@ pub Sales is verbs.Caller<Text> {
   }
 }
 
+pub check Shipping { pub readonly id: Int }
+
+pub Shipping is verbs.Caller<Text> {
+  checks = roles_other_than(:shipping)
+  fn admit(take by: SignedIn<Text>, _: (), edit _tx: NoDatabase) -> Shipping {
+    Shipping { id: account_with(:shipping, by) }
+  }
+}
+
 // ## Tables
 
 pub type Accounts {}
@@ -76,4 +85,25 @@ pub Retailers is row_ids.Table {
   fn column() -> row_ids.Column { Retailers.whole().ids_in("id") }
 }
 
+pub fn retailers() -> Rows<Retailers> { Retailers.rows().read_only() }
 pub fn retailers_for(_: Sales) -> Writable<Retailers, sql.Everyone> { Retailers.rows() }
+
+pub type Invoices {}
+Invoices is tables.Shared { name = "invoice" }
+
+pub Invoices is row_ids.Table {
+  Key = Int
+  fn column() -> row_ids.Column { Invoices.whole().ids_in("id") }
+}
+
+pub fn invoices() -> Rows<Invoices> { Invoices.rows().read_only() }
+pub fn invoices_for(_: Shipping) -> Writable<Invoices, sql.Everyone> { Invoices.rows() }
+
+pub type InvoiceLines {}
+InvoiceLines is tables.Shared { name = "invoice_line" }
+
+pub fn invoice_lines() -> Rows<InvoiceLines> { InvoiceLines.rows().read_only() }
+
+pub fn invoice_lines_for(_: Shipping) -> Writable<InvoiceLines, sql.Everyone> {
+  InvoiceLines.rows()
+}

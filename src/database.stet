@@ -33,5 +33,30 @@ pub Migrations is db.Schema {
         create unique index retailer_entered_once on retailer (lower(name))
         """,
     ),
+    db.step(
+      "create_invoice",
+      """
+        create table invoice (
+          id bigserial primary key,
+          retailer_id bigint not null references retailer,
+          number text not null,
+          shipped_on date not null,
+          deliver_by date,
+          late_fee_percent numeric(5, 2) not null check (late_fee_percent between 0 and 100),
+          entered_by bigint not null references account,
+          entered_at timestamptz not null default now(),
+          voided_by bigint references account,
+          voided_at timestamptz);
+        create unique index invoice_entered_once on invoice (retailer_id, number)
+          where voided_at is null;
+        create index invoice_by_number on invoice (number);
+        create table invoice_line (
+          invoice_id bigint not null references invoice,
+          sku text not null,
+          units integer not null check (units > 0),
+          unit_price numeric(18, 2) not null check (unit_price >= 0),
+          primary key (invoice_id, sku))
+        """,
+    ),
   ]
 }

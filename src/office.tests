@@ -40,6 +40,10 @@ pub fn is_refused(reply: Reply, status: Int, code: Str) -> Bool {
   reply.status() == status and reply.text_at("code") == code
 }
 
+pub fn is_invalid(reply: Reply, field: Str) -> Bool {
+  reply.status() == 400 and reply.text_at("field") == field
+}
+
 pub data Office { analyst: TestClient, sales: TestClient, shipping: TestClient }
 
 // Retailer 1 allows 30 days for a dispute, and charges 3% of what arrives late.
@@ -55,4 +59,20 @@ pub fn with_office(scene: fn(Office)) {
     _ = created(office.sales.post("/retailers", terms))
     scene(office)
   })
+}
+
+// 100 of TEA at 2.50 and 40 of JAM at 5.00, due on 15 February.
+pub fn invoice_body(number: Str, shipped_on: Str = "2027-02-10") -> Text {
+  lines = `[{"sku":"TEA","units":100,"unit_price":2.50},{"sku":"JAM","units":40,"unit_price":5}]`
+  json.object()
+    .put("retailer_id", 1)
+    .put("number", number)
+    .put("shipped_on", shipped_on)
+    .put("deliver_by", "2027-02-15")
+    .raw("lines", lines)
+    .finish()
+}
+
+pub fn Office.ship(self, number: Str = "INV-1", shipped_on: Str = "2027-02-10") -> Int {
+  created(@shipping.post("/invoices", invoice_body(number, shipped_on)))
 }

@@ -18,6 +18,10 @@ pub data Retailer is Json, Row {
   late_fee_percent: FeeRate,
 }
 
+pub fn find(edit tx: Tx, id: Int) -> Retailer {
+  error.found(tx.find<Retailer>(access.retailers(), id))
+}
+
 data NewRetailer is Json {
   name: Name,
   dispute_window_days: WindowDays,

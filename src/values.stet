@@ -16,6 +16,8 @@ pub type Total = Money where it >= 0
 pub type Amount = Money where 0 < it <= 1_000_000_000
 pub type Price = Money where 0 <= it <= 1_000_000
 
+pub const max_lines = 1000
+
 pub type Units = Int where 1 <= it <= 1_000_000
 pub type UnitsOrNone = Int where 0 <= it <= 1_000_000
 

@@ -1,0 +1,97 @@
+// Shipping staff enter each invoice as its goods leave. Everything else cites an invoice.
+import error
+import json { Json }
+import sql { Row }
+import server/db { Page, Tx }
+import server/http { Created, SignedIn }
+import server/row_ids { Id }
+import server/verbs { Verbs }
+import ./access { Invoices, Shipping }
+import ./entries { Audit, Paging, are_distinct, require_that }
+import ./retailers
+import ./values { Code, Day, FeeRate, Price, Units, max_lines }
+
+pub fn add_routes(edit router: http.Router<Text>) {
+  router.change("POST /invoices", add_invoice)
+  router.read("GET /invoices", list_invoices)
+  router.query("GET /invoices/:id", show_invoice)
+  router.change("POST /invoices/:id/void", void_invoice)
+}
+
+pub data Line is Json, Row { sku: Code, units: Units, unit_price: Price }
+
+pub data Invoice {
+  id: Id<Invoices>,
+  retailer_id: Int,
+  number: Code,
+  shipped_on: Day,
+  deliver_by: Day?,
+  late_fee_percent: FeeRate,  // The retailer's, when the invoice was entered.
+  lines: List<Line>? = none,  // A list of invoices leaves these out.
+  audit: Audit,
+}
+
+pub Invoice is Json
+pub Invoice is Row { skip lines }
+pub Invoice is row_ids.Searchable { skip lines }
+
+pub fn find(edit tx: Tx, id: Int) -> Invoice {
+  error.found(tx.find<Invoice>(access.invoices(), id))
+}
+
+pub fn lines_of(edit tx: Tx, id: Int) -> List<Line> {
+  tx.all<Line>("select * from {access.invoice_lines()} where invoice_id = {id} order by sku")
+}
+
+type Lines = List<Line>
+  where 1 <= it.size <= max_lines and are_distinct(it.map(line => line.sku)),
+    "must list 1 to 1000 products, each once"
+
+data NewInvoice is Json {
+  retailer_id: Int,
+  number: Code,
+  shipped_on: Day,
+  deliver_by: Day?,
+  lines: Lines,
+}
+
+data LineRow is Row { invoice_id: Int, line: Line }
+
+fn add_invoice(shipping: Shipping, edit tx: Tx, new: NewInvoice) -> Created<Invoice> {
+  retailer = retailers.find(edit tx, new.retailer_id)
+  entries.refuse_future(edit tx, "shipped_on", new.shipped_on)
+
+  added = tx.execute_one<Int>("""
+    insert into {access.invoices_for(shipping)}
+      (retailer_id, number, shipped_on, deliver_by, late_fee_percent, entered_by)
+    values ({retailer.id}, {new.number}, {new.shipped_on}, {new.deliver_by},
+      {retailer.late_fee_percent}, {shipping.id})
+    on conflict do nothing returning id
+    """)
+  id = added else fail error.conflict("That invoice is already entered.", code: "duplicate")
+
+  rows = new.lines.map(line => LineRow { invoice_id: id, line })
+  _ = tx.insert_all(access.invoice_lines_for(shipping), rows)
+  Created(with_lines(edit tx, id))
+}
+
+fn with_lines(edit tx: Tx, id: Int) -> Invoice {
+  Invoice { ..find(edit tx, id), lines: lines_of(edit tx, id) }
+}
+
+data Filter is http.Query { retailer_id: Int?, number: Code? }
+
+fn list_invoices(_: SignedIn<Text>, filter: Filter, paging: Paging) -> Page<Invoice> {
+  var rows = access.invoices()
+  if filter.retailer_id is some(id) { rows = rows.where("retailer_id = {id}") }
+  if filter.number is some(number) { rows = rows.where("number = {number}") }
+  db.page<Invoice>(rows, "id", paging.page())
+}
+
+fn show_invoice(_: SignedIn<Text>, edit tx: Tx, id: Int) -> Invoice { with_lines(edit tx, id) }
+
+// The database's rules refuse this while anything that cites the invoice stands.
+fn void_invoice(shipping: Shipping, edit tx: Tx, id: Int) {
+  void = entries.voided<Invoices>(shipping.id)
+  tx.must_change("update {access.invoices_for(shipping)} set {void} where id = {id}")
+}
