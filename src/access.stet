@@ -107,3 +107,23 @@ pub fn invoice_lines() -> Rows<InvoiceLines> { InvoiceLines.rows().read_only() }
 pub fn invoice_lines_for(_: Shipping) -> Writable<InvoiceLines, sql.Everyone> {
   InvoiceLines.rows()
 }
+
+pub type Receipts {}
+Receipts is tables.Shared { name = "receipt" }
+
+pub Receipts is row_ids.Table {
+  Key = Int
+  fn column() -> row_ids.Column { Receipts.whole().ids_in("id") }
+}
+
+pub fn receipts() -> Rows<Receipts> { Receipts.rows().read_only() }
+pub fn receipts_for(_: Shipping) -> Writable<Receipts, sql.Everyone> { Receipts.rows() }
+
+pub type ReceiptLines {}
+ReceiptLines is tables.Shared { name = "receipt_line" }
+
+pub fn receipt_lines() -> Rows<ReceiptLines> { ReceiptLines.rows().read_only() }
+
+pub fn receipt_lines_for(_: Shipping) -> Writable<ReceiptLines, sql.Everyone> {
+  ReceiptLines.rows()
+}

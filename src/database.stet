@@ -1,5 +1,6 @@
 // The tables. The tests check every statement in the program against them.
 import server/db
+import server/db_rules
 import server/idempotency_sql
 
 pub type Migrations {}
@@ -57,6 +58,38 @@ pub Migrations is db.Schema {
           unit_price numeric(18, 2) not null check (unit_price >= 0),
           primary key (invoice_id, sku))
         """,
+    ),
+    db.step(
+      "create_receipt",
+      """
+        create table receipt (
+          id bigserial primary key,
+          invoice_id bigint not null references invoice,
+          reference text not null,
+          delivered_on date not null,
+          signed_by text not null,
+          entered_by bigint not null references account,
+          entered_at timestamptz not null default now(),
+          voided_by bigint references account,
+          voided_at timestamptz);
+        create unique index receipt_entered_once on receipt (invoice_id, reference)
+          where voided_at is null;
+        create index receipt_by_invoice on receipt (invoice_id, id);
+        create table receipt_line (
+          receipt_id bigint not null references receipt,
+          sku text not null,
+          units integer not null check (units >= 0),
+          primary key (receipt_id, sku))
+        """,
+    ),
+    db_rules.always(
+      "void_invoice_has_no_receipts",
+      "invoice",
+      """
+        voided_at is null
+          or not exists (select 1 from receipt where invoice_id = invoice.id and voided_at is null)
+        """,
+      message: "Void the invoice's receipts first.",
     ),
   ]
 }

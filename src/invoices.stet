@@ -39,6 +39,12 @@ pub fn find(edit tx: Tx, id: Int) -> Invoice {
   error.found(tx.find<Invoice>(access.invoices(), id))
 }
 
+// Nothing happens to an invoice before its goods are shipped.
+pub fn Invoice.check_day(self, edit tx: Tx, field: Str, day: Day) {
+  require_that(day >= @shipped_on, field, "can't be before the invoice was shipped")
+  entries.refuse_future(edit tx, field, day)
+}
+
 pub fn lines_of(edit tx: Tx, id: Int) -> List<Line> {
   tx.all<Line>("select * from {access.invoice_lines()} where invoice_id = {id} order by sku")
 }

@@ -13,12 +13,14 @@ import ./access { Role }
 import ./accounts
 import ./database
 import ./invoices
+import ./receipts
 import ./retailers
 
 fn add_routes(edit router: http.Router<Text>) {
   accounts.add_routes(edit router)
   retailers.add_routes(edit router)
   invoices.add_routes(edit router)
+  receipts.add_routes(edit router)
   router.health("/healthz", () => true)
 }
 

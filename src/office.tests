@@ -76,3 +76,24 @@ pub fn invoice_body(number: Str, shipped_on: Str = "2027-02-10") -> Text {
 pub fn Office.ship(self, number: Str = "INV-1", shipped_on: Str = "2027-02-10") -> Int {
   created(@shipping.post("/invoices", invoice_body(number, shipped_on)))
 }
+
+pub fn receipt_body(reference: Str, on: Str, lines: Str) -> Text {
+  json.object()
+    .put("reference", reference)
+    .put("delivered_on", on)
+    .put("signed_by", "R. Dock")
+    .raw("lines", lines)
+    .finish()
+}
+
+pub fn Office.receive(
+  self,
+  invoice: Int,
+  reference: Str,
+  tea: Int,
+  jam: Int = 40,
+  on: Str = "2027-02-12",
+) -> Reply {
+  lines = "[\{\"sku\":\"TEA\",\"units\":{tea}},\{\"sku\":\"JAM\",\"units\":{jam}}]"
+  @shipping.post("/invoices/{invoice}/receipts", receipt_body(reference, on, lines))
+}
