@@ -127,3 +127,23 @@ pub fn receipt_lines() -> Rows<ReceiptLines> { ReceiptLines.rows().read_only() }
 pub fn receipt_lines_for(_: Shipping) -> Writable<ReceiptLines, sql.Everyone> {
   ReceiptLines.rows()
 }
+
+pub type Promotions {}
+Promotions is tables.Shared { name = "promotion" }
+
+pub Promotions is row_ids.Table {
+  Key = Int
+  fn column() -> row_ids.Column { Promotions.whole().ids_in("id") }
+}
+
+pub fn promotions() -> Rows<Promotions> { Promotions.rows().read_only() }
+pub fn promotions_for(_: Sales) -> Writable<Promotions, sql.Everyone> { Promotions.rows() }
+
+pub type PromotionLines {}
+PromotionLines is tables.Shared { name = "promotion_line" }
+
+pub fn promotion_lines() -> Rows<PromotionLines> { PromotionLines.rows().read_only() }
+
+pub fn promotion_lines_for(_: Sales) -> Writable<PromotionLines, sql.Everyone> {
+  PromotionLines.rows()
+}

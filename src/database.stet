@@ -91,5 +91,27 @@ pub Migrations is db.Schema {
         """,
       message: "Void the invoice's receipts first.",
     ),
+    db.step(
+      "create_promotion",
+      """
+        create table promotion (
+          id bigserial primary key,
+          retailer_id bigint not null references retailer,
+          code text not null,
+          starts_on date not null,
+          ends_on date not null check (ends_on >= starts_on),
+          entered_by bigint not null references account,
+          entered_at timestamptz not null default now(),
+          voided_by bigint references account,
+          voided_at timestamptz);
+        create unique index promotion_entered_once on promotion (retailer_id, code)
+          where voided_at is null;
+        create table promotion_line (
+          promotion_id bigint not null references promotion,
+          sku text not null,
+          allowance_per_unit numeric(18, 2) not null check (allowance_per_unit >= 0),
+          primary key (promotion_id, sku))
+        """,
+    ),
   ]
 }

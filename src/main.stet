@@ -13,6 +13,7 @@ import ./access { Role }
 import ./accounts
 import ./database
 import ./invoices
+import ./promotions
 import ./receipts
 import ./retailers
 
@@ -21,6 +22,7 @@ fn add_routes(edit router: http.Router<Text>) {
   retailers.add_routes(edit router)
   invoices.add_routes(edit router)
   receipts.add_routes(edit router)
+  promotions.add_routes(edit router)
   router.health("/healthz", () => true)
 }
 

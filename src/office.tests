@@ -97,3 +97,20 @@ pub fn Office.receive(
   lines = "[\{\"sku\":\"TEA\",\"units\":{tea}},\{\"sku\":\"JAM\",\"units\":{jam}}]"
   @shipping.post("/invoices/{invoice}/receipts", receipt_body(reference, on, lines))
 }
+
+// A promotion that allows 0.20 on each unit of TEA.
+pub fn Office.agree(
+  self,
+  code: Str,
+  from: Str = "2027-02-01",
+  to: Str = "2027-02-10",
+  retailer: Int = 1,
+) -> Reply {
+  body = json.object()
+    .put("retailer_id", retailer)
+    .put("code", code)
+    .put("starts_on", from)
+    .put("ends_on", to)
+    .raw("lines", `[{"sku":"TEA","allowance_per_unit":0.20}]`)
+  @sales.post("/promotions", body.finish())
+}
