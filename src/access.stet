@@ -70,6 +70,15 @@ pub Shipping is verbs.Caller<Text> {
   }
 }
 
+pub check Analyst { pub readonly id: Int }
+
+pub Analyst is verbs.Caller<Text> {
+  checks = roles_other_than(:analyst)
+  fn admit(take by: SignedIn<Text>, _: (), edit _tx: NoDatabase) -> Analyst {
+    Analyst { id: account_with(:analyst, by) }
+  }
+}
+
 // ## Tables
 
 pub type Accounts {}
@@ -147,3 +156,14 @@ pub fn promotion_lines() -> Rows<PromotionLines> { PromotionLines.rows().read_on
 pub fn promotion_lines_for(_: Sales) -> Writable<PromotionLines, sql.Everyone> {
   PromotionLines.rows()
 }
+
+pub type Deductions {}
+Deductions is tables.Shared { name = "deduction" }
+
+pub Deductions is row_ids.Table {
+  Key = Int
+  fn column() -> row_ids.Column { Deductions.whole().ids_in("id") }
+}
+
+pub fn deductions() -> Rows<Deductions> { Deductions.rows().read_only() }
+pub fn deductions_for(_: Analyst) -> Writable<Deductions, sql.Everyone> { Deductions.rows() }

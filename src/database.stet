@@ -113,5 +113,43 @@ pub Migrations is db.Schema {
           primary key (promotion_id, sku))
         """,
     ),
+    db.step(
+      "create_deduction",
+      """
+        create table deduction (
+          id bigserial primary key,
+          invoice_id bigint not null references invoice,
+          reference text not null,
+          reason text not null,
+          sku text check ((sku is not null) = (reason = 'shortage')),
+          promotion_code text check ((promotion_code is not null) = (reason = 'promotion')),
+          amount numeric(18, 2) not null check (amount > 0),
+          deducted_on date not null,
+          dispute_by date not null,
+          accepted numeric(18, 2) not null check (accepted >= 0),
+          recovered numeric(18, 2) not null check (recovered >= 0),
+          written_off numeric(18, 2) not null check (written_off >= 0),
+          open numeric(18, 2) not null check (open >= 0),
+          entered_by bigint not null references account,
+          entered_at timestamptz not null default now(),
+          voided_by bigint references account,
+          voided_at timestamptz,
+          constraint divides_exactly check (amount = accepted + recovered + written_off + open));
+        create unique index deduction_entered_once
+          on deduction (invoice_id, reference, reason, coalesce(sku, promotion_code, ''))
+          where voided_at is null;
+        create index deduction_by_invoice on deduction (invoice_id, sku);
+        create index deduction_by_reference on deduction (reference)
+        """,
+    ),
+    db_rules.always(
+      "void_invoice_has_no_deductions",
+      "invoice",
+      """
+        voided_at is null
+          or not exists (select 1 from deduction where invoice_id = invoice.id and voided_at is null)
+        """,
+      message: "Void the invoice's deductions first.",
+    ),
   ]
 }

@@ -12,6 +12,7 @@ import server/http
 import ./access { Role }
 import ./accounts
 import ./database
+import ./deductions
 import ./invoices
 import ./promotions
 import ./receipts
@@ -23,6 +24,7 @@ fn add_routes(edit router: http.Router<Text>) {
   invoices.add_routes(edit router)
   receipts.add_routes(edit router)
   promotions.add_routes(edit router)
+  deductions.add_routes(edit router)
   router.health("/healthz", () => true)
 }
 

@@ -7,6 +7,7 @@ import server/scenarios { Reply, TestClient, as_user }
 import server/test_db
 import ./database
 import ./main
+import ./values { Money }
 
 const admin_token: Str = "the admin's token for tests"
 
@@ -113,4 +114,43 @@ pub fn Office.agree(
     .put("ends_on", to)
     .raw("lines", `[{"sku":"TEA","allowance_per_unit":0.20}]`)
   @sales.post("/promotions", body.finish())
+}
+
+pub const tea_short: Str = `{"reason":"shortage","sku":"TEA"}`
+pub const jam_short: Str = `{"reason":"shortage","sku":"JAM"}`
+pub const february_deal: Str = `{"reason":"promotion","promotion_code":"FEB"}`
+pub const late: Str = `{"reason":"late_delivery"}`
+
+pub fn Office.deduct(
+  self,
+  invoice: Int,
+  reference: Str,
+  ground: Str,
+  amount: Money,
+  on: Str = "2027-02-20",
+  dispute_by: Str? = none,
+) -> Reply {
+  var body = json.object()
+    .put("invoice_id", invoice)
+    .put("reference", reference)
+    .raw("ground", ground)
+    .put("amount", amount)
+    .put("deducted_on", on)
+  if dispute_by is some(day) { body = body.put("dispute_by", day) }
+  @analyst.post("/deductions", body.finish())
+}
+
+pub fn money_at(reply: Reply, path: Str) -> Money {
+  Money.read(reply.json_at(path)) else panic("that isn't an amount")
+}
+
+// A deduction's accepted, recovered, written off and open amounts.
+pub fn Office.parts(self, id: Int) -> (Money, Money, Money, Money) {
+  shown = @analyst.get("/deductions/{id}")
+  (
+    money_at(shown, "parts.accepted"),
+    money_at(shown, "parts.recovered"),
+    money_at(shown, "parts.written_off"),
+    money_at(shown, "parts.open"),
+  )
 }
