@@ -167,3 +167,7 @@ pub Deductions is row_ids.Table {
 
 pub fn deductions() -> Rows<Deductions> { Deductions.rows().read_only() }
 pub fn deductions_for(_: Analyst) -> Writable<Deductions, sql.Everyone> { Deductions.rows() }
+
+// Anyone's evidence changes how deductions divide. package.stet lets only assessment.stet call
+// this.
+pub fn deductions_to_reassess() -> Writable<Deductions, sql.Everyone> { Deductions.rows() }

@@ -151,5 +151,11 @@ pub Migrations is db.Schema {
         """,
       message: "Void the invoice's deductions first.",
     ),
+    db.step(
+      "index_deduction_by_promotion",
+      """
+        create index deduction_by_promotion on deduction (promotion_code)
+        """,
+    ),
   ]
 }

@@ -8,6 +8,7 @@ import server/http { Created, SignedIn }
 import server/row_ids { Id }
 import server/verbs { Verbs }
 import ./access { Analyst, Deductions }
+import ./assessment
 import ./division { Parts }
 import ./entries { Audit, Paging, require_that }
 import ./grounds { Ground }
@@ -72,6 +73,7 @@ fn add_deduction(analyst: Analyst, edit tx: Tx, new: NewDeduction) -> Created<De
     """)
   id = added else fail error.conflict("That deduction is already entered.", code: "duplicate")
 
+  assessment.reassess(edit tx, [new.invoice_id])
   Created(find(edit tx, id))
 }
 
@@ -91,4 +93,5 @@ fn show_deduction(_: SignedIn<Text>, edit tx: Tx, id: Int) -> Deduction { find(e
 fn void_deduction(analyst: Analyst, edit tx: Tx, id: Int) {
   void = entries.voided<Deductions>(analyst.id)
   tx.must_change("update {access.deductions_for(analyst)} set {void} where id = {id}")
+  assessment.reassess(edit tx, [find(edit tx, id).invoice_id])
 }

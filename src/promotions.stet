@@ -7,6 +7,7 @@ import server/http { Created, SignedIn }
 import server/row_ids { Id }
 import server/verbs { Verbs }
 import ./access { Promotions, Sales }
+import ./assessment
 import ./entries { Audit, Paging, are_distinct, require_that }
 import ./retailers
 import ./values { Code, Day, Price, max_lines }
@@ -33,6 +34,10 @@ data Promotion {
 Promotion is Json
 Promotion is Row { skip lines }
 Promotion is row_ids.Searchable { skip lines }
+
+fn find(edit tx: Tx, id: Int) -> Promotion {
+  error.found(tx.find<Promotion>(access.promotions(), id))
+}
 
 type Lines = List<Line>
   where 1 <= it.size <= max_lines and are_distinct(it.map(line => line.sku)),
@@ -61,11 +66,12 @@ fn add_promotion(sales: Sales, edit tx: Tx, new: NewPromotion) -> Created<Promot
 
   rows = new.lines.map(line => LineRow { promotion_id: id, line })
   _ = tx.insert_all(access.promotion_lines_for(sales), rows)
+  assessment.reassess_promotion(edit tx, new.retailer_id, new.code)
   Created(with_lines(edit tx, id))
 }
 
 fn with_lines(edit tx: Tx, id: Int) -> Promotion {
-  promotion = error.found(tx.find<Promotion>(access.promotions(), id))
+  promotion = find(edit tx, id)
   lines =
     tx.all<Line>("select * from {access.promotion_lines()} where promotion_id = {id} order by sku")
   Promotion { ..promotion, lines }
@@ -85,4 +91,6 @@ fn show_promotion(_: SignedIn<Text>, edit tx: Tx, id: Int) -> Promotion { with_l
 fn void_promotion(sales: Sales, edit tx: Tx, id: Int) {
   void = entries.voided<Promotions>(sales.id)
   tx.must_change("update {access.promotions_for(sales)} set {void} where id = {id}")
+  promotion = find(edit tx, id)
+  assessment.reassess_promotion(edit tx, promotion.retailer_id, promotion.code)
 }

@@ -7,6 +7,7 @@ import server/http { Created, SignedIn }
 import server/row_ids { Id }
 import server/verbs { Verbs }
 import ./access { Receipts, Shipping }
+import ./assessment
 import ./entries { Audit, Paging, require_that }
 import ./invoices
 import ./values { Code, Day, Name, UnitsOrNone }
@@ -33,6 +34,8 @@ pub data Receipt {
 pub Receipt is Json
 pub Receipt is Row { skip lines }
 pub Receipt is row_ids.Searchable { skip lines }
+
+fn find(edit tx: Tx, id: Int) -> Receipt { error.found(tx.find<Receipt>(access.receipts(), id)) }
 
 data NewReceipt is Json { reference: Code, delivered_on: Day, signed_by: Name, lines: List<Line> }
 data LineRow is Row { receipt_id: Int, line: Line }
@@ -65,11 +68,12 @@ fn add_receipt(
 
   rows = new.lines.map(line => LineRow { receipt_id: id, line })
   _ = tx.insert_all(access.receipt_lines_for(shipping), rows)
+  assessment.reassess(edit tx, [invoice_id])
   Created(with_lines(edit tx, id))
 }
 
 fn with_lines(edit tx: Tx, id: Int) -> Receipt {
-  receipt = error.found(tx.find<Receipt>(access.receipts(), id))
+  receipt = find(edit tx, id)
   lines =
     tx.all<Line>("select * from {access.receipt_lines()} where receipt_id = {id} order by sku")
   Receipt { ..receipt, lines }
@@ -85,4 +89,5 @@ fn show_receipt(_: SignedIn<Text>, edit tx: Tx, id: Int) -> Receipt { with_lines
 fn void_receipt(shipping: Shipping, edit tx: Tx, id: Int) {
   void = entries.voided<Receipts>(shipping.id)
   tx.must_change("update {access.receipts_for(shipping)} set {void} where id = {id}")
+  assessment.reassess(edit tx, [find(edit tx, id).invoice_id])
 }

@@ -1,0 +1,58 @@
+// Tests deductions against the evidence, and saves how each divides.
+//
+// A deduction's parts are worked out afresh from everything that stands, and never adjusted. So
+// each change to what an invoice's deductions depend on has to end with a call to `reassess`.
+import sql { Row }
+import server/db { Tx }
+import ./access
+import ./division { Parts, Withheld }
+import ./evidence
+import ./grounds { Ground }
+import ./support { Support }
+import ./values { Amount, Code }
+
+// A deduction that isn't void.
+pub data Standing is Row { id: Int, invoice_id: Int, ground: Ground, amount: Amount, parts: Parts }
+
+// All that bears on one ground of one invoice. Its deductions are in the order they were entered.
+pub data Matter { support: Support, deductions: List<Standing> }
+
+pub fn matters_of(edit tx: Tx, invoice_ids: [Int]) -> List<Matter> {
+  standing = tx.all<Standing>("""
+    select * from {access.deductions()}
+    where invoice_id = any({invoice_ids}) and voided_at is null order by id
+    """)
+  if standing.is_empty() { return [] }
+
+  known = evidence.load(edit tx, invoice_ids)
+  standing
+    .group_by(each => (each.invoice_id, each.ground))
+    .map(((invoice_id, ground), deductions) => {
+      Matter { support: known.support_for(invoice_id, ground), deductions }
+    })
+}
+
+// This bounds what's in memory when a promotion is cited on thousands of invoices.
+const invoices_at_once = 50
+
+pub fn reassess(edit tx: Tx, invoice_ids: [Int]) {
+  for some_ids in invoice_ids.chunks(invoices_at_once) {
+    for matter in matters_of(edit tx, some_ids) {
+      withheld = matter.deductions.map(each => Withheld { amount: each.amount })
+      for at, parts in division.divide(matter.support.owed, 0, withheld) {
+        before = matter.deductions[at]
+        tx.save(access.deductions_to_reassess(), before, Standing { ..before, parts })
+      }
+    }
+  }
+}
+
+pub fn reassess_promotion(edit tx: Tx, retailer_id: Int, code: Code) {
+  citing = tx.all<Int>("""
+    select distinct invoice_id
+    from {access.deductions()} join {access.invoices()} on invoice.id = invoice_id
+    where promotion_code = {code} and retailer_id = {retailer_id} and deduction.voided_at is null
+    order by invoice_id
+    """)
+  reassess(edit tx, citing)
+}

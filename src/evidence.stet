@@ -1,0 +1,115 @@
+// Loads the invoices, receipts and promotions that deductions are tested against. Void entries
+// aren't evidence.
+import sql { Row }
+import server/db { Tx }
+import ./access
+import ./grounds { Ground }
+import ./support { Arrival, Deal, Item, Shipment, Support }
+import ./values { Code, Day, FeeRate, Price, Units, UnitsOrNone }
+
+// Retailers choose their own promotion codes, so two of them may use the same one.
+data DealKey { retailer_id: Int, code: Code }
+data Invoiced { retailer_id: Int, shipment: Shipment }
+
+pub type Evidence { invoices: Map<Int, Invoiced>, deals: Map<DealKey, Deal> }
+
+// It takes the same few statements however many invoices there are.
+pub fn load(edit tx: Tx, invoice_ids: [Int]) -> Evidence {
+  Evidence {
+    invoices: load_invoices(edit tx, invoice_ids),
+    deals: load_deals(edit tx, invoice_ids),
+  }
+}
+
+pub fn Evidence.support_for(self, invoice_id: Int, ground: Ground) -> Support {
+  invoice = @invoices.get(invoice_id) else panic("that invoice was loaded")
+  match ground {
+    :shortage(sku) => support.for_shortage(invoice.shipment, sku)
+    :promotion(code) => {
+      deal = @deals.get(DealKey { retailer_id: invoice.retailer_id, code })
+      support.for_promotion(invoice.shipment, deal)
+    }
+    :late_delivery => support.for_late_delivery(invoice.shipment)
+  }
+}
+
+data InvoiceRow is Row {
+  id: Int,
+  retailer_id: Int,
+  shipped_on: Day,
+  deliver_by: Day?,
+  late_fee_percent: FeeRate,
+}
+
+data ItemRow is Row { invoice_id: Int, sku: Code, units: Units, unit_price: Price }
+data ArrivalRow is Row { invoice_id: Int, sku: Code, delivered_on: Day, units: UnitsOrNone }
+
+fn load_invoices(edit tx: Tx, ids: [Int]) -> Map<Int, Invoiced> {
+  var arrivals = Map<(Int, Code), List<Arrival>>()
+  for row in tx.all<ArrivalRow>("""
+    select invoice_id, sku, delivered_on, units
+    from {access.receipts()} join {access.receipt_lines()} on receipt_id = receipt.id
+    where invoice_id = any({ids}) and voided_at is null
+    """) {
+    arrival = Arrival { delivered_on: row.delivered_on, units: row.units }
+    arrivals.get_or_insert((row.invoice_id, row.sku), []).push(arrival)
+  }
+
+  var items = Map<Int, List<Item>>()
+  for row in tx.all<ItemRow>(
+    "select * from {access.invoice_lines()} where invoice_id = any({ids})"
+  ) {
+    items.get_or_insert(row.invoice_id, []).push(Item {
+      sku: row.sku,
+      units: row.units,
+      unit_price: row.unit_price,
+      arrivals: arrivals.swap_remove((row.invoice_id, row.sku)) else [],
+    })
+  }
+
+  var invoices = Map<Int, Invoiced>()
+  for row in tx.all<InvoiceRow>("select * from {access.invoices()} where id = any({ids})") {
+    shipment = Shipment {
+      shipped_on: row.shipped_on,
+      deliver_by: row.deliver_by,
+      late_fee_percent: row.late_fee_percent,
+      items: items.swap_remove(row.id) else panic("an invoice has a line"),
+    }
+
+    invoices[row.id] = Invoiced { retailer_id: row.retailer_id, shipment }
+  }
+
+  invoices
+}
+
+data AllowanceRow is Row {
+  retailer_id: Int,
+  code: Code,
+  starts_on: Day,
+  ends_on: Day,
+  sku: Code,
+  allowance_per_unit: Price,
+}
+
+// Only the promotions that these invoices' deductions cite.
+fn load_deals(edit tx: Tx, invoice_ids: [Int]) -> Map<DealKey, Deal> {
+  rows = tx.all<AllowanceRow>("""
+    select retailer_id, code, starts_on, ends_on, sku, allowance_per_unit
+    from {access.promotions()} join {access.promotion_lines()} on promotion_id = promotion.id
+    where voided_at is null and (retailer_id, code) in (
+      select invoice.retailer_id, deduction.promotion_code
+      from {access.deductions()} join {access.invoices()} on invoice.id = deduction.invoice_id
+      where deduction.invoice_id = any({invoice_ids}))
+    """)
+
+  var deals = Map<DealKey, Deal>()
+  for row in rows {
+    edit deal = deals.get_or_insert(
+      DealKey { retailer_id: row.retailer_id, code: row.code },
+      Deal { starts_on: row.starts_on, ends_on: row.ends_on, allowances: Map() },
+    )
+    deal.allowances[row.sku] = row.allowance_per_unit
+  }
+
+  deals
+}
