@@ -171,3 +171,14 @@ pub fn deductions_for(_: Analyst) -> Writable<Deductions, sql.Everyone> { Deduct
 // Anyone's evidence changes how deductions divide. package.stet lets only assessment.stet call
 // this.
 pub fn deductions_to_reassess() -> Writable<Deductions, sql.Everyone> { Deductions.rows() }
+
+pub type Credits {}
+Credits is tables.Shared { name = "credit" }
+
+pub Credits is row_ids.Table {
+  Key = Int
+  fn column() -> row_ids.Column { Credits.whole().ids_in("id") }
+}
+
+pub fn credits() -> Rows<Credits> { Credits.rows().read_only() }
+pub fn credits_for(_: Analyst) -> Writable<Credits, sql.Everyone> { Credits.rows() }

@@ -9,13 +9,17 @@ import ./division { Parts, Withheld }
 import ./evidence
 import ./grounds { Ground }
 import ./support { Support }
-import ./values { Amount, Code }
+import ./values { Amount, Code, Money, Total }
 
 // A deduction that isn't void.
 pub data Standing is Row { id: Int, invoice_id: Int, ground: Ground, amount: Amount, parts: Parts }
 
+pub data Credited is Row { invoice_id: Int, ground: Ground, reference: Code, amount: Amount }
+
 // All that bears on one ground of one invoice. Its deductions are in the order they were entered.
-pub data Matter { support: Support, deductions: List<Standing> }
+pub data Matter { support: Support, credits: List<Credited>, deductions: List<Standing> }
+
+pub fn Matter.credited(self) -> Total { @credits.sum(credit => Money(credit.amount)) }
 
 pub fn matters_of(edit tx: Tx, invoice_ids: [Int]) -> List<Matter> {
   standing = tx.all<Standing>("""
@@ -24,11 +28,21 @@ pub fn matters_of(edit tx: Tx, invoice_ids: [Int]) -> List<Matter> {
     """)
   if standing.is_empty() { return [] }
 
+  credited = tx.all<Credited>("""
+    select * from {access.credits()}
+    where invoice_id = any({invoice_ids}) and voided_at is null order by id
+    """)
+  var credits = credited.group_by(each => (each.invoice_id, each.ground))
+
   known = evidence.load(edit tx, invoice_ids)
   standing
     .group_by(each => (each.invoice_id, each.ground))
     .map(((invoice_id, ground), deductions) => {
-      Matter { support: known.support_for(invoice_id, ground), deductions }
+      Matter {
+        support: known.support_for(invoice_id, ground),
+        credits: credits.swap_remove((invoice_id, ground)) else [],
+        deductions,
+      }
     })
 }
 
@@ -39,7 +53,7 @@ pub fn reassess(edit tx: Tx, invoice_ids: [Int]) {
   for some_ids in invoice_ids.chunks(invoices_at_once) {
     for matter in matters_of(edit tx, some_ids) {
       withheld = matter.deductions.map(each => Withheld { amount: each.amount })
-      for at, parts in division.divide(matter.support.owed, 0, withheld) {
+      for at, parts in division.divide(matter.support.owed, matter.credited(), withheld) {
         before = matter.deductions[at]
         tx.save(access.deductions_to_reassess(), before, Standing { ..before, parts })
       }

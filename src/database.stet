@@ -157,5 +157,36 @@ pub Migrations is db.Schema {
         create index deduction_by_promotion on deduction (promotion_code)
         """,
     ),
+    db.step(
+      "create_credit",
+      """
+        create table credit (
+          id bigserial primary key,
+          invoice_id bigint not null references invoice,
+          reference text not null,
+          reason text not null,
+          sku text check ((sku is not null) = (reason = 'shortage')),
+          promotion_code text check ((promotion_code is not null) = (reason = 'promotion')),
+          amount numeric(18, 2) not null check (amount > 0),
+          issued_on date not null,
+          entered_by bigint not null references account,
+          entered_at timestamptz not null default now(),
+          voided_by bigint references account,
+          voided_at timestamptz);
+        create unique index credit_entered_once
+          on credit (invoice_id, reference, reason, coalesce(sku, promotion_code, ''))
+          where voided_at is null;
+        create index credit_by_invoice on credit (invoice_id, sku)
+        """,
+    ),
+    db_rules.always(
+      "void_invoice_has_no_credits",
+      "invoice",
+      """
+        voided_at is null
+          or not exists (select 1 from credit where invoice_id = invoice.id and voided_at is null)
+        """,
+      message: "Void the invoice's credits first.",
+    ),
   ]
 }

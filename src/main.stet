@@ -11,6 +11,7 @@ import server/db { Db, Tx }
 import server/http
 import ./access { Role }
 import ./accounts
+import ./credits
 import ./database
 import ./deductions
 import ./invoices
@@ -25,6 +26,7 @@ fn add_routes(edit router: http.Router<Text>) {
   receipts.add_routes(edit router)
   promotions.add_routes(edit router)
   deductions.add_routes(edit router)
+  credits.add_routes(edit router)
   router.health("/healthz", () => true)
 }
 

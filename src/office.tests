@@ -154,3 +154,12 @@ pub fn Office.parts(self, id: Int) -> (Money, Money, Money, Money) {
     money_at(shown, "parts.open"),
   )
 }
+
+pub fn Office.credit(self, invoice: Int, reference: Str, ground: Str, amount: Money) -> Reply {
+  body = json.object()
+    .put("reference", reference)
+    .raw("ground", ground)
+    .put("amount", amount)
+    .put("issued_on", "2027-02-18")
+  @analyst.post("/invoices/{invoice}/credits", body.finish())
+}

@@ -1,0 +1,37 @@
+import keys
+import server/scenarios
+import ./office {
+  created, is_invalid, is_refused, test_keys, with_office, tea_short, jam_short, late,
+}
+
+with scenarios
+with Keys, keys.KeyChecks = test_keys()
+
+test "what was credited can't be deducted too, whichever is entered first" {
+  with_office(office => {
+    invoice = office.ship()
+    _ = created(office.receive(invoice, "POD-1", tea: 90, jam: 30))
+    first = created(office.credit(invoice, "CM-1", tea_short, 10))
+    tea = created(office.deduct(invoice, "D-1", tea_short, 25))
+    jam = created(office.deduct(invoice, "D-1", jam_short, 50))
+    expect office.parts(tea) == (15, 0, 0, 10)
+
+    _ = created(office.credit(invoice, "CM-2", tea_short, 20))
+    expect office.parts(tea) == (0, 0, 0, 25) and office.parts(jam) == (50, 0, 0, 0)
+
+    expect office.analyst.post("/credits/{first}/void", "").status() == 204
+    expect office.parts(tea) == (5, 0, 0, 20)
+    expect office.sales.get("/invoices/{invoice}/credits").int_at("items.size") == 2
+  })
+}
+
+test "a credit is entered once, for a product that was invoiced" {
+  with_office(office => {
+    invoice = office.ship()
+    _ = created(office.credit(invoice, "CM-1", late, 10))
+    expect is_refused(office.credit(invoice, "cm-1", late, 10), 409, "duplicate")
+    oil_short = `{"reason":"shortage","sku":"OIL"}`
+    expect is_invalid(office.credit(invoice, "CM-2", oil_short, 10), "ground.sku")
+    expect office.shipping.post("/invoices/{invoice}/void", "").status() == 409
+  })
+}
