@@ -182,3 +182,14 @@ pub Credits is row_ids.Table {
 
 pub fn credits() -> Rows<Credits> { Credits.rows().read_only() }
 pub fn credits_for(_: Analyst) -> Writable<Credits, sql.Everyone> { Credits.rows() }
+
+pub type Settlements {}
+Settlements is tables.Shared { name = "settlement" }
+
+pub Settlements is row_ids.Table {
+  Key = Int
+  fn column() -> row_ids.Column { Settlements.whole().ids_in("id") }
+}
+
+pub fn settlements() -> Rows<Settlements> { Settlements.rows().read_only() }
+pub fn settlements_for(_: Analyst) -> Writable<Settlements, sql.Everyone> { Settlements.rows() }

@@ -51,14 +51,31 @@ const invoices_at_once = 50
 
 pub fn reassess(edit tx: Tx, invoice_ids: [Int]) {
   for some_ids in invoice_ids.chunks(invoices_at_once) {
+    withheld = withheld_on(edit tx, some_ids)
     for matter in matters_of(edit tx, some_ids) {
-      withheld = matter.deductions.map(each => Withheld { amount: each.amount })
-      for at, parts in division.divide(matter.support.owed, matter.credited(), withheld) {
+      amounts = matter.deductions.map(each => withheld.get(each.id) else panic("it was loaded"))
+      for at, parts in division.divide(matter.support.owed, matter.credited(), amounts) {
         before = matter.deductions[at]
         tx.save(access.deductions_to_reassess(), before, Standing { ..before, parts })
       }
     }
   }
+}
+
+data WithheldRow is Row { id: Int, withheld: Withheld }
+
+// Each deduction's amount and the totals of its settlements, by its id.
+fn withheld_on(edit tx: Tx, invoice_ids: [Int]) -> Map<Int, Withheld> {
+  rows = tx.all<WithheldRow>("""
+    select deduction.id, deduction.amount,
+      coalesce(sum(settlement.amount) filter (where kind = 'repayment'), 0) as recovered,
+      coalesce(sum(settlement.amount) filter (where kind = 'write_off'), 0) as written_off
+    from {access.deductions()}
+      left join {access.settlements()} on deduction_id = deduction.id and settlement.voided_at is null
+    where invoice_id = any({invoice_ids})
+    group by deduction.id, deduction.amount
+    """)
+  Map.of(rows, row => (row.id, row.withheld))
 }
 
 pub fn reassess_promotion(edit tx: Tx, retailer_id: Int, code: Code) {

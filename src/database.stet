@@ -188,5 +188,34 @@ pub Migrations is db.Schema {
         """,
       message: "Void the invoice's credits first.",
     ),
+    db.step(
+      "create_settlement",
+      """
+        create table settlement (
+          id bigserial primary key,
+          deduction_id bigint not null references deduction,
+          kind text not null,
+          reference text not null,
+          amount numeric(18, 2) not null check (amount > 0),
+          settled_on date not null,
+          note text,
+          entered_by bigint not null references account,
+          entered_at timestamptz not null default now(),
+          voided_by bigint references account,
+          voided_at timestamptz);
+        create unique index settlement_entered_once on settlement (deduction_id, kind, reference)
+          where voided_at is null;
+        create index settlement_by_deduction on settlement (deduction_id, id)
+        """,
+    ),
+    db_rules.always(
+      "void_deduction_has_no_settlements",
+      "deduction",
+      """
+        voided_at is null or not exists (
+          select 1 from settlement where deduction_id = deduction.id and voided_at is null)
+        """,
+      message: "Void the deduction's repayments and write-offs first.",
+    ),
   ]
 }

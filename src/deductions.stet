@@ -43,6 +43,12 @@ pub fn find(edit tx: Tx, id: Int) -> Deduction {
   error.found(tx.find<Deduction>(access.deductions(), id))
 }
 
+// Nothing happens to a deduction before it's taken.
+pub fn Deduction.check_day(self, edit tx: Tx, field: Str, day: Day) {
+  require_that(day >= @deducted_on, field, "can't be before the deduction was taken")
+  entries.refuse_future(edit tx, field, day)
+}
+
 data NewDeduction is Json {
   invoice_id: Int,
   reference: Code,
@@ -90,6 +96,7 @@ fn list_deductions(_: SignedIn<Text>, filter: Filter, paging: Paging) -> Page<De
 
 fn show_deduction(_: SignedIn<Text>, edit tx: Tx, id: Int) -> Deduction { find(edit tx, id) }
 
+// The database's rules refuse this while any of its settlements stands.
 fn void_deduction(analyst: Analyst, edit tx: Tx, id: Int) {
   void = entries.voided<Deductions>(analyst.id)
   tx.must_change("update {access.deductions_for(analyst)} set {void} where id = {id}")

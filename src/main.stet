@@ -18,6 +18,7 @@ import ./invoices
 import ./promotions
 import ./receipts
 import ./retailers
+import ./settlements
 
 fn add_routes(edit router: http.Router<Text>) {
   accounts.add_routes(edit router)
@@ -27,6 +28,7 @@ fn add_routes(edit router: http.Router<Text>) {
   promotions.add_routes(edit router)
   deductions.add_routes(edit router)
   credits.add_routes(edit router)
+  settlements.add_routes(edit router)
   router.health("/healthz", () => true)
 }
 

@@ -163,3 +163,15 @@ pub fn Office.credit(self, invoice: Int, reference: Str, ground: Str, amount: Mo
     .put("issued_on", "2027-02-18")
   @analyst.post("/invoices/{invoice}/credits", body.finish())
 }
+
+fn settlement_body(reference: Str, amount: Money, on: Str) -> Text {
+  json.object().put("reference", reference).put("amount", amount).put("settled_on", on).finish()
+}
+
+pub fn Office.repay(self, id: Int, reference: Str, amount: Money, on: Str = "2027-03-01") -> Reply {
+  @analyst.post("/deductions/{id}/repayments", settlement_body(reference, amount, on))
+}
+
+pub fn Office.write_off(self, id: Int, reference: Str, amount: Money) -> Reply {
+  @analyst.post("/deductions/{id}/write-offs", settlement_body(reference, amount, "2027-03-01"))
+}

@@ -5,6 +5,8 @@ import time { Date }
 pub type Name = Text
   where it.char_count() <= 100 and not it.is_blank(), "must have 1 to 100 characters"
 
+pub type Note = Text where it.char_count() <= 2000
+
 pub type Percent = Decimal(2)
 pub type FeeRate = Percent where 0 <= it <= 100
 

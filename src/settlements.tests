@@ -1,0 +1,83 @@
+import keys
+import tasks
+import server/scenarios
+import ./office { Office, created, is_invalid, is_refused, test_keys, with_office, tea_short }
+
+with scenarios
+with Keys, keys.KeyChecks = test_keys()
+
+// A deduction of 100, of which the receipt supports 25.
+fn partly_supported(office: Office) -> Int {
+  invoice = office.ship()
+  _ = created(office.receive(invoice, "POD-1", tea: 90))
+  created(office.deduct(invoice, "D-1", tea_short, 100))
+}
+
+test "repayments and write-offs settle what's open in parts, and no more" {
+  with_office(office => {
+    id = partly_supported(office)
+    _ = created(office.repay(id, "R-1", 30))
+    _ = created(office.repay(id, "R-2", 20.01))
+    expect office.parts(id) == (25, 50.01, 0, 24.99)
+
+    expect is_refused(office.repay(id, "R-3", 25), 409, "more_than_open")
+    expect is_refused(office.write_off(id, "W-1", 25), 409, "more_than_open")
+    _ = created(office.write_off(id, "W-1", 24.99))
+    expect office.parts(id) == (25, 50.01, 24.99, 0)
+
+    expect is_refused(office.repay(id, "r-1", 30), 409, "duplicate")
+    expect is_invalid(office.repay(id, "R-4", 1, on: "2027-02-19"), "settled_on")
+    expect office.sales.get("/deductions/{id}/settlements").int_at("items.size") == 3
+  })
+}
+
+test "voiding a write-off reopens its money, which can then be repaid" {
+  with_office(office => {
+    id = partly_supported(office)
+    write_off = created(office.write_off(id, "W-1", 75))
+    expect office.analyst.post("/settlements/{write_off}/void", "").status() == 204
+    _ = created(office.repay(id, "R-1", 75))
+    expect office.parts(id) == (25, 75, 0, 0)
+  })
+}
+
+test "a deduction is voided only after its settlements, and then takes no more" {
+  with_office(office => {
+    id = partly_supported(office)
+    repayment = created(office.repay(id, "R-1", 5))
+    expect office.analyst.post("/deductions/{id}/void", "").status() == 409
+    expect office.analyst.post("/settlements/{repayment}/void", "").status() == 204
+    expect office.analyst.post("/deductions/{id}/void", "").status() == 204
+    expect is_refused(office.repay(id, "R-2", 5), 409, "void")
+  })
+}
+
+test "a shortage that was written off before its receipt came isn't accepted again" {
+  with_office(office => {
+    invoice = office.ship()
+    first = created(office.deduct(invoice, "D-1", tea_short, 25))
+    _ = created(office.write_off(first, "W-1", 25))
+    _ = created(office.receive(invoice, "POD-1", tea: 90))
+    expect office.parts(first) == (0, 0, 25, 0)
+    expect office.parts(created(office.deduct(invoice, "D-2", tea_short, 25))) == (0, 0, 0, 25)
+  })
+}
+
+test "repayments that are entered at once never take more than is open" {
+  with_office(office => {
+    id = partly_supported(office)
+    statuses = tasks.map_index(4, i => office.repay(id, "R-{i}", 30).status())
+    expect statuses.sorted() == [201, 201, 409, 409] and office.parts(id) == (25, 60, 0, 15)
+  })
+}
+
+test "a repayment is counted once, whatever fails before it's sent again" {
+  set_time_limit(120s)
+  with_office(office => {
+    id = partly_supported(office)
+    retrying = Office { ..office, analyst: office.analyst.with_header("idempotency-key", "k") }
+    _ = simulate(() => retrying.repay(id, "R-1", 30))
+    expect retrying.repay(id, "R-1", 30).status() == 201
+    expect office.parts(id) == (25, 30, 0, 45)
+  })
+}
