@@ -217,5 +217,36 @@ pub Migrations is db.Schema {
         """,
       message: "Void the deduction's repayments and write-offs first.",
     ),
+    // No route should break these two. They catch a change that forgets to reassess, or a slip in
+    // loading the evidence, which the proofs can't see.
+    db_rules.always(
+      "parts_match_settlements",
+      "deduction",
+      """
+        recovered = (select coalesce(sum(amount), 0) from settlement
+          where deduction_id = deduction.id and kind = 'repayment' and voided_at is null)
+        and written_off = (select coalesce(sum(amount), 0) from settlement
+          where deduction_id = deduction.id and kind = 'write_off' and voided_at is null)
+        """,
+    ),
+    db_rules.always(
+      "shortage_accepted_once",
+      "invoice_line",
+      """
+        (select coalesce(sum(accepted), 0) from deduction
+          where invoice_id = invoice_line.invoice_id and sku = invoice_line.sku
+            and voided_at is null)
+        <= greatest(0,
+          unit_price * (units - coalesce(
+            (select sum(receipt_line.units)
+              from receipt join receipt_line on receipt_line.receipt_id = receipt.id
+              where receipt.invoice_id = invoice_line.invoice_id
+                and receipt_line.sku = invoice_line.sku and receipt.voided_at is null),
+            units))
+          - (select coalesce(sum(amount), 0) from credit
+            where invoice_id = invoice_line.invoice_id and sku = invoice_line.sku
+              and voided_at is null))
+        """,
+    ),
   ]
 }
