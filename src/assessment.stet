@@ -12,9 +12,24 @@ import ./support { Support }
 import ./values { Amount, Code, Money, Total }
 
 // A deduction that isn't void.
-pub data Standing is Row { id: Int, invoice_id: Int, ground: Ground, amount: Amount, parts: Parts }
+pub data Standing is Row {
+  id: Int,
+  invoice_id: Int,
+  reference: Code,
+  ground: Ground,
+  amount: Amount,
+  parts: Parts,
+}
 
-pub data Credited is Row { invoice_id: Int, ground: Ground, reference: Code, amount: Amount }
+pub fn Standing.kept(self) -> Money { @amount - @parts.recovered }
+
+pub data Credited is Row {
+  id: Int,
+  invoice_id: Int,
+  ground: Ground,
+  reference: Code,
+  amount: Amount,
+}
 
 // All that bears on one ground of one invoice. Its deductions are in the order they were entered.
 pub data Matter { support: Support, credits: List<Credited>, deductions: List<Standing> }

@@ -2,7 +2,7 @@ import keys
 import sql
 import server/scenarios
 import server/test_db
-import ./office { created, is_invalid, is_refused, test_keys, with_office, tea_short }
+import ./office { created, test_keys, with_office, tea_short }
 
 with scenarios
 with Keys, keys.KeyChecks = test_keys()

@@ -14,6 +14,7 @@ import ./accounts
 import ./credits
 import ./database
 import ./deductions
+import ./disputes
 import ./invoices
 import ./promotions
 import ./receipts
@@ -29,6 +30,7 @@ fn add_routes(edit router: http.Router<Text>) {
   deductions.add_routes(edit router)
   credits.add_routes(edit router)
   settlements.add_routes(edit router)
+  disputes.add_routes(edit router)
   router.health("/healthz", () => true)
 }
 
