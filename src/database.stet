@@ -248,5 +248,12 @@ pub Migrations is db.Schema {
               and voided_at is null))
         """,
     ),
+    db.step(
+      "index_open_deductions",
+      """
+        create index deduction_by_deadline on deduction (dispute_by, id)
+          where open > 0 and voided_at is null
+        """,
+    ),
   ]
 }

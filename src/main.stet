@@ -20,6 +20,7 @@ import ./promotions
 import ./receipts
 import ./retailers
 import ./settlements
+import ./work_list
 
 fn add_routes(edit router: http.Router<Text>) {
   accounts.add_routes(edit router)
@@ -31,6 +32,7 @@ fn add_routes(edit router: http.Router<Text>) {
   credits.add_routes(edit router)
   settlements.add_routes(edit router)
   disputes.add_routes(edit router)
+  work_list.add_routes(edit router)
   router.health("/healthz", () => true)
 }
 

@@ -1,0 +1,54 @@
+// Ranks the open money by its deadline for challenge.
+import json { Json }
+import sql { Row }
+import time { Date }
+import server/db { Page, Tx }
+import server/http { SignedIn }
+import server/verbs { Verbs }
+import ./access
+import ./entries { Paging }
+import ./grounds { Ground }
+import ./values { Code, Total }
+
+pub fn add_routes(edit router: http.Router<Text>) { router.query("GET /work-list", list_work) }
+
+pub type Stage = to_file | missed_deadline
+pub Stage is Json
+pub Stage is Row
+
+pub data Work is Json, Row {
+  deduction_id: Int,
+  retailer_id: Int,
+  retailer: Text,
+  invoice_number: Code,
+  reference: Code,
+  ground: Ground,
+  open: Total,
+  dispute_by: Date,
+  days_left: Int,  // It's 0 on the last day, and negative after that.
+  stage: Stage,
+}
+
+// Every deduction that has money open.
+fn open_work(today: Date) -> sql.Rows<Work> {
+  """
+    select deduction.id as deduction_id, retailer_id, retailer.name as retailer,
+      invoice.number as invoice_number, reference, reason, sku, promotion_code, open, dispute_by,
+      dispute_by - {today}::date as days_left,
+      case when dispute_by < {today}::date then 'missed_deadline' else 'to_file' end as stage
+    from {access.deductions()}
+      join {access.invoices()} on invoice.id = invoice_id
+      join {access.retailers()} on retailer.id = retailer_id
+    where open > 0 and deduction.voided_at is null
+    """
+}
+
+data Filter is http.Query { retailer_id: Int?, stage: Stage? }
+
+// Neither sort key ever changes, so paging misses nothing while others are working.
+fn list_work(_: SignedIn<Text>, edit tx: Tx, filter: Filter, paging: Paging) -> Page<Work> {
+  var rows = open_work(entries.today(edit tx))
+  if filter.retailer_id is some(id) { rows = rows.where("retailer_id = {id}") }
+  if filter.stage is some(stage) { rows = rows.where("stage = {stage}") }
+  tx.page<Work>(rows, "dispute_by, deduction_id", paging.page())
+}
