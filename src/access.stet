@@ -193,3 +193,14 @@ pub Settlements is row_ids.Table {
 
 pub fn settlements() -> Rows<Settlements> { Settlements.rows().read_only() }
 pub fn settlements_for(_: Analyst) -> Writable<Settlements, sql.Everyone> { Settlements.rows() }
+
+pub type Filings {}
+Filings is tables.Shared { name = "filing" }
+
+pub Filings is row_ids.Table {
+  Key = Int
+  fn column() -> row_ids.Column { Filings.whole().ids_in("id") }
+}
+
+pub fn filings() -> Rows<Filings> { Filings.rows().read_only() }
+pub fn filings_for(_: Analyst) -> Writable<Filings, sql.Everyone> { Filings.rows() }

@@ -255,5 +255,23 @@ pub Migrations is db.Schema {
           where open > 0 and voided_at is null
         """,
     ),
+    db.step(
+      "create_filing",
+      """
+        create table filing (
+          id bigserial primary key,
+          deduction_id bigint not null references deduction,
+          filed_on date not null,
+          amount numeric(18, 2) not null check (amount > 0),
+          recovered_before numeric(18, 2) not null,
+          letter text not null,
+          note text,
+          entered_by bigint not null references account,
+          entered_at timestamptz not null default now(),
+          voided_by bigint references account,
+          voided_at timestamptz);
+        create index filing_by_deduction on filing (deduction_id, id)
+        """,
+    ),
   ]
 }

@@ -23,7 +23,7 @@ fn show_dispute(_: SignedIn<Text>, edit tx: Tx, id: Int) -> Dispute {
   Dispute { amount: facts.deduction.parts.open, letter: facts.letter(), facts }
 }
 
-fn facts_of(edit tx: Tx, id: Int) -> Facts {
+pub fn facts_of(edit tx: Tx, id: Int) -> Facts {
   deduction = deductions.find(edit tx, id)
   deduction.audit.refuse_if_void()
   invoice = invoices.find(edit tx, deduction.invoice_id)

@@ -15,6 +15,7 @@ import ./credits
 import ./database
 import ./deductions
 import ./disputes
+import ./filings
 import ./invoices
 import ./promotions
 import ./receipts
@@ -33,6 +34,7 @@ fn add_routes(edit router: http.Router<Text>) {
   settlements.add_routes(edit router)
   disputes.add_routes(edit router)
   work_list.add_routes(edit router)
+  filings.add_routes(edit router)
   router.health("/healthz", () => true)
 }
 

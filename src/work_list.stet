@@ -12,7 +12,7 @@ import ./values { Code, Total }
 
 pub fn add_routes(edit router: http.Router<Text>) { router.query("GET /work-list", list_work) }
 
-pub type Stage = to_file | missed_deadline
+pub type Stage = to_file | filed | missed_deadline
 pub Stage is Json
 pub Stage is Row
 
@@ -29,18 +29,33 @@ pub data Work is Json, Row {
   stage: Stage,
 }
 
-// Every deduction that has money open.
+// Every deduction that has money open. It's filed if a filing asked for all of that money, on top
+// of whatever has been repaid since.
 fn open_work(today: Date) -> sql.Rows<Work> {
   """
     select deduction.id as deduction_id, retailer_id, retailer.name as retailer,
       invoice.number as invoice_number, reference, reason, sku, promotion_code, open, dispute_by,
       dispute_by - {today}::date as days_left,
-      case when dispute_by < {today}::date then 'missed_deadline' else 'to_file' end as stage
+      case
+        when exists (
+          select 1 from {access.filings()}
+          where filing.deduction_id = deduction.id and filing.voided_at is null
+            and filing.amount
+              >= deduction.open + greatest(0, deduction.recovered - filing.recovered_before))
+          then 'filed'
+        when dispute_by < {today}::date then 'missed_deadline'
+        else 'to_file'
+      end as stage
     from {access.deductions()}
       join {access.invoices()} on invoice.id = invoice_id
       join {access.retailers()} on retailer.id = retailer_id
     where open > 0 and deduction.voided_at is null
     """
+}
+
+pub fn is_filed(edit tx: Tx, deduction_id: Int) -> Bool {
+  rows = open_work(entries.today(edit tx)).where("deduction_id = {deduction_id}")
+  tx.one<Work>("select * from {rows}") is some(work) and work.stage == :filed
 }
 
 data Filter is http.Query { retailer_id: Int?, stage: Stage? }

@@ -1,0 +1,52 @@
+import keys
+import server/scenarios
+import ./office { Office, created, is_invalid, is_refused, test_keys, with_office, tea_short, late }
+
+with scenarios
+with Keys, keys.KeyChecks = test_keys()
+
+fn stage(office: Office) -> Text { office.analyst.get("/work-list").text_at("items.0.stage") }
+
+test "a filing keeps its letter, and covers what's open as that is repaid" {
+  with_office(office => {
+    id = created(office.deduct(office.ship(), "D-1", late, 50))
+    filing = created(office.file(id))
+    expect is_refused(office.file(id), 409, "duplicate")
+
+    _ = created(office.repay(id, "R-1", 20))
+    expect stage(office) == "filed"
+    filings = office.sales.get("/deductions/{id}/filings")
+    expect filings.text_at("items.0.letter").contains("Please repay 50.00.")
+
+    expect office.analyst.post("/filings/{filing}/void", "").status() == 204
+    expect stage(office) == "to_file"
+    _ = created(office.repay(id, "R-2", 30))
+    expect is_refused(office.file(id), 409, "nothing_open")
+  })
+}
+
+test "money that reopens after a filing has to be filed for, even if the first is repaid" {
+  with_office(office => {
+    invoice = office.ship()
+    _ = created(office.receive(invoice, "POD-1", tea: 90))
+    id = created(office.deduct(invoice, "D-1", tea_short, 100))
+    expect office.file(id).json_at("amount") == "75.00"
+
+    _ = created(office.credit(invoice, "CM-1", tea_short, 25))
+    expect stage(office) == "to_file"
+    _ = created(office.repay(id, "R-1", 75))
+    expect stage(office) == "to_file"
+    expect office.file(id).json_at("amount") == "25.00" and stage(office) == "filed"
+  })
+}
+
+test "a dispute is filed by its deadline, though that may be recorded later" {
+  with_office(office => {
+    id = created(office.deduct(office.ship(), "D-1", late, 50, dispute_by: "2027-02-25"))
+    expect stage(office) == "missed_deadline"
+    expect is_refused(office.file(id, on: "2027-02-26"), 409, "missed_deadline")
+    expect is_invalid(office.file(id, on: "2027-02-19"), "filed_on")
+    _ = created(office.file(id, on: "2027-02-25"))
+    expect stage(office) == "filed"
+  })
+}
