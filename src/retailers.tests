@@ -1,0 +1,36 @@
+import keys
+import server/scenarios
+import ./office { created, late, test_keys, with_office }
+
+with scenarios
+with Keys, keys.KeyChecks = test_keys()
+
+test "new terms apply to the invoices and deductions that are entered afterward" {
+  with_office(office => {
+    earlier = office.ship("A")
+    first = created(office.deduct(earlier, "D-1", late, 100))
+    terms = `{"name":"BigMart","dispute_window_days":10,"late_fee_percent":10}`
+    expect office.sales.put("/retailers/1", terms).status() == 200
+    expect office.analyst.get("/retailers").int_at("items.0.dispute_window_days") == 10
+
+    later = office.ship("B")
+    second = created(office.deduct(later, "D-2", late, 100))
+    for invoice in [earlier, later] {
+      _ = created(office.receive(invoice, "POD", tea: 100, on: "2027-02-16"))
+    }
+
+    expect office.parts(first).0 == 13.50 and office.parts(second).0 == 45
+    expect office.analyst.get("/deductions/{first}").text_at("dispute_by") == "2027-03-22"
+    expect office.analyst.get("/deductions/{second}").text_at("dispute_by") == "2027-03-02"
+  })
+}
+
+test "a retailer can't take another's name" {
+  with_office(office => {
+    id = created(office.sales.post("/retailers", `{"name":"ValueCo","dispute_window_days":60}`))
+    terms = `{"name":"bigmart","dispute_window_days":60}`
+    expect office.sales.put("/retailers/{id}", terms).status() == 409
+    expect office.sales.put("/retailers/9", terms).status() == 404
+    expect office.analyst.get("/retailers/{id}").text_at("name") == "ValueCo"
+  })
+}
