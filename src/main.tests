@@ -28,3 +28,12 @@ test "only sales staff enter a retailer, and only once" {
     expect is_refused(again, 409, "duplicate")
   })
 }
+
+test "someone whose token is revoked can no longer read anything" {
+  with_office(office => {
+    expect admin().get("/accounts").json_at("items.1") == `{"id":2,"name":"ann","role":"analyst"}`
+    expect admin().delete("/accounts/2/token").status() == 204
+    expect office.analyst.get("/work-list").status() == 401
+    expect office.sales.get("/work-list").status() == 200
+  })
+}
