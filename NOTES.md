@@ -23,5 +23,34 @@ The spec is silent on these. Each says what the program does today.
    whichever of the two was entered first.
 5. No repayment or write-off is counted twice, or takes more than is open.
 6. All open money is on the work list, with the earliest deadline first.
-7. Analysts enter deductions, sales staff enter deals and shipping staff enter receipts. Nobody can
-   do another's job, so nobody can both enter a deduction and the deal or receipt that excuses it.
+7. Analysts enter deductions, sales staff enter deals and shipping staff enter receipts. No account
+   can do another role's job, and that includes an admin's.
+
+## Other rules
+- Deductions on the same ground of an invoice get its support in the order that they were entered.
+- Evidence that's entered or voided later changes what's accepted, in either direction. Money that
+  reopens keeps its deadline.
+- Evidence never changes a repayment or a write-off. Money that was written off counts as money that
+  the retailer has had, so a later deduction can't be accepted for it.
+- Only open money can be repaid. If a retailer repays what was written off, void the write-off first.
+  A repayment of money that was accepted is refused. A repayment needs no filing.
+- An invoice's receipts are added together, so until the rest of a split delivery is entered, it counts
+  as short. A receipt lists every product on its invoice, and extra units offset nothing.
+- A deduction may cite a product that wasn't invoiced or a promotion that isn't entered, and then has
+  no support. A credit has to be for an invoiced product. Credit beyond what's owed on its ground
+  isn't carried to another.
+- A deduction's deadline is its `dispute_by`, or else its date plus the retailer's window, and includes
+  that day. A filing can't be dated later, but may be recorded later. The money stays on the work list.
+- If more is open than a filing asked for, the deduction has to be filed again.
+- New terms for a retailer apply to the invoices (late fee) and deductions (window) entered afterward.
+- Codes, numbers and references are up to 64 ASCII characters, and ignore case and surrounding spaces.
+  Among entries that aren't void, an invoice's number and a promotion's code are unique for a retailer,
+  a receipt's reference for an invoice, a deduction's or a credit's for a ground of an invoice, and a
+  repayment's or a write-off's for a deduction.
+- An invoice can't be voided while a receipt, credit or deduction of its stands, nor a deduction while
+  a repayment or write-off does. Void entries stay in lists, apart from deductions.
+- "Today" is in UTC. Something that has happened may be dated a day ahead of that, but not before its
+  invoice was shipped or its deduction taken.
+- All amounts are in one currency, with two decimal places. An amount is at most 1,000,000,000. An
+  invoice or a promotion has up to 1,000 lines, with units, prices and allowances of up to 1,000,000.
+- The first admin signs in with ADMIN_TOKEN, which no route can revoke. Change the setting instead.

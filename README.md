@@ -1,4 +1,101 @@
 # Retailer Deduction Disputes
 
-A supplier's HTTP service, on Postgres, that tests each amount a retailer withheld and pursues what
-the evidence doesn't support. SPEC.md has the brief, and NOTES.md the rules.
+A supplier's HTTP service, on Postgres, that tests each amount a retailer withheld against
+promotions, signed delivery receipts and earlier credits. It accepts what the evidence supports,
+builds a dispute for the rest, tracks repayments, and ranks the open money by its deadline.
+NOTES.md has the open questions and the finer rules.
+
+## Running it
+It needs Postgres 14 or later. Build it with `stet release`, and give it an empty database:
+
+    export ADMIN_TOKEN=$(openssl rand -hex 16)
+    DATABASE_URL=postgres://app:secret@localhost/disputes out/main
+
+It creates its tables, and listens on 127.0.0.1:8080 unless HOST or PORT says otherwise. Behind a
+domain name, list that in HOSTS. Several copies may share a database.
+
+## An example
+With the same ADMIN_TOKEN, in another shell:
+
+```sh
+post() { curl -s "127.0.0.1:8080$2" -H "Authorization: Bearer $1" --json "$3"; echo; }
+get() { curl -s "127.0.0.1:8080$2" -H "Authorization: Bearer $1"; echo; }
+token() { post "$ADMIN_TOKEN" "/accounts/$1/token" '' | cut -d'"' -f4; }
+
+post "$ADMIN_TOKEN" /accounts '{"name": "Ann", "role": "analyst"}'
+post "$ADMIN_TOKEN" /accounts '{"name": "Sam", "role": "sales"}'
+post "$ADMIN_TOKEN" /accounts '{"name": "Shay", "role": "shipping"}'
+ANN=$(token 2) SAM=$(token 3) SHAY=$(token 4)
+
+post "$SAM" /retailers '{"name": "BigMart", "dispute_window_days": 60, "late_fee_percent": 3}'
+post "$SHAY" /invoices '{"retailer_id": 1, "number": "INV-1", "shipped_on": "2026-12-01",
+  "lines": [{"sku": "TEA", "units": 100, "unit_price": 2.50}]}'
+post "$SHAY" /invoices/1/receipts '{"reference": "POD-1", "delivered_on": "2026-12-03",
+  "signed_by": "R. Dock", "lines": [{"sku": "TEA", "units": 90}]}'
+
+# Ten units were short, so 25.00 is accepted and 75.00 is open.
+post "$ANN" /deductions '{"invoice_id": 1, "reference": "D-1", "amount": 100,
+  "deducted_on": "2026-12-20", "ground": {"reason": "shortage", "sku": "TEA"}}'
+get "$ANN" /deductions/1/dispute
+post "$ANN" /deductions/1/filings '{"filed_on": "2026-12-22"}'
+post "$ANN" /deductions/1/repayments '{"reference": "R-1", "amount": 30, "settled_on": "2027-01-04"}'
+get "$ANN" /work-list
+```
+
+## Routes
+Requests and replies are JSON, and a `?` marks an optional field.
+
+| Role | Write | Body |
+|-|-|-|
+| admin | `POST /accounts` | name, role |
+| admin | `POST` or `DELETE /accounts/:id/token` | |
+| sales | `POST /retailers`, `PUT /retailers/:id` | name, dispute_window_days, late_fee_percent? (0) |
+| sales | `POST /promotions` | retailer_id, code, starts_on, ends_on, lines of sku and allowance_per_unit |
+| shipping | `POST /invoices` | retailer_id, number, shipped_on, deliver_by?, lines of sku, units and unit_price |
+| shipping | `POST /invoices/:id/receipts` | reference, delivered_on, signed_by, lines of sku and units |
+| analyst | `POST /invoices/:id/credits` | reference, ground, amount, issued_on |
+| analyst | `POST /deductions` | invoice_id, reference, ground, amount, deducted_on, dispute_by? |
+| analyst | `POST /deductions/:id/filings` | filed_on, note? |
+| analyst | `POST /deductions/:id/repayments` or `/write-offs` | reference, amount, settled_on, note? |
+
+A ground is `{"reason": "shortage", "sku": "TEA"}`, `{"reason": "promotion", "promotion_code": "FEB"}`
+or `{"reason": "late_delivery"}`. A filing records that you sent the dispute. The service sends nothing.
+
+To correct a mistake, the role that entered it voids it and enters it again: `POST /KIND/:id/void`,
+where KIND is promotions, invoices, receipts, credits, deductions, filings or settlements (which are
+repayments and write-offs). A write that's repeated with the same `Idempotency-Key` header gets its
+first reply, unless it hands out a token.
+
+Anyone who's signed in may read these, and an admin may also `GET /accounts`. A list takes `limit`,
+of up to 100, and `after`, which is the last page's `next`.
+
+| `GET` | Shows |
+|-|-|
+| `/work-list?retailer_id=&stage=` | Open money, earliest deadline first. A stage is to_file, filed or missed_deadline |
+| `/deductions?invoice_id=&reference=&include_void=true`, `/deductions/:id` | Deductions, each with its four `parts` |
+| `/deductions/:id/dispute` | The open amount, the evidence, and a letter if anything is open |
+| `/deductions/:id/settlements`, `/deductions/:id/filings` | What has been done about it |
+| `/invoices?retailer_id=&number=`, `/invoices/:id`, `/invoices/:id/receipts`, `/invoices/:id/credits`, `/receipts/:id` | Shipments and their evidence |
+| `/promotions?retailer_id=&code=`, `/promotions/:id`, `/retailers`, `/retailers/:id` | Deals and terms |
+
+A refusal has an `error`. A 400 also names the `field`, and most 409s have a `code`: duplicate, void,
+more_than_open, nothing_open or missed_deadline. `GET /healthz` needs no token.
+
+## What's proved, and what isn't
+**Proved,** of the calculations in src/division.stet and src/support.stet, for any entries they're given:
+- A deduction's accepted, recovered, written off and open amounts add up to exactly its amount.
+- The deductions on one ground together are never accepted for more than is owed on it, less its
+  credits. None has money open while any of that is left for it.
+- A shortage is worth the invoiced price of the units that the receipts leave out, and nothing if
+  there's no receipt.
+- A promotion is worth its allowance on each promoted unit that was shipped and isn't shown missing,
+  and nothing if the invoice was shipped outside its dates.
+- No late fee is owed unless a receipt is dated after the day that the goods were due.
+
+**Checked by the database at each commit:** the four parts add up and none is negative, they match the
+repayments and write-offs, no more is accepted for a shortage than was short and not credited, and no
+reference is entered twice.
+
+**Only tested:** finding the right entries for those calculations and running them again after each
+change (against a plain model), the size of a late fee, letters, deadlines, the work list, roles,
+retries after crashes, and races between two real servers.
