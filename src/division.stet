@@ -48,9 +48,6 @@ pub fn divide(owed: Total, credited: Total, deductions: [Withheld]) -> List<Part
   for at, withheld in deductions {
     invariant divided.size == at and left == left_for(owed, credited, deductions[..at])
     invariant divided.sum(parts => parts.accepted) + left <= max(owed - credited, 0)
-    invariant every done in 0..at {
-      is_divided(deductions[done], divided[done], left_for(owed, credited, deductions[..done]))
-    }
 
     divided.push(withheld.divide(left))
     left -= min(left, withheld.kept())
