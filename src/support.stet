@@ -119,8 +119,23 @@ pub fn for_promotion(shipment: Shipment, agreed: Deal?) -> Support {
 
 // ## Late delivery
 
+spec fn signed_for_by(item: Item, due: Day) -> Int {
+  item.arrivals.sum(arrival => if arrival.delivered_on <= due { arrival.units } else { 0 })
+}
+
+// The invoiced units that have been signed for, less those that had been by the day they were due.
+spec fn shown_late(item: Item, due: Day) -> Int {
+  min(signed_for(item), item.units) - min(signed_for_by(item, due), item.units)
+}
+
+// Whether `fee` is that percentage of `worth`, rounded down to the cent.
+spec fn is_share(fee: Money, percent: FeeRate, worth: Money) -> Bool {
+  fee.units * 100_00 <= worth.units * percent.units < (fee.units + 1) * 100_00
+}
+
 // Units beyond those that were invoiced don't count, and the ones that came on time count first.
 fn Item.late_units(self, deliver_by: Day) -> UnitsOrNone {
+  claim result == shown_late(self, deliver_by)
   claim if @arrivals.all(arrival => arrival.delivered_on <= deliver_by) { result == 0 }
 
   late = @arrivals.sum(arrival => if arrival.delivered_on > deliver_by { arrival.units } else { 0 })
@@ -130,6 +145,20 @@ fn Item.late_units(self, deliver_by: Day) -> UnitsOrNone {
 }
 
 pub fn for_late_delivery(shipment: Shipment) -> Support {
+  claim match shipment.deliver_by {
+    some(due) => is_share(
+      result.owed,
+      shipment.late_fee_percent,
+      shipment.items.sum(item => item.unit_price * shown_late(item, due)),
+    )
+    none => result.owed == 0
+  }
+
+  // The harm: paying a fee on goods that never came, or on more than were invoiced.
+  claim result.owed.units * 100_00
+    <= shipment.late_fee_percent.units
+      * shipment.items.sum(item => item.unit_price * min(signed_for(item), item.units)).units
+
   // The harm: paying a fee when no receipt is dated after the day that the goods were due.
   claim if result.owed > 0 {
     shipment.deliver_by is some(due)

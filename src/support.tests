@@ -64,3 +64,10 @@ test "there's no fee for goods on time, for extra goods or without a date" {
   expect for_late_delivery(Shipment { ..tea([(20, 100)]), deliver_by: none })
     == Support { finding: :no_delivery_date }
 }
+
+test "a late fee is rounded once for the invoice, and not for each product" {
+  late = Arrival { delivered_on: february(16), units: 1 }
+  items =
+    ["TEA", "JAM"].map(sku => Item { sku: code(sku), units: 1, unit_price: 2.50, arrivals: [late] })
+  expect for_late_delivery(Shipment { ..tea([]), items }).owed == 0.15
+}
