@@ -46,6 +46,11 @@ spec fn shown_missing(item: Item) -> Int {
   if item.arrivals.is_empty() { 0 } else { max(item.units - signed_for(item), 0) }
 }
 
+spec fn shortage_finding(item: Item) -> Finding {
+  if item.arrivals.is_empty() { return :no_receipt }
+  if signed_for(item) < item.units { :delivered_short } else { :delivered_in_full }
+}
+
 fn Item.missing(self) -> UnitsOrNone {
   claim result == shown_missing(self) and result <= @units
 
@@ -55,8 +60,10 @@ fn Item.missing(self) -> UnitsOrNone {
 
 pub fn for_shortage(shipment: Shipment, sku: Code) -> Support {
   claim match shipment.items.first_where(item => item.sku == sku) {
-    some(item) => result.owed == item.unit_price * shown_missing(item)
-    none => result.owed == 0
+    some(item) => result.units == shown_missing(item)
+      and result.owed == item.unit_price * shown_missing(item)
+      and result.finding == shortage_finding(item)
+    none => result == Support { finding: :not_on_invoice }
   }
 
   // The harm: paying for goods that were signed for.
@@ -79,8 +86,24 @@ spec fn allowance_earned(item: Item, deal: Deal) -> Money {
   (deal.allowances.get(item.sku) else 0) * (item.units - shown_missing(item))
 }
 
+spec fn units_promoted(item: Item, deal: Deal) -> Int {
+  if deal.allowances.get(item.sku) is none { 0 } else { item.units - shown_missing(item) }
+}
+
+spec fn promotion_finding(shipment: Shipment, agreed: Deal?) -> Finding {
+  deal = agreed else return :unknown_promotion
+  if not (deal.starts_on <= shipment.shipped_on <= deal.ends_on) { return :shipped_outside_dates }
+  if shipment.items.any(item => units_promoted(item, deal) > 0) {
+    :qualifies
+  } else {
+    :no_qualifying_units
+  }
+}
+
 // A unit that never arrived doesn't qualify, since its whole price is owed as a shortage.
 fn Deal.qualifying_units(self, item: Item) -> UnitsOrNone {
+  claim result == units_promoted(item, self)
+
   if @allowances.has(item.sku) { item.units - item.missing() } else { 0 }
 }
 
@@ -93,10 +116,12 @@ fn Deal.earned_by(self, item: Item) -> Total {
 
 // `agreed` is none if sales staff have entered no such promotion.
 pub fn for_promotion(shipment: Shipment, agreed: Deal?) -> Support {
+  claim result.finding == promotion_finding(shipment, agreed)
   claim if agreed is some(deal) and deal.starts_on <= shipment.shipped_on <= deal.ends_on {
-    result.owed == shipment.items.sum(item => allowance_earned(item, deal))
+    result.units == shipment.items.sum(item => units_promoted(item, deal))
+      and result.owed == shipment.items.sum(item => allowance_earned(item, deal))
   } else {
-    result.owed == 0
+    result.units == 0 and result.owed == 0
   }
 
   // The harm: paying for a promotion that none of the invoice's products were in.
@@ -128,6 +153,16 @@ spec fn shown_late(item: Item, due: Day) -> Int {
   min(signed_for(item), item.units) - min(signed_for_by(item, due), item.units)
 }
 
+spec fn lateness_finding(shipment: Shipment) -> Finding {
+  due = shipment.deliver_by else return :no_delivery_date
+  if not shipment.items.any(item => item.arrivals.size > 0) { return :no_receipt }
+  if shipment.items.any(item => shown_late(item, due) > 0) {
+    :delivered_late
+  } else {
+    :delivered_on_time
+  }
+}
+
 // Whether `fee` is that percentage of `worth`, rounded down to the cent.
 spec fn is_share(fee: Money, percent: FeeRate, worth: Money) -> Bool {
   fee.units * 100_00 <= worth.units * percent.units < (fee.units + 1) * 100_00
@@ -145,6 +180,12 @@ fn Item.late_units(self, deliver_by: Day) -> UnitsOrNone {
 }
 
 pub fn for_late_delivery(shipment: Shipment) -> Support {
+  claim result.finding == lateness_finding(shipment)
+  claim result.units == match shipment.deliver_by {
+    some(due) => shipment.items.sum(item => shown_late(item, due))
+    none => 0
+  }
+
   claim match shipment.deliver_by {
     some(due) => is_share(
       result.owed,
@@ -177,4 +218,13 @@ pub fn for_late_delivery(shipment: Shipment) -> Support {
   fee = worth.mul_div(shipment.late_fee_percent.units, 100_00, :down)
     else panic("a fee is at most the worth of the goods")
   Support { finding: :delivered_late, units, owed: fee }
+}
+
+// ## The grounds together
+
+// The harm: telling a retailer that a unit is missing, and also that it came late or earned an
+// allowance, and so paying for it on two grounds.
+pub proof fn missing_units_count_once(item: Item, due: Day, deal: Deal) {
+  claim item.missing() + item.late_units(due) <= item.units
+  claim item.missing() + deal.qualifying_units(item) <= item.units
 }
