@@ -2,14 +2,18 @@ import keys
 import sql
 import server/scenarios
 import server/test_db
-import ./office { created, test_keys, with_office, tea_short }
+import ./office { created, february_deal, jam_short, late, tea_short, test_keys, with_office }
 
 with scenarios
 with Keys, keys.KeyChecks = test_keys()
 
-fn is_rejected(statement: sql.Statement) -> Bool {
+// A refusal for any other reason, such as a typo in the statement, fails the test.
+fn is_rejected(statement: sql.Statement, by: Str = "parts_match_evidence") -> Bool {
   with db.Db = test_db.of_scene() {
-    db.transaction(tx => tx.execute(statement)) catch _ { return true }
+    db.transaction(tx => tx.execute(statement)) catch e {
+      expect "{e.detail()}".contains(by)
+      return true
+    }
   }
 
   false
@@ -22,18 +26,119 @@ test "the database refuses a write that would break a rule, whichever program se
     _ = created(office.credit(invoice, "CM-1", tea_short, 5))
     _ = created(office.deduct(invoice, "D-1", tea_short, 20))
     _ = created(office.repay(created(office.deduct(invoice, "D-2", tea_short, 20)), "R-1", 5))
-    expect not is_rejected("update deduction set accepted = 19, open = 1 where id = 1")
     expect not is_rejected("update deduction set accepted = 20, open = 0 where id = 1")
 
+    // Supported money is left open.
+    expect is_rejected("update deduction set accepted = 19, open = 1 where id = 1")
+
     // The parts don't add up, or don't match the settlements.
-    expect is_rejected("update deduction set open = 14 where id = 2")
-    expect is_rejected("update deduction set recovered = 6, open = 14 where id = 2")
-    expect is_rejected("update deduction set written_off = 1, open = 14 where id = 2")
+    expect is_rejected("update deduction set open = 14 where id = 2", by: "divides_exactly")
+    expect is_rejected(
+      "update deduction set recovered = 6, open = 14 where id = 2",
+      by: "parts_match_settlements",
+    )
+    expect is_rejected(
+      "update deduction set written_off = 1, open = 14 where id = 2",
+      by: "parts_match_settlements",
+    )
 
     // More is accepted than was short and not yet credited.
     expect is_rejected("update deduction set accepted = 0.01, open = 14.99 where id = 2")
     expect is_rejected("update credit set amount = 6")
     expect is_rejected("update receipt_line set units = 91 where sku = 'TEA'")
     expect is_rejected("update receipt set voided_at = now()")
+  })
+}
+
+test "the database refuses a shortage that's left open, or accepted for another product" {
+  with_office(office => {
+    invoice = office.ship()
+    _ = created(office.receive(invoice, "POD-1", tea: 90))
+    _ = created(office.deduct(invoice, "D-1", tea_short, 20))
+    _ = created(office.deduct(invoice, "D-2", tea_short, 20))
+    _ = created(office.deduct(invoice, "D-3", jam_short, 20))
+    expect [1, 2, 3].map(id => office.parts(id).0) == [20, 5, 0]
+
+    expect is_rejected("update deduction set accepted = 4.99, open = 15.01 where id = 2")
+    expect is_rejected("update deduction set accepted = 0.01, open = 19.99 where id = 3")
+    expect is_rejected("update deduction set sku = 'NOT INVOICED' where id = 2")
+
+    // The total is right, but the later deduction has the earlier one's share.
+    expect is_rejected(
+      "update deduction set accepted = 25 - accepted, open = 15 - open where id < 3"
+    )
+
+    // These are what routes would do if they forgot to reassess.
+    expect is_rejected("update deduction set voided_at = now() where id = 1")
+    expect is_rejected("update receipt_line set units = 39 where sku = 'JAM'")
+    expect not is_rejected("update deduction set voided_at = now() where id = 2")
+  })
+}
+
+test "the database refuses an allowance that's outside its dates, doubled or left open" {
+  with_office(office => {
+    _ = created(office.sales.post("/retailers", `{"name":"ValueCo","dispute_window_days":9}`))
+    invoice = office.ship()
+    _ = created(office.receive(invoice, "POD-1", tea: 90))
+    _ = created(office.agree("FEB", from: "2027-02-10", to: "2027-02-10"))
+    _ = created(office.credit(invoice, "CM-1", february_deal, 3))
+    _ = created(office.deduct(invoice, "D-1", february_deal, 30))
+    _ = created(office.deduct(invoice, "D-2", february_deal, 15))
+    expect office.parts(1) == (15, 0, 0, 15) and office.parts(2) == (0, 0, 0, 15)
+
+    expect is_rejected("update deduction set accepted = 15, open = 0 where id = 2")
+    expect is_rejected("update deduction set accepted = 15.01, open = 14.99 where id = 1")
+    expect is_rejected("update deduction set accepted = 14.99, open = 15.01 where id = 1")
+
+    expect is_rejected("update promotion set starts_on = '2027-02-11', ends_on = '2027-02-11'")
+    expect is_rejected("update promotion set starts_on = '2027-02-09', ends_on = '2027-02-09'")
+    expect is_rejected("update invoice set shipped_on = '2027-02-11'")
+    expect is_rejected("update promotion set retailer_id = 2")
+    expect is_rejected("update promotion set code = 'MAR'")
+    expect is_rejected("update promotion set voided_at = now()")
+    expect is_rejected("update promotion_line set sku = 'JAM'")
+    expect is_rejected("update promotion_line set allowance_per_unit = 0.21")
+    expect is_rejected("update receipt_line set units = 89 where sku = 'TEA'")
+    expect is_rejected("update credit set voided_at = now()")
+    expect is_rejected("update credit set promotion_code = 'MAR'")
+    expect not is_rejected("update promotion set starts_on = '2027-02-01', ends_on = '2027-02-28'")
+  })
+}
+
+test "the database refuses a promotion that's added without the deductions that wait for it" {
+  with_office(office => {
+    _ = created(office.deduct(office.ship(), "D-1", february_deal, 30))
+    _ = created(office.agree("MAR"))
+    expect is_rejected("""
+      with added as (
+        insert into promotion (retailer_id, code, starts_on, ends_on, entered_by)
+        values (1, 'FEB', '2027-02-01', '2027-02-10', 1) returning id)
+      insert into promotion_line select id, 'TEA', 0.20 from added
+      """)
+    expect is_rejected("update promotion set code = 'FEB'")
+    expect not is_rejected("update promotion set code = 'FEB', ends_on = '2027-02-09'")
+  })
+}
+
+test "the database refuses a late fee that's the wrong size, doubled or left open" {
+  with_office(office => {
+    invoice = office.ship()
+    _ = created(office.receive(invoice, "POD-1", tea: 60, on: "2027-02-15"))
+    _ = created(office.receive(invoice, "POD-2", tea: 33, jam: 5, on: "2027-02-16"))
+    _ = created(office.deduct(invoice, "D-1", late, 5))
+    _ = created(office.deduct(invoice, "D-2", late, 2))
+    expect office.parts(1) == (2.47, 0, 0, 2.53)
+
+    expect is_rejected("update deduction set accepted = 2, open = 0 where id = 2")
+    expect is_rejected("update deduction set accepted = 2.48, open = 2.52 where id = 1")
+    expect is_rejected("update deduction set accepted = 2.46, open = 2.54 where id = 1")
+
+    expect is_rejected("update receipt set delivered_on = '2027-02-15' where id = 2")
+    expect is_rejected("update receipt set delivered_on = '2027-02-16' where id = 1")
+    expect is_rejected("update receipt set voided_at = now() where id = 2")
+    expect is_rejected("update invoice set deliver_by = null")
+    expect is_rejected("update invoice set late_fee_percent = 4")
+    expect is_rejected("update invoice_line set unit_price = 3 where sku = 'TEA'")
+    expect not is_rejected("update receipt set delivered_on = '2027-02-20' where id = 2")
   })
 }
