@@ -276,6 +276,12 @@ pub Migrations is db.Schema {
     db_rules.always("parts_match_evidence", "invoice", parts_match_evidence).ignorable(),
     // The rule above says all that this one did, and this one was most of a large receipt's cost.
     db_rules.drop("shortage_accepted_once").ignorable(),
+    // The other rules would let a repayment or a write-off take money that was accepted.
+    db_rules.on_update(
+      "settled_from_open",
+      "deduction",
+      "new.recovered + new.written_off <= old.recovered + old.written_off + old.open",
+    ).ignorable(),
   ]
 }
 

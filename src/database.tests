@@ -3,6 +3,7 @@ import sql
 import server/scenarios
 import server/test_db
 import ./office { created, february_deal, jam_short, late, tea_short, test_keys, with_office }
+import ./values { Money }
 
 with scenarios
 with Keys, keys.KeyChecks = test_keys()
@@ -140,5 +141,30 @@ test "the database refuses a late fee that's the wrong size, doubled or left ope
     expect is_rejected("update invoice set late_fee_percent = 4")
     expect is_rejected("update invoice_line set unit_price = 3 where sku = 'TEA'")
     expect not is_rejected("update receipt set delivered_on = '2027-02-20' where id = 2")
+  })
+}
+
+// What a route would send if it didn't look at how much is open.
+fn settle(kind: Str, amount: Money) -> sql.Statement {
+  """
+    with added as (
+      insert into settlement (deduction_id, kind, reference, amount, settled_on, entered_by)
+      values (1, {kind}, 'S-1', {amount}, '2027-03-01', 1) returning kind, amount)
+    update deduction set open = 0, accepted = deduction.amount - added.amount,
+      recovered = case kind when 'repayment' then added.amount else 0 end,
+      written_off = case kind when 'write_off' then added.amount else 0 end
+    from added
+    """
+}
+
+test "the database refuses a repayment or a write-off of more than is open" {
+  kind = each("repayment", "write_off")
+  with_office(office => {
+    invoice = office.ship()
+    _ = created(office.receive(invoice, "POD-1", tea: 90))
+    expect office.parts(created(office.deduct(invoice, "D-1", tea_short, 30))) == (25, 0, 0, 5)
+
+    expect is_rejected(settle(kind, 5.01), by: "settled_from_open")
+    expect not is_rejected(settle(kind, 5))
   })
 }
