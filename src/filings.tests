@@ -50,3 +50,36 @@ test "a dispute is filed by its deadline, though that may be recorded later" {
     expect stage(office) == "filed"
   })
 }
+
+test "money that a void repayment reopens has to be filed for, even if the first is repaid" {
+  with_office(office => {
+    id = created(office.deduct(office.ship(), "D-1", late, 100))
+    mistaken = created(office.repay(id, "R-1", 30, on: "2027-02-22"))
+    expect office.file(id, on: "2027-02-24").json_at("amount") == "70.00"
+    _ = created(office.repay(id, "R-2", 70, on: each("2027-02-24", "2027-03-01")))
+
+    expect office.analyst.post("/settlements/{mistaken}/void", "").status() == 204
+    expect stage(office) == "to_file"
+    expect office.file(id).json_at("amount") == "30.00" and stage(office) == "filed"
+  })
+}
+
+test "correcting a repayment from before a filing leaves it filed" {
+  with_office(office => {
+    id = created(office.deduct(office.ship(), "D-1", late, 100))
+    mistyped = created(office.repay(id, "R-1", 30, on: "2027-02-22"))
+    _ = created(office.file(id, on: "2027-02-24"))
+    expect office.analyst.post("/settlements/{mistyped}/void", "").status() == 204
+    _ = created(office.repay(id, "R-2", 30, on: "2027-02-22"))
+    expect stage(office) == "filed"
+  })
+}
+
+test "a filing that's recorded late covers what is open then" {
+  with_office(office => {
+    id = created(office.deduct(office.ship(), "D-1", late, 100))
+    _ = created(office.repay(id, "R-1", 30, on: "2027-02-26"))
+    expect office.file(id, on: "2027-02-24").json_at("amount") == "70.00"
+      and stage(office) == "filed"
+  })
+}

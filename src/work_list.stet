@@ -30,7 +30,9 @@ pub data Work is Json, Row {
 }
 
 // Every deduction that has money open. It's filed if a filing asked for all of that money, on top
-// of whatever has been repaid since.
+// of whatever has been repaid since. The rise in `recovered` falls short of that once an earlier
+// repayment is voided, so the later ones are added up too. One that's dated before the filing may
+// be that earlier repayment, entered again.
 fn open_work(today: Date) -> sql.Rows<Work> {
   """
     select deduction.id as deduction_id, retailer_id, retailer.name as retailer,
@@ -40,8 +42,12 @@ fn open_work(today: Date) -> sql.Rows<Work> {
         when exists (
           select 1 from {access.filings()}
           where filing.deduction_id = deduction.id and filing.voided_at is null
-            and filing.amount
-              >= deduction.open + greatest(0, deduction.recovered - filing.recovered_before))
+            and filing.amount >= deduction.open + greatest(
+              deduction.recovered - filing.recovered_before,
+              (select coalesce(sum(settlement.amount), 0) from {access.settlements()}
+                where settlement.deduction_id = deduction.id and settlement.voided_at is null
+                  and kind = 'repayment' and settlement.entered_at > filing.entered_at
+                  and settled_on >= filing.filed_on)))
           then 'filed'
         when dispute_by < {today}::date then 'missed_deadline'
         else 'to_file'
