@@ -1,39 +1,73 @@
 // Compares the server with a plain model, after each of a random series of entries and voids. The
-// model counts cents and units, and shares no code with the server.
+// model counts cents, units and days, and shares no code with the server.
+import json
 import keys
-import server/scenarios { Reply }
+import time { Date }
+import server/scenarios { Reply, TestClient }
 import ./office {
-  Office, created, february_deal, jam_short, late, tea_short, test_keys, with_office,
+  Office, created, february_deal, is_invalid, is_refused, jam_short, late, money_at, tea_short,
+  test_keys, with_office,
 }
 import ./values { Money }
 
 with scenarios
 with Keys, keys.KeyChecks = test_keys()
 
+// ## Steps
+
+// Days are counted from the start of February, so 29 is 1 March.
+fn date(day: Int) -> Text {
+  "{Date.of(2027, 1, 31)?.plus_days(day) else panic("that's a date")}"
+}
+
+// Every invoice has 100 of TEA at 2.50 and 40 of JAM at 5.00, and none has OIL.
 table About | json: Str {
   tea       | tea_short
   jam       | jam_short
+  oil       | `{"reason":"shortage","sku":"OIL"}`
   deal      | february_deal
+  coupon    | `{"reason":"promotion","promotion_code":"COUPON"}`
   delay     | late
 }
 
-// The first invoice was shipped on the promotion's last day, and the second on the day after.
-type Invoice = Int where 1 <= it <= 2
+// The ranges are narrow, so that entries often meet. A `Which` chooses among those that stand.
+type Which = Int where 0 <= it <= 12
+type Retailer = Int where 1 <= it <= 2
+type ShippingDay = Int where 9 <= it <= 12
+type Days = Int where 0 <= it <= 2
 type Cents = Int where 1 <= it <= 4000
 type Few = Int where 0 <= it <= 12
+type Allowance = Int where 0 <= it <= 30
+type BasisPoints = Int where 0 <= it <= 1000
 
-data Delivery { invoice: Invoice, tea_short: Few, jam_short: Few, is_late: Bool, is_small: Bool }
-data Sum { invoice: Invoice, about: About, cents: Cents }
-data Payment { which: Few, cents: Cents, is_write_off: Bool }
+data Terms { retailer: Retailer, fee: BasisPoints }
+data Shipment { retailer: Retailer, day: ShippingDay, has_no_due_date: Bool = false }
+data Delivery { tea_short: Few, jam_short: Few, is_late: Bool, is_small: Bool }
+data Sum { about: About, cents: Cents }
+data Payment { cents: Cents, is_write_off: Bool }
 
-type Step = receive(Delivery) | agree | credit(Sum) | deduct(Sum) | settle(Payment) | void(Few)
+data Deal {
+  retailer: Retailer,
+  is_coupon: Bool,
+  first_day: ShippingDay,
+  more_days: Days,
+  tea: Allowance?,
+  jam: Allowance?,
+}
+
+type Kind = invoice | receipt | promotion | credit | deduction | settlement
+
+type Step =
+  | change_terms(Terms)
+  | ship(Shipment)
+  | receive(Which, Delivery)
+  | agree(Deal)
+  | credit(Which, Sum)
+  | deduct(Which, Sum)
+  | settle(Which, Payment)
+  | void(Kind, Which)
+
 type Steps = List<Step> where it.size <= 20
-
-type Entry = receipt(Delivery) | promotion | credit(Sum) | deduction(Sum) | settlement(Int, Payment)
-data Entered { id: Int, entry: Entry }
-
-// The entries that stand, oldest first.
-data Model { entered: List<Entered> = [] }
 
 fn Delivery.tea(self) -> Int {
   if @is_small { @tea_short } else { 100 - @tea_short }
@@ -43,150 +77,371 @@ fn Delivery.jam(self) -> Int {
   if @is_small { @jam_short } else { 40 - @jam_short }
 }
 
-fn Model.deliveries(self, invoice: Invoice) -> List<Delivery> {
-  @entered.filter_map(each => {
-    if each.entry is :receipt(delivery) and delivery.invoice == invoice { delivery } else { none }
-  })
+// ## The model
+
+data Invoice { id: Int, shipment: Shipment, fee: BasisPoints }
+data Receipt { id: Int, invoice: Int, delivery: Delivery }
+data Promotion { id: Int, deal: Deal }
+data Credit { id: Int, invoice: Int, sum: Sum }
+data Deduction { id: Int, invoice: Invoice, sum: Sum }
+data Settlement { id: Int, deduction: Int, payment: Payment }
+
+// The entries that stand, oldest first.
+data Model {
+  terms: Map<Int, Terms> = Map(),
+  invoices: List<Invoice> = [],
+  receipts: List<Receipt> = [],
+  promotions: List<Promotion> = [],
+  credits: List<Credit> = [],
+  deductions: List<Deduction> = [],
+  settlements: List<Settlement> = [],
 }
 
-fn Model.owed(self, invoice: Invoice, about: About) -> Int {
-  deliveries = @deliveries(invoice)
-  var tea_due = 100, jam_due = 40, late_cents = 0
+// What the evidence shows, and how a letter says so.
+data Shown { finding: Text, words: Text, units: Int = 0, cents: Int = 0 }
+
+// What has become of one product's units, going through the receipts that were on time first.
+data Fate { lost: Int, late: Int }
+
+fn Model.fate(self, invoice: Int, invoiced: Int, units_in: fn(Delivery) -> Int) -> Fate {
+  deliveries = @receipts.filter(each => each.invoice == invoice).map(each => each.delivery)
+  var due = invoiced, late_units = 0
   for delivery in deliveries.sorted_by(each => each.is_late) {
-    (tea, jam) = (min(tea_due, delivery.tea()), min(jam_due, delivery.jam()))
-    if delivery.is_late { late_cents += tea * 250 + jam * 500 }
-    tea_due -= tea
-    jam_due -= jam
+    units = min(due, units_in(delivery))
+    if delivery.is_late { late_units += units }
+    due -= units
   }
 
-  (tea_lost, jam_lost) = if deliveries.is_empty() { (0, 0) } else { (tea_due, jam_due) }
-  is_promoted = invoice == 1 and @entered.any(each => each.entry is :promotion)
-  match about {
-    :tea => tea_lost * 250
-    :jam => jam_lost * 500
-    :deal => if is_promoted { (100 - tea_lost) * 20 } else { 0 }
-    :delay => late_cents * 3 / 100
+  Fate { lost: if deliveries.is_empty() { 0 } else { due }, late: late_units }
+}
+
+fn counted(units: Int) -> Text {
+  if units == 1 { "1 unit" } else { "{units} units" }
+}
+
+fn shortage(fate: Fate, price: Int) -> Shown {
+  if fate.lost == 0 {
+    return Shown { finding: "delivered_in_full", words: "was signed for" }
+  }
+
+  cents = fate.lost * price
+  words = "show {counted(fate.lost)} missing, worth {Money.units(cents)}."
+  Shown { finding: "delivered_short", words, units: fate.lost, cents }
+}
+
+fn Model.deal(self, retailer: Retailer, is_coupon: Bool) -> Deal? {
+  @promotions
+    .map(each => each.deal)
+    .first_where(deal => deal.retailer == retailer and deal.is_coupon == is_coupon)
+}
+
+fn Model.allowance(self, shipment: Shipment, is_coupon: Bool, tea: Fate, jam: Fate) -> Shown {
+  deal = @deal(shipment.retailer, is_coupon)
+    else return Shown { finding: "unknown_promotion", words: "no record of agreeing" }
+
+  (first, last) = (deal.first_day, deal.first_day + deal.more_days)
+  if not (first <= shipment.day <= last) {
+    words = "from {date(first)} to {date(last)}, and we shipped on {date(shipment.day)}."
+    return Shown { finding: "shipped_outside_dates", words }
+  }
+
+  var units = 0, cents = 0
+  for (promoted, kept) in [(deal.tea, 100 - tea.lost), (deal.jam, 40 - jam.lost)] {
+    per_unit = promoted else continue
+    units += kept
+    cents += kept * per_unit
+  }
+
+  if units == 0 {
+    return Shown { finding: "no_qualifying_units", words: "No unit on the invoice" }
+  }
+
+  words = "covers {counted(units)} on the invoice, for an allowance of {Money.units(cents)}."
+  Shown { finding: "qualifies", words, units, cents }
+}
+
+fn late_fee(fee: BasisPoints, tea: Fate, jam: Fate) -> Shown {
+  units = tea.late + jam.late
+  if units == 0 {
+    return Shown { finding: "delivered_on_time", words: "no invoiced unit arriving" }
+  }
+
+  cents = (tea.late * 250 + jam.late * 500) * fee / 10_000
+  words =
+    "{counted(units)} late. At the agreed {Money.units(fee)}%, the fee is {Money.units(cents)}."
+  Shown { finding: "delivered_late", words, units, cents }
+}
+
+fn Model.shown(self, deduction: Deduction) -> Shown {
+  Invoice { id, shipment, fee } = deduction.invoice
+  (tea, jam) = (@fate(id, 100, each => each.tea()), @fate(id, 40, each => each.jam()))
+  match deduction.sum.about {
+    :oil => Shown { finding: "not_on_invoice", words: "not on the invoice" }
+    :deal => @allowance(shipment, false, tea, jam)
+    :coupon => @allowance(shipment, true, tea, jam)
+    :delay if shipment.has_no_due_date => Shown {
+      finding: "no_delivery_date",
+      words: "No delivery date was agreed",
+    }
+    _ if @receipts.all(each => each.invoice != id) => Shown {
+      finding: "no_receipt",
+      words: "no signed delivery receipt",
+    }
+    :tea => shortage(tea, 250)
+    :jam => shortage(jam, 500)
+    :delay => late_fee(fee, tea, jam)
   }
 }
 
 fn Model.settled(self, id: Int, is_write_off: Bool) -> Int {
-  @entered.sum(each => match each.entry {
-    :settlement(of, payment) if of == id and payment.is_write_off == is_write_off =>
-      Int(payment.cents)
-    else => 0
-  })
+  @settlements
+    .filter(each => each.deduction == id and each.payment.is_write_off == is_write_off)
+    .sum(each => Int(each.payment.cents))
 }
 
-fn Model.deductions(self) -> List<(Int, Sum)> {
-  @entered.filter_map(each => if each.entry is :deduction(sum) { (each.id, sum) } else { none })
-}
+data Parts { accepted: Int, recovered: Int, written_off: Int, open: Int }
 
-// Accepted, recovered, written off and open.
-fn Model.parts(self, id: Int, sum: Sum) -> (Int, Int, Int, Int) {
+fn Model.parts(self, deduction: Deduction) -> Parts {
+  Deduction { id, invoice, sum, .. } = deduction
   var already_had = 0
-  for each in @entered {
-    match each.entry {
-      :credit(other) if (other.invoice, other.about) == (sum.invoice, sum.about) =>
-        already_had += other.cents
-      :deduction(other)
-        if (other.invoice, other.about) == (sum.invoice, sum.about) and each.id < id =>
-          already_had += other.cents - @settled(each.id, false)
-      else => {}
+  for credit in @credits {
+    if credit.invoice == invoice.id and credit.sum.about == sum.about {
+      already_had += credit.sum.cents
+    }
+  }
+
+  for other in @deductions {
+    if other.invoice == invoice and other.sum.about == sum.about and other.id < id {
+      already_had += other.sum.cents - @settled(other.id, false)
     }
   }
 
   (recovered, written_off) = (@settled(id, false), @settled(id, true))
   rest = sum.cents - recovered - written_off
-  accepted = (@owed(sum.invoice, sum.about) - already_had).clamp(0, rest)
-  (accepted, recovered, written_off, rest - accepted)
+  accepted = (@shown(deduction).cents - already_had).clamp(0, rest)
+  Parts { accepted, recovered, written_off, open: rest - accepted }
 }
 
-fn Model.note(edit self, reply: Reply, entry: Entry, is_allowed: Bool = true) {
-  if is_allowed {
-    @entered.push(Entered { id: created(reply), entry })
+// ## Taking a step in both
+
+fn chosen<T: Copy>(entries: [T], which: Which) -> T? {
+  if entries.is_empty() { none } else { entries[which % entries.size] }
+}
+
+fn Model.change_terms(edit self, office: Office, terms: Terms) {
+  body = json.object()
+    .put("name", "Retailer {terms.retailer}")
+    .put("dispute_window_days", 30)
+    .put("late_fee_percent", Money.units(terms.fee))
+  expect office.sales.put("/retailers/{terms.retailer}", body.finish()).status() == 200
+  @terms[terms.retailer] = terms
+}
+
+fn Model.ship(edit self, office: Office, number: Str, shipment: Shipment) {
+  lines = `[{"sku":"TEA","units":100,"unit_price":2.50},{"sku":"JAM","units":40,"unit_price":5}]`
+  var body = json.object()
+    .put("retailer_id", shipment.retailer)
+    .put("number", number)
+    .put("shipped_on", date(shipment.day))
+    .raw("lines", lines)
+  if not shipment.has_no_due_date { body = body.put("deliver_by", date(15)) }
+
+  id = created(office.shipping.post("/invoices", body.finish()))
+  terms = @terms.get(shipment.retailer) else panic("each retailer has terms")
+  @invoices.push(Invoice { id, shipment, fee: terms.fee })
+}
+
+data AllowanceLine is json.Json { sku: Text, allowance_per_unit: Money }
+
+fn Model.agree(edit self, office: Office, deal: Deal) {
+  var lines: List<AllowanceLine> = [AllowanceLine { sku: "OIL", allowance_per_unit: 1 }]
+  for (sku, promoted) in [("TEA", deal.tea), ("JAM", deal.jam)] {
+    lines.push(AllowanceLine { sku, allowance_per_unit: Money.units(promoted else continue) })
+  }
+
+  body = json.object()
+    .put("retailer_id", deal.retailer)
+    .put("code", if deal.is_coupon { "COUPON" } else { "FEB" })
+    .put("starts_on", date(deal.first_day))
+    .put("ends_on", date(deal.first_day + deal.more_days))
+    .put("lines", lines)
+  reply = office.sales.post("/promotions", body.finish())
+  if @deal(deal.retailer, deal.is_coupon) is none {
+    @promotions.push(Promotion { id: created(reply), deal })
   } else {
-    expect reply.status() == 409
+    expect is_refused(reply, 409, "duplicate")
   }
 }
 
-fn Model.settle(edit self, office: Office, reference: Str, payment: Payment) {
-  deductions = @deductions()
-  if deductions.is_empty() { return }
-
-  (id, sum) = deductions[payment.which % deductions.size]
+fn Model.settle(edit self, office: Office, reference: Str, deduction: Deduction, payment: Payment) {
   amount = Money.units(payment.cents)
   reply = if payment.is_write_off {
-    office.write_off(id, reference, amount)
+    office.write_off(deduction.id, reference, amount)
   } else {
-    office.repay(id, reference, amount)
+    office.repay(deduction.id, reference, amount)
   }
 
-  @note(reply, :settlement(id, payment), payment.cents <= @parts(id, sum).3)
+  if payment.cents <= @parts(deduction).open {
+    @settlements.push(Settlement { id: created(reply), deduction: deduction.id, payment })
+  } else {
+    expect is_refused(reply, 409, "more_than_open")
+  }
 }
 
-fn Model.void(edit self, office: Office, at: Int) {
-  Entered { id, entry } = @entered[at]
-  reply = match entry {
-    :receipt(_) => office.shipping.post("/receipts/{id}/void", "")
-    :promotion => office.sales.post("/promotions/{id}/void", "")
-    :credit(_) => office.analyst.post("/credits/{id}/void", "")
-    :deduction(_) => office.analyst.post("/deductions/{id}/void", "")
-    :settlement(_, _) => office.analyst.post("/settlements/{id}/void", "")
-  }
+// Returns whether the entry is now void.
+fn is_voided(by: TestClient, path: Str, is_cited: Bool = false) -> Bool {
+  expect by.post("{path}/void", "").status() == if is_cited { 409 } else { 204 }
+  not is_cited
+}
 
-  is_refused = entry is :deduction(_) and @settled(id, true) + @settled(id, false) > 0
-  expect reply.status() == if is_refused { 409 } else { 204 }
-  if not is_refused { _ = @entered.remove(at) }
+fn Model.void(edit self, office: Office, kind: Kind, which: Which) {
+  match kind {
+    :invoice => {
+      id = (chosen(@invoices, which) else return).id
+      is_cited = @receipts.any(each => each.invoice == id)
+        or @credits.any(each => each.invoice == id)
+        or @deductions.any(each => each.invoice.id == id)
+      if is_voided(office.shipping, "/invoices/{id}", is_cited) {
+        @invoices.retain(each => each.id != id)
+      }
+    }
+    :receipt => {
+      id = (chosen(@receipts, which) else return).id
+      if is_voided(office.shipping, "/receipts/{id}") { @receipts.retain(each => each.id != id) }
+    }
+    :promotion => {
+      id = (chosen(@promotions, which) else return).id
+      if is_voided(office.sales, "/promotions/{id}") { @promotions.retain(each => each.id != id) }
+    }
+    :credit => {
+      id = (chosen(@credits, which) else return).id
+      if is_voided(office.analyst, "/credits/{id}") { @credits.retain(each => each.id != id) }
+    }
+    :deduction => {
+      id = (chosen(@deductions, which) else return).id
+      is_cited = @settlements.any(each => each.deduction == id)
+      if is_voided(office.analyst, "/deductions/{id}", is_cited) {
+        @deductions.retain(each => each.id != id)
+      }
+    }
+    :settlement => {
+      id = (chosen(@settlements, which) else return).id
+      if is_voided(office.analyst, "/settlements/{id}") {
+        @settlements.retain(each => each.id != id)
+      }
+    }
+  }
 }
 
 fn Model.step(edit self, office: Office, reference: Str, step: Step) {
   match step {
-    :receive(it) => {
-      on = if it.is_late { "2027-02-16" } else { "2027-02-15" }
-      @note(office.receive(it.invoice, reference, it.tea(), it.jam(), on), :receipt(it))
+    :change_terms(terms) => @change_terms(office, terms)
+    :ship(shipment) => @ship(office, reference, shipment)
+    :receive(which, delivery) => {
+      invoice = (chosen(@invoices, which) else return).id
+      on = date(if delivery.is_late { 16 } else { 15 })
+      id = created(office.receive(invoice, reference, delivery.tea(), delivery.jam(), on))
+      @receipts.push(Receipt { id, invoice, delivery })
     }
-    :agree =>
-      @note(office.agree("FEB"), :promotion, @entered.all(each => each.entry is not :promotion))
-    :credit(sum) => {
-      reply = office.credit(sum.invoice, reference, sum.about.json, Money.units(sum.cents))
-      @note(reply, :credit(sum))
+    :agree(deal) => @agree(office, deal)
+    :credit(which, sum) => {
+      invoice = (chosen(@invoices, which) else return).id
+      reply = office.credit(invoice, reference, sum.about.json, Money.units(sum.cents))
+      if sum.about == :oil {
+        expect is_invalid(reply, "ground.sku")
+      } else {
+        @credits.push(Credit { id: created(reply), invoice, sum })
+      }
     }
-    :deduct(sum) => {
-      reply = office.deduct(sum.invoice, reference, sum.about.json, Money.units(sum.cents))
-      @note(reply, :deduction(sum))
+    :deduct(which, sum) => {
+      invoice = chosen(@invoices, which) else return
+      id = created(office.deduct(invoice.id, reference, sum.about.json, Money.units(sum.cents)))
+      @deductions.push(Deduction { id, invoice, sum })
     }
-    :settle(payment) => @settle(office, reference, payment)
-    :void(which) => if not @entered.is_empty() { @void(office, which % @entered.size) }
+    :settle(which, payment) =>
+      @settle(office, reference, chosen(@deductions, which) else return, payment)
+    :void(kind, which) => @void(office, kind, which)
   }
 }
 
-fn Model.compare(self, office: Office) {
-  var open_ids = List<Int>()
-  for (id, sum) in @deductions() {
-    (accepted, recovered, written_off, open) = office.parts(id)
-    expect (accepted.units, recovered.units, written_off.units, open.units) == @parts(id, sum)
-    if open > 0 { open_ids.push(id) }
+// ## Comparing them
+
+fn cents_at(reply: Reply, path: Str) -> Int { money_at(reply, path).units }
+
+fn Model.compare_parts(self, office: Office) {
+  listed = office.analyst.get("/deductions?limit=100")
+  expect listed.int_at("items.size") == @deductions.size
+  for at, deduction in @deductions {
+    expect listed.int_at("items.{at}.id") == deduction.id
+    expect @parts(deduction) == Parts {
+      accepted: cents_at(listed, "items.{at}.parts.accepted"),
+      recovered: cents_at(listed, "items.{at}.parts.recovered"),
+      written_off: cents_at(listed, "items.{at}.parts.written_off"),
+      open: cents_at(listed, "items.{at}.parts.open"),
+    }
+  }
+}
+
+fn Model.compare_dispute(self, office: Office, deduction: Deduction) {
+  (shown, open) = (@shown(deduction), @parts(deduction).open)
+  dispute = office.analyst.get("/deductions/{deduction.id}/dispute")
+  expect dispute.text_at("facts.support.finding") == shown.finding
+  expect dispute.int_at("facts.support.units") == shown.units
+  expect cents_at(dispute, "facts.support.owed") == shown.cents
+  expect cents_at(dispute, "amount") == open
+
+  expect dispute.contains(`"letter"`) == (open > 0)
+  if open == 0 { return }
+  letter = dispute.text_at("letter")
+  expect letter.starts_with("To: Retailer {deduction.invoice.shipment.retailer}\n")
+  expect letter.contains(shown.words) and letter.contains("Please repay {Money.units(open)}.")
+}
+
+fn Model.compare_work_list(self, office: Office) {
+  work = office.analyst.get("/work-list?limit=100")
+  listed = List.filled_by(work.int_at("items.size"), at => work.int_at("items.{at}.deduction_id"))
+  expect listed == @deductions.filter(each => @parts(each).open > 0).map(each => each.id)
+}
+
+// Start with deductions, so that even a short series has something to change.
+fn opening() -> List<Step> {
+  var steps: List<Step> = [
+    :change_terms(Terms { retailer: 1, fee: 300 }),
+    :change_terms(Terms { retailer: 2, fee: 725 }),
+    :ship(Shipment { retailer: 1, day: 10 }),
+    :ship(Shipment { retailer: 2, day: 10 }),
+    :ship(Shipment { retailer: 1, day: 11 }),
+    :deduct(1, Sum { about: :deal, cents: 1500 }),
+  ]
+  for about in [About.tea, :jam, :deal, :delay] {
+    steps.push(:deduct(0, Sum { about, cents: 1500 }))
   }
 
-  work = office.analyst.get("/work-list")
-  listed = List.filled_by(work.int_at("items.size"), at => work.int_at("items.{at}.deduction_id"))
-  expect listed == open_ids
+  steps
+}
+
+fn compare_over(steps: [Step]) {
+  with_office(office => {
+    _ = created(office.sales.post("/retailers", `{"name":"ValueCo","dispute_window_days":9}`))
+    var model = Model {}
+    for at, step in opening() { model.step(office, "FIRST-{at}", step) }
+
+    for at, step in steps {
+      model.step(office, "REF-{at}", step)
+      model.compare_parts(office)
+      model.compare_work_list(office)
+
+      // A dispute takes many statements, so they take turns until the end.
+      if not model.deductions.is_empty() {
+        model.compare_dispute(office, model.deductions[at % model.deductions.size])
+      }
+    }
+
+    for deduction in model.deductions { model.compare_dispute(office, deduction) }
+  })
 }
 
 test "the server agrees with a plain model" (steps: Steps) {
   set_time_limit(5m)
-  with_office(office => {
-    expect office.ship("A", "2027-02-10") == 1 and office.ship("B", "2027-02-11") == 2
-
-    // Start with deductions, so that even a short series has something to change.
-    var model = Model {}
-    for about in About.all {
-      model.step(office, "FIRST", :deduct(Sum { invoice: 1, about, cents: 1500 }))
-    }
-
-    for at, step in steps {
-      model.step(office, "REF-{at}", step)
-      model.compare(office)
-    }
-  })
+  compare_over(steps)
 }
