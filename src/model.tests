@@ -1,9 +1,9 @@
-// Compares the server with a plain model, after each of a random series of entries and voids. The
-// model counts cents, units and days, and shares no code with the server.
+// Compares the server with a plain model, after each of a random series of entries, voids and
+// days. The model counts cents, units and days, and shares no code with the server.
 import json
 import keys
 import time { Date }
-import server/scenarios { Reply, TestClient }
+import server/scenarios { Reply, TestClient, move_clock }
 import ./office {
   Office, created, february_deal, is_invalid, is_refused, jam_short, late, money_at, tea_short,
   test_keys, with_office,
@@ -35,16 +35,21 @@ type Which = Int where 0 <= it <= 12
 type Retailer = Int where 1 <= it <= 2
 type ShippingDay = Int where 9 <= it <= 12
 type Days = Int where 0 <= it <= 2
+type Window = Int where 7 <= it <= 12
+type Deadline = Int where 28 <= it <= 32
 type Cents = Int where 1 <= it <= 4000
 type Few = Int where 0 <= it <= 12
 type Allowance = Int where 0 <= it <= 30
 type BasisPoints = Int where 0 <= it <= 1000
 
-data Terms { retailer: Retailer, fee: BasisPoints }
+data Terms { retailer: Retailer, window: Window, fee: BasisPoints }
 data Shipment { retailer: Retailer, day: ShippingDay, has_no_due_date: Bool = false }
 data Delivery { tea_short: Few, jam_short: Few, is_late: Bool, is_small: Bool }
 data Sum { about: About, cents: Cents }
-data Payment { cents: Cents, is_write_off: Bool }
+data Notice { sum: Sum, days_late: Days = 0, deadline: Deadline? = none }
+
+// One with no `cents` is for all that's open.
+data Payment { cents: Cents?, is_write_off: Bool, days_ago: Days }
 
 data Deal {
   retailer: Retailer,
@@ -55,7 +60,7 @@ data Deal {
   jam: Allowance?,
 }
 
-type Kind = invoice | receipt | promotion | credit | deduction | settlement
+type Kind = invoice | receipt | promotion | credit | deduction | settlement | filing
 
 type Step =
   | change_terms(Terms)
@@ -63,9 +68,11 @@ type Step =
   | receive(Which, Delivery)
   | agree(Deal)
   | credit(Which, Sum)
-  | deduct(Which, Sum)
+  | deduct(Which, Notice)
   | settle(Which, Payment)
+  | file(Which, Days)
   | void(Kind, Which)
+  | next_day
 
 type Steps = List<Step> where it.size <= 20
 
@@ -79,15 +86,17 @@ fn Delivery.jam(self) -> Int {
 
 // ## The model
 
-data Invoice { id: Int, shipment: Shipment, fee: BasisPoints }
+data Invoice { id: Int, number: Text, shipment: Shipment, fee: BasisPoints }
 data Receipt { id: Int, invoice: Int, delivery: Delivery }
 data Promotion { id: Int, deal: Deal }
 data Credit { id: Int, invoice: Int, sum: Sum }
-data Deduction { id: Int, invoice: Invoice, sum: Sum }
-data Settlement { id: Int, deduction: Int, payment: Payment }
+data Deduction { id: Int, reference: Text, invoice: Invoice, sum: Sum, deadline: Int }
+data Settlement { id: Int, deduction: Int, cents: Int, is_write_off: Bool, day: Int }
+data Filing { id: Int, deduction: Int, day: Int, asked_for: Int, repaid_before: List<Settlement> }
 
 // The entries that stand, oldest first.
 data Model {
+  today: Int = 29,
   terms: Map<Int, Terms> = Map(),
   invoices: List<Invoice> = [],
   receipts: List<Receipt> = [],
@@ -95,6 +104,11 @@ data Model {
   credits: List<Credit> = [],
   deductions: List<Deduction> = [],
   settlements: List<Settlement> = [],
+  filings: List<Filing> = [],
+}
+
+fn Model.terms_of(self, retailer: Retailer) -> Terms {
+  @terms.get(retailer) else panic("each retailer has terms")
 }
 
 // What the evidence shows, and how a letter says so.
@@ -173,7 +187,7 @@ fn late_fee(fee: BasisPoints, tea: Fate, jam: Fate) -> Shown {
 }
 
 fn Model.shown(self, deduction: Deduction) -> Shown {
-  Invoice { id, shipment, fee } = deduction.invoice
+  Invoice { id, shipment, fee, .. } = deduction.invoice
   (tea, jam) = (@fate(id, 100, each => each.tea()), @fate(id, 40, each => each.jam()))
   match deduction.sum.about {
     :oil => Shown { finding: "not_on_invoice", words: "not on the invoice" }
@@ -193,11 +207,11 @@ fn Model.shown(self, deduction: Deduction) -> Shown {
   }
 }
 
-fn Model.settled(self, id: Int, is_write_off: Bool) -> Int {
-  @settlements
-    .filter(each => each.deduction == id and each.payment.is_write_off == is_write_off)
-    .sum(each => Int(each.payment.cents))
+fn Model.repayments(self, id: Int) -> List<Settlement> {
+  @settlements.filter(each => each.deduction == id and not each.is_write_off)
 }
+
+fn total(settlements: [Settlement]) -> Int { settlements.sum(each => each.cents) }
 
 data Parts { accepted: Int, recovered: Int, written_off: Int, open: Int }
 
@@ -212,14 +226,41 @@ fn Model.parts(self, deduction: Deduction) -> Parts {
 
   for other in @deductions {
     if other.invoice == invoice and other.sum.about == sum.about and other.id < id {
-      already_had += other.sum.cents - @settled(other.id, false)
+      already_had += other.sum.cents - total(@repayments(other.id))
     }
   }
 
-  (recovered, written_off) = (@settled(id, false), @settled(id, true))
+  recovered = total(@repayments(id))
+  written_off = total(@settlements.filter(each => each.deduction == id and each.is_write_off))
   rest = sum.cents - recovered - written_off
   accepted = (@shown(deduction).cents - already_had).clamp(0, rest)
   Parts { accepted, recovered, written_off, open: rest - accepted }
+}
+
+// What the retailer has yet to pay of what a filing asked for. A repayment that's dated before the
+// filing first makes up for any earlier one that has been voided since.
+fn Model.unpaid(self, filing: Filing) -> Int {
+  repayments = @repayments(filing.deduction)
+  voided = total(filing.repaid_before.filter(each => not repayments.has(each)))
+  since = repayments.filter(each => not filing.repaid_before.has(each))
+  backdated = total(since.filter(each => each.day < filing.day))
+  filing.asked_for - total(since) + min(backdated, voided)
+}
+
+type Stage = to_file | filed | missed_deadline
+
+fn Model.stage(self, deduction: Deduction) -> Stage {
+  open = @parts(deduction).open
+  if @filings.any(each => each.deduction == deduction.id and @unpaid(each) >= open) {
+    return :filed
+  }
+
+  if @today <= deduction.deadline { :to_file } else { :missed_deadline }
+}
+
+// The sort is stable, so those with one deadline stay in the order that they were entered.
+fn Model.work_list(self) -> List<Deduction> {
+  @deductions.filter(each => @parts(each).open > 0).sorted_by(each => each.deadline)
 }
 
 // ## Taking a step in both
@@ -231,7 +272,7 @@ fn chosen<T: Copy>(entries: [T], which: Which) -> T? {
 fn Model.change_terms(edit self, office: Office, terms: Terms) {
   body = json.object()
     .put("name", "Retailer {terms.retailer}")
-    .put("dispute_window_days", 30)
+    .put("dispute_window_days", terms.window)
     .put("late_fee_percent", Money.units(terms.fee))
   expect office.sales.put("/retailers/{terms.retailer}", body.finish()).status() == 200
   @terms[terms.retailer] = terms
@@ -247,8 +288,7 @@ fn Model.ship(edit self, office: Office, number: Str, shipment: Shipment) {
   if not shipment.has_no_due_date { body = body.put("deliver_by", date(15)) }
 
   id = created(office.shipping.post("/invoices", body.finish()))
-  terms = @terms.get(shipment.retailer) else panic("each retailer has terms")
-  @invoices.push(Invoice { id, shipment, fee: terms.fee })
+  @invoices.push(Invoice { id, number, shipment, fee: @terms_of(shipment.retailer).fee })
 }
 
 data AllowanceLine is json.Json { sku: Text, allowance_per_unit: Money }
@@ -273,18 +313,65 @@ fn Model.agree(edit self, office: Office, deal: Deal) {
   }
 }
 
+fn Model.deduct(edit self, office: Office, reference: Str, invoice: Invoice, notice: Notice) {
+  Notice { sum, days_late, deadline } = notice
+  day = 20 + days_late
+  dispute_by = deadline.map(last => date(last))
+  reply = office.deduct(
+    invoice.id,
+    reference,
+    sum.about.json,
+    Money.units(sum.cents),
+    date(day),
+    dispute_by,
+  )
+
+  usual = day + @terms_of(invoice.shipment.retailer).window
+  @deductions.push(Deduction {
+    id: created(reply),
+    reference,
+    invoice,
+    sum,
+    deadline: deadline else usual,
+  })
+}
+
 fn Model.settle(edit self, office: Office, reference: Str, deduction: Deduction, payment: Payment) {
-  amount = Money.units(payment.cents)
-  reply = if payment.is_write_off {
-    office.write_off(deduction.id, reference, amount)
+  (id, open, is_write_off) = (deduction.id, @parts(deduction).open, payment.is_write_off)
+  cents: Int = payment.cents else max(open, 1)
+  day = @today - payment.days_ago
+  reply = if is_write_off {
+    office.write_off(id, reference, Money.units(cents))
   } else {
-    office.repay(deduction.id, reference, amount)
+    office.repay(id, reference, Money.units(cents), date(day))
   }
 
-  if payment.cents <= @parts(deduction).open {
-    @settlements.push(Settlement { id: created(reply), deduction: deduction.id, payment })
+  if cents <= open {
+    @settlements.push(Settlement { id: created(reply), deduction: id, cents, is_write_off, day })
   } else {
     expect is_refused(reply, 409, "more_than_open")
+  }
+}
+
+fn Model.file(edit self, office: Office, deduction: Deduction, day: Int) {
+  (id, open) = (deduction.id, @parts(deduction).open)
+  reply = office.file(id, date(day))
+  if open == 0 {
+    expect is_refused(reply, 409, "nothing_open")
+  } else if @stage(deduction) == :filed {
+    expect is_refused(reply, 409, "duplicate")
+  } else if day > deduction.deadline {
+    expect is_refused(reply, 409, "missed_deadline")
+  } else {
+    expect cents_at(reply, "amount") == open
+    expect reply.text_at("letter").contains(@shown(deduction).words)
+    @filings.push(Filing {
+      id: created(reply),
+      deduction: id,
+      day,
+      asked_for: open,
+      repaid_before: @repayments(id),
+    })
   }
 }
 
@@ -324,6 +411,10 @@ fn Model.void(edit self, office: Office, kind: Kind, which: Which) {
         @deductions.retain(each => each.id != id)
       }
     }
+    :filing => {
+      id = (chosen(@filings, which) else return).id
+      if is_voided(office.analyst, "/filings/{id}") { @filings.retain(each => each.id != id) }
+    }
     :settlement => {
       id = (chosen(@settlements, which) else return).id
       if is_voided(office.analyst, "/settlements/{id}") {
@@ -353,14 +444,17 @@ fn Model.step(edit self, office: Office, reference: Str, step: Step) {
         @credits.push(Credit { id: created(reply), invoice, sum })
       }
     }
-    :deduct(which, sum) => {
-      invoice = chosen(@invoices, which) else return
-      id = created(office.deduct(invoice.id, reference, sum.about.json, Money.units(sum.cents)))
-      @deductions.push(Deduction { id, invoice, sum })
-    }
+    :deduct(which, notice) =>
+      @deduct(office, reference, chosen(@invoices, which) else return, notice)
     :settle(which, payment) =>
       @settle(office, reference, chosen(@deductions, which) else return, payment)
+    :file(which, days_ago) =>
+      @file(office, chosen(@deductions, which) else return, @today - days_ago)
     :void(kind, which) => @void(office, kind, which)
+    :next_day => {
+      move_clock(24h)
+      @today += 1
+    }
   }
 }
 
@@ -397,24 +491,57 @@ fn Model.compare_dispute(self, office: Office, deduction: Deduction) {
   expect letter.contains(shown.words) and letter.contains("Please repay {Money.units(open)}.")
 }
 
-fn Model.compare_work_list(self, office: Office) {
-  work = office.analyst.get("/work-list?limit=100")
-  listed = List.filled_by(work.int_at("items.size"), at => work.int_at("items.{at}.deduction_id"))
-  expect listed == @deductions.filter(each => @parts(each).open > 0).map(each => each.id)
+// Reads a few at a time, so that a page often ends among those with one deadline.
+fn Model.compare_work(self, office: Office, filter: Str, expected: [Deduction]) {
+  var after = ""
+  for first in 0..max(expected.size, 1) by 4 {
+    page = office.analyst.get("/work-list?limit=4&after={after}&{filter}")
+    on_page = expected[first..].first_items(4)
+    expect page.int_at("items.size") == on_page.size
+    for at, deduction in on_page {
+      item = "items.{at}"
+      expect page.int_at("{item}.deduction_id") == deduction.id
+      expect page.text_at("{item}.reference") == deduction.reference
+      expect page.text_at("{item}.invoice_number") == deduction.invoice.number
+      expect page.text_at("{item}.retailer") == "Retailer {deduction.invoice.shipment.retailer}"
+      expect cents_at(page, "{item}.open") == @parts(deduction).open
+      expect page.text_at("{item}.dispute_by") == date(deduction.deadline)
+      expect page.int_at("{item}.days_left") == deduction.deadline - @today
+      expect page.text_at("{item}.stage") == @stage(deduction).name
+    }
+
+    has_more = first + 4 < expected.size
+    expect page.contains(`"next":"`) == has_more
+    if has_more { after = page.text_at("next") }
+  }
+}
+
+// The whole list, and whichever of its filters has its turn.
+fn Model.compare_work_list(self, office: Office, turn: Int) {
+  whole = @work_list()
+  @compare_work(office, "", whole)
+
+  retailer = [none, some(1), some(2)][turn % 3]
+  stage = Stage.all.get(turn % 4)
+  filter = "retailer_id={retailer.map(id => "{id}") else ""}&stage={stage?.name else ""}"
+  @compare_work(office, filter, whole.filter(each => {
+    (retailer is none or retailer == each.invoice.shipment.retailer)
+      and (stage is none or stage == @stage(each))
+  }))
 }
 
 // Start with deductions, so that even a short series has something to change.
 fn opening() -> List<Step> {
   var steps: List<Step> = [
-    :change_terms(Terms { retailer: 1, fee: 300 }),
-    :change_terms(Terms { retailer: 2, fee: 725 }),
+    :change_terms(Terms { retailer: 1, window: 10, fee: 300 }),
+    :change_terms(Terms { retailer: 2, window: 9, fee: 725 }),
     :ship(Shipment { retailer: 1, day: 10 }),
     :ship(Shipment { retailer: 2, day: 10 }),
     :ship(Shipment { retailer: 1, day: 11 }),
-    :deduct(1, Sum { about: :deal, cents: 1500 }),
+    :deduct(1, Notice { sum: Sum { about: :deal, cents: 1500 } }),
   ]
   for about in [About.tea, :jam, :deal, :delay] {
-    steps.push(:deduct(0, Sum { about, cents: 1500 }))
+    steps.push(:deduct(0, Notice { sum: Sum { about, cents: 1500 } }))
   }
 
   steps
@@ -429,7 +556,7 @@ fn compare_over(steps: [Step]) {
     for at, step in steps {
       model.step(office, "REF-{at}", step)
       model.compare_parts(office)
-      model.compare_work_list(office)
+      model.compare_work_list(office, at)
 
       // A dispute takes many statements, so they take turns until the end.
       if not model.deductions.is_empty() {
