@@ -2,12 +2,14 @@
 // days. The model counts cents, units and days, and shares no code with the server.
 import json
 import keys
+import random { Rng }
 import time { Date }
 import server/scenarios { Reply, TestClient, move_clock }
 import ./office {
   Office, created, february_deal, is_invalid, is_refused, jam_short, late, money_at, tea_short,
   test_keys, with_office,
 }
+import ./support { Finding }
 import ./values { Money }
 
 with scenarios
@@ -547,7 +549,9 @@ fn opening() -> List<Step> {
   steps
 }
 
-fn compare_over(steps: [Step]) {
+// Returns the findings and stages that were compared.
+fn compare_over(steps: [Step]) -> Set<Text> {
+  var seen = Set<Text>()
   with_office(office => {
     _ = created(office.sales.post("/retailers", `{"name":"ValueCo","dispute_window_days":9}`))
     var model = Model {}
@@ -557,18 +561,81 @@ fn compare_over(steps: [Step]) {
       model.step(office, "REF-{at}", step)
       model.compare_parts(office)
       model.compare_work_list(office, at)
+      for deduction in model.work_list() { seen.add(model.stage(deduction).name) }
 
       // A dispute takes many statements, so they take turns until the end.
       if not model.deductions.is_empty() {
-        model.compare_dispute(office, model.deductions[at % model.deductions.size])
+        deduction = model.deductions[at % model.deductions.size]
+        model.compare_dispute(office, deduction)
+        seen.add(model.shown(deduction).finding)
       }
     }
 
     for deduction in model.deductions { model.compare_dispute(office, deduction) }
   })
+
+  seen
 }
 
 test "the server agrees with a plain model" (steps: Steps) {
   set_time_limit(5m)
-  compare_over(steps)
+  _ = compare_over(steps)
+}
+
+// ## Long series
+
+// Generated series are short, and seldom file, repay and void on one deduction. These return to the
+// oldest few entries again and again.
+fn draw_step(edit rng: Rng) -> Step {
+  which: Which = if rng.chance(0.6) { rng.below(3) } else { rng.between(0, 12) }
+  retailer: Retailer = rng.between(1, 2)
+  day: ShippingDay = rng.between(9, 12)
+  days: Days = rng.between(0, 2)
+  sum = Sum { about: About.all[rng.below(About.all.size)], cents: rng.between(1, 4000) }
+
+  match rng.below(40) {
+    0 => :next_day
+    1 => :change_terms(Terms { retailer, window: rng.between(7, 12), fee: rng.between(0, 1000) })
+    2 => :ship(Shipment { retailer, day, has_no_due_date: rng.chance(0.5) })
+    3..=6 => :receive(which, Delivery {
+      tea_short: rng.below(13),
+      jam_short: rng.below(13),
+      is_late: rng.chance(0.5),
+      is_small: rng.chance(0.3),
+    })
+    7..=9 => :agree(Deal {
+      retailer,
+      is_coupon: rng.chance(0.3),
+      first_day: day,
+      more_days: days,
+      tea: if rng.chance(0.7) { rng.below(31) } else { none },
+      jam: if rng.chance(0.5) { rng.below(31) } else { none },
+    })
+    10..=11 => :credit(which, Sum { ..sum, cents: rng.between(1, 500) })
+    12..=16 => :deduct(which, Notice {
+      sum,
+      days_late: days,
+      deadline: if rng.chance(0.4) { rng.between(28, 32) } else { none },
+    })
+    17..=23 => :settle(which, Payment {
+      cents: if rng.chance(0.8) { rng.between(1, 700) } else { none },
+      is_write_off: rng.chance(0.3),
+      days_ago: days,
+    })
+    24..=29 => :file(which, days)
+    30..=32 => :void(:settlement, which)
+    else => :void(Kind.all[rng.below(Kind.all.size)], which)
+  }
+}
+
+test "the server agrees with the model over long series, which reach every finding and stage" {
+  set_time_limit(5m)
+  var seen = Set<Text>()
+  for seed in 1..=8 {
+    var rng = random.new(u64(seed))
+    seen.add_all(compare_over(List.filled_by(150, _ => draw_step(edit rng))))
+  }
+
+  for finding in Finding.all { expect seen.has(finding.name) }
+  for stage in Stage.all { expect seen.has(stage.name) }
 }
