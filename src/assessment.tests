@@ -86,3 +86,22 @@ test "a shortage is accepted once when its receipt and its deductions are entere
     expect [0, 1, 3, 4].map(i => office.parts(ids[i]).0).sorted() == [0, 0, 5, 20]
   })
 }
+
+test "an allowance is accepted once when its promotion and its deductions are entered at once" {
+  with_office(office => {
+    invoices = [office.ship("A"), office.ship("B")]
+    ids = tasks.map_index(
+      5,
+      i => created(
+        if i == 2 {
+          office.agree("FEB")
+        } else {
+          office.deduct(invoices[i % 2], "D-{i}", february_deal, 15)
+        }
+      ),
+    )
+    for pair in [[0, 4], [1, 3]] {
+      expect pair.map(i => office.parts(ids[i]).0).sorted() == [5, 15]
+    }
+  })
+}

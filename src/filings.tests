@@ -1,4 +1,5 @@
 import keys
+import tasks
 import server/scenarios
 import ./office { Office, created, is_invalid, is_refused, test_keys, with_office, tea_short, late }
 
@@ -81,5 +82,12 @@ test "a filing that's recorded late covers what is open then" {
     _ = created(office.repay(id, "R-1", 30, on: "2027-02-26"))
     expect office.file(id, on: "2027-02-24").json_at("amount") == "70.00"
       and stage(office) == "filed"
+  })
+}
+
+test "analysts who file at once record one filing" {
+  with_office(office => {
+    id = created(office.deduct(office.ship(), "D-1", late, 50))
+    expect tasks.map_index(3, _ => office.file(id).status()).sorted() == [201, 409, 409]
   })
 }

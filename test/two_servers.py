@@ -84,6 +84,19 @@ def races():
     assert parts(fine) == {"accepted": 0, "recovered": 90, "written_off": 0, "open": 10}
 
 
+def promotion_races_its_deductions():
+    invoices = [ship(f"P-{i}", ["TEA"], 100, 2.5) for i in range(16)]
+    ground = {"reason": "promotion", "promotion_code": "RACE"}
+
+    def enter(i):
+        if i == 16:
+            agree("RACE", ["TEA"], 0.2)
+        return deduct(invoices[i // 2], f"D-{i}", ground, 15, i)
+
+    accepted = [parts(deduction)["accepted"] for deduction in at_once(32, enter)]
+    assert all(sorted(accepted[i : i + 2]) == [5, 15] for i in range(0, 32, 2)), accepted
+
+
 def largest_invoice():
     skus = [f"{n:064}" for n in range(1000)]
     invoice = ship("LARGEST", skus, 10**6, 10**6)
@@ -141,7 +154,7 @@ try:
         tokens[role] = ok("admin", f"/accounts/{account}/token", {})["token"]
     ok("sales", "/retailers", {"name": "BigMart", "dispute_window_days": 30, "late_fee_percent": 100})
 
-    for check in [races, largest_invoice, promotion_on_many_invoices]:
+    for check in [races, promotion_races_its_deductions, largest_invoice, promotion_on_many_invoices]:
         started = time.monotonic()
         check()
         print(f"{check.__name__}: {time.monotonic() - started:.1f} s")
