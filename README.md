@@ -90,12 +90,27 @@ more_than_open, nothing_open or missed_deadline. `GET /healthz` needs no token.
   there's no receipt.
 - A promotion is worth its allowance on each promoted unit that was shipped and isn't shown missing,
   and nothing if the invoice was shipped outside its dates.
-- No late fee is owed unless a receipt is dated after the day that the goods were due.
+- A late fee is exactly the agreed percentage of the invoiced units that were signed for after they
+  were due, rounded down to the cent once for the invoice. With no due date, there's no fee.
+- On each ground, the finding and the count of missing, qualifying or late units are the ones that
+  those entries show. No unit counts as missing and also as late or qualifying.
 
-**Checked by the database at each commit:** the four parts add up and none is negative, they match the
-repayments and write-offs, no more is accepted for a shortage than was short and not credited, and no
-reference is entered twice.
+The proofs stop at those calculations, and cover the calls that return. They don't show that a route
+gives them the right entries, saves the answer, or puts it in a letter.
 
-**Only tested:** finding the right entries for those calculations and running them again after each
-change (against a plain model), the size of a late fee, letters, deadlines, the work list, roles,
-retries after crashes, and races between two real servers.
+**Checked by the database at each commit,** whichever route or program made the change. A change
+that breaks one of these is rolled back:
+- The four parts add up, none is negative, and they match the repayments and write-offs.
+- On all three grounds, each deduction that isn't void is accepted for exactly what the saved
+  evidence supports, after credits and earlier deductions. So nothing is accepted twice or outside a
+  promotion's dates, and no supported money is open. The database works this out for itself.
+- Repayments and write-offs never grow by more than was open.
+- No reference is entered twice, and nothing is voided while a receipt, credit, deduction, repayment
+  or write-off of its stands.
+
+**Only tested:**
+- Against a plain model, with two retailers and changing terms, promotions and dates: that valid
+  entries are accepted and divided rightly, the finding, units and amount in a dispute and its letter,
+  deadlines, filings, and the work list's order, stages, filters and pages.
+- By examples: the rest of a letter, roles on every route, retries after crashes, and races, including
+  those between two real servers.
