@@ -91,3 +91,36 @@ test "analysts who file at once record one filing" {
     expect tasks.map_index(3, _ => office.file(id).status()).sorted() == [201, 409, 409]
   })
 }
+
+test "money that reopens after a filing has to be filed for, even if the first is written off" {
+  with_office(office => {
+    invoice = office.ship()
+    _ = created(office.receive(invoice, "POD-1", tea: 90))
+    id = created(office.deduct(invoice, "D-1", tea_short, 100))
+    expect office.file(id).text_at("letter").contains("We accept 25.00.")
+    _ = created(office.write_off(id, "W-1", 75))
+
+    _ = created(office.credit(invoice, "CM-1", tea_short, 25))
+    expect stage(office) == "to_file"
+    expect office.file(id).json_at("amount") == "25.00" and stage(office) == "filed"
+  })
+}
+
+test "a repayment that's entered while a filing is recorded counts against that filing" {
+  with_office(office => {
+    id = created(office.deduct(office.ship(), "D-1", late, 100))
+    mistaken = created(office.repay(id, "R-1", 30, on: "2027-02-22"))
+    head_start = each(0us, 100us, 1ms, 3ms)
+    statuses = tasks.map_index(2, i => {
+      if i == 0 { return office.repay(id, "R-2", 70).status() }
+      _ = tasks.sleep(head_start)
+      office.file(id).status()
+    })
+
+    expect statuses[0] == 201
+
+    // A filing that got in first asked for the 70, and none asked for the 30.
+    expect office.analyst.post("/settlements/{mistaken}/void", "").status() == 204
+    expect stage(office) == "to_file"
+  })
+}
