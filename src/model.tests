@@ -75,6 +75,7 @@ type Step =
   | file(Which, Days)
   | void(Kind, Which)
   | next_day
+  | set_clock_back
 
 type Steps = List<Step> where it.size <= 20
 
@@ -94,7 +95,15 @@ data Promotion { id: Int, deal: Deal }
 data Credit { id: Int, invoice: Int, sum: Sum }
 data Deduction { id: Int, reference: Text, invoice: Invoice, sum: Sum, deadline: Int }
 data Settlement { id: Int, deduction: Int, cents: Int, is_write_off: Bool, day: Int }
-data Filing { id: Int, deduction: Int, day: Int, asked_for: Int, repaid_before: List<Settlement> }
+
+data Filing {
+  id: Int,
+  deduction: Int,
+  day: Int,
+  asked_for: Int,
+  accepted: Int,
+  settled_before: List<Settlement>,
+}
 
 // The entries that stand, oldest first.
 data Model {
@@ -209,8 +218,12 @@ fn Model.shown(self, deduction: Deduction) -> Shown {
   }
 }
 
+fn Model.settled(self, id: Int) -> List<Settlement> {
+  @settlements.filter(each => each.deduction == id)
+}
+
 fn Model.repayments(self, id: Int) -> List<Settlement> {
-  @settlements.filter(each => each.deduction == id and not each.is_write_off)
+  @settled(id).filter(each => not each.is_write_off)
 }
 
 fn total(settlements: [Settlement]) -> Int { settlements.sum(each => each.cents) }
@@ -239,12 +252,12 @@ fn Model.parts(self, deduction: Deduction) -> Parts {
   Parts { accepted, recovered, written_off, open: rest - accepted }
 }
 
-// What the retailer has yet to pay of what a filing asked for. A repayment that's dated before the
-// filing first makes up for any earlier one that has been voided since.
-fn Model.unpaid(self, filing: Filing) -> Int {
-  repayments = @repayments(filing.deduction)
-  voided = total(filing.repaid_before.filter(each => not repayments.has(each)))
-  since = repayments.filter(each => not filing.repaid_before.has(each))
+// What is still pursued of what a filing asked for. A settlement that's dated before the filing
+// first makes up for any earlier one that has been voided since.
+fn Model.pursued(self, filing: Filing) -> Int {
+  settled = @settled(filing.deduction)
+  voided = total(filing.settled_before.filter(each => not settled.has(each)))
+  since = settled.filter(each => not filing.settled_before.has(each))
   backdated = total(since.filter(each => each.day < filing.day))
   filing.asked_for - total(since) + min(backdated, voided)
 }
@@ -253,7 +266,7 @@ type Stage = to_file | filed | missed_deadline
 
 fn Model.stage(self, deduction: Deduction) -> Stage {
   open = @parts(deduction).open
-  if @filings.any(each => each.deduction == deduction.id and @unpaid(each) >= open) {
+  if @filings.any(each => each.deduction == deduction.id and @pursued(each) >= open) {
     return :filed
   }
 
@@ -343,7 +356,7 @@ fn Model.settle(edit self, office: Office, reference: Str, deduction: Deduction,
   cents: Int = payment.cents else max(open, 1)
   day = @today - payment.days_ago
   reply = if is_write_off {
-    office.write_off(id, reference, Money.units(cents))
+    office.write_off(id, reference, Money.units(cents), date(day))
   } else {
     office.repay(id, reference, Money.units(cents), date(day))
   }
@@ -372,7 +385,8 @@ fn Model.file(edit self, office: Office, deduction: Deduction, day: Int) {
       deduction: id,
       day,
       asked_for: open,
-      repaid_before: @repayments(id),
+      accepted: @parts(deduction).accepted,
+      settled_before: @settled(id),
     })
   }
 }
@@ -457,6 +471,8 @@ fn Model.step(edit self, office: Office, reference: Str, step: Step) {
       move_clock(24h)
       @today += 1
     }
+    // What happened first mustn't be judged by the clock, which overlapping requests also upset.
+    :set_clock_back => move_clock(-10s)
   }
 }
 
@@ -493,6 +509,12 @@ fn Model.compare_dispute(self, office: Office, deduction: Deduction) {
   expect letter.contains(shown.words) and letter.contains("Please repay {Money.units(open)}.")
 }
 
+// The harm: money is shown as filed, when every letter that was sent said that we accept it.
+fn Model.has_asked_for_all(self, deduction: Deduction) -> Bool {
+  accepted = @parts(deduction).accepted
+  @filings.any(each => each.deduction == deduction.id and each.accepted <= accepted)
+}
+
 // Reads a few at a time, so that a page often ends among those with one deadline.
 fn Model.compare_work(self, office: Office, filter: Str, expected: [Deduction]) {
   var after = ""
@@ -509,6 +531,7 @@ fn Model.compare_work(self, office: Office, filter: Str, expected: [Deduction]) 
       expect cents_at(page, "{item}.open") == @parts(deduction).open
       expect page.text_at("{item}.dispute_by") == date(deduction.deadline)
       expect page.int_at("{item}.days_left") == deduction.deadline - @today
+      if page.text_at("{item}.stage") == "filed" { expect @has_asked_for_all(deduction) }
       expect page.text_at("{item}.stage") == @stage(deduction).name
     }
 
@@ -638,4 +661,28 @@ test "the server agrees with the model over long series, which reach every findi
 
   for finding in Finding.all { expect seen.has(finding.name) }
   for stage in Stage.all { expect seen.has(stage.name) }
+}
+
+// These all concern the first shortage of tea. Their sums are round, so that one often makes up for
+// another exactly.
+fn draw_dispute_step(edit rng: Rng) -> Step {
+  (which, days, cents) = (rng.below(13), rng.below(3), 100 * rng.between(1, 3))
+  match rng.below(16) {
+    0..=2 => :file(1, days)
+    3..=6 => :settle(1, Payment { cents, is_write_off: rng.chance(0.5), days_ago: days })
+    7..=9 => :void(:settlement, which)
+    10 => :credit(0, Sum { about: :tea, cents })
+    11 => :void(:credit, which)
+    12..=13 => :void(:filing, which)
+    else => :set_clock_back
+  }
+}
+
+test "the server agrees with the model as one dispute is filed, settled and reopened" {
+  set_time_limit(5m)
+  delivery = Delivery { tea_short: 2, jam_short: 0, is_late: false, is_small: false }
+  var rng = random.new(u64(each(1..=3)))
+  _ = compare_over(
+    [Step.receive(0, delivery)] + List.filled_by(120, _ => draw_dispute_step(edit rng))
+  )
 }

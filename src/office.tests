@@ -172,8 +172,8 @@ pub fn Office.repay(self, id: Int, reference: Str, amount: Money, on: Str = "202
   @analyst.post("/deductions/{id}/repayments", settlement_body(reference, amount, on))
 }
 
-pub fn Office.write_off(self, id: Int, reference: Str, amount: Money) -> Reply {
-  @analyst.post("/deductions/{id}/write-offs", settlement_body(reference, amount, "2027-03-01"))
+pub fn Office.write_off(self, id: Int, reference: Str, amount: Money, on: Str = "2027-03-01") -> Reply {
+  @analyst.post("/deductions/{id}/write-offs", settlement_body(reference, amount, on))
 }
 
 pub fn Office.file(self, id: Int, on: Str = "2027-03-01") -> Reply {
