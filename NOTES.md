@@ -41,9 +41,9 @@ The spec is silent on these. Each says what the program does today.
   isn't carried to another.
 - A deduction's deadline is its `dispute_by`, or else its date plus the retailer's window, and includes
   that day. A filing can't be dated later, but may be recorded later. The money stays on the work list.
-- If more is open than a filing asked for, less what has been repaid since, the deduction has to be
-  filed again. Voiding an earlier repayment and entering it again, dated before the filing, doesn't
-  count as a repayment since.
+- If more is open than a filing asked for, less what has been repaid or written off since, the
+  deduction has to be filed again. Voiding an earlier repayment or write-off and entering it again,
+  dated before the filing, doesn't count as one since.
 - New terms for a retailer apply to the invoices (late fee) and deductions (window) entered afterward.
 - Codes, numbers and references are up to 64 ASCII characters, and ignore case and surrounding spaces.
   Among entries that aren't void, an invoice's number and a promotion's code are unique for a retailer,

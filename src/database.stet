@@ -282,6 +282,21 @@ pub Migrations is db.Schema {
       "deduction",
       "new.recovered + new.written_off <= old.recovered + old.written_off + old.open",
     ).ignorable(),
+    // With the defaults, a filing by an older build covers too little and never too much.
+    db.step(
+      "add_filing_settled_before",
+      """
+        alter table filing
+          add column written_off_before numeric(18, 2) not null default 0,
+          add column last_settlement_id bigint not null default 0;
+        update filing set (written_off_before, last_settlement_id) = (
+          select
+            coalesce(sum(amount) filter (
+              where kind = 'write_off' and (voided_at is null or voided_at > filing.entered_at)), 0),
+            coalesce(max(id), 0)
+          from settlement where deduction_id = filing.deduction_id and entered_at <= filing.entered_at)
+        """,
+    ).ignorable(),
   ]
 }
 

@@ -46,11 +46,20 @@ fn add_filing(analyst: Analyst, edit tx: Tx, deduction_id: Int, new: NewFiling) 
     fail error.conflict("That is after the deadline.", code: "missed_deadline")
   }
 
+  // Each settlement changes its deduction's row, so any that this doesn't see gets a higher id.
+  last_settlement_id = row.required(
+    tx.one<Int>(
+      "select coalesce(max(id), 0) from {access.settlements()} where deduction_id = {deduction_id}"
+    )
+  )
+
+  parts = deduction.parts
   Created(row.required(tx.execute_one<Filing>("""
     insert into {access.filings_for(analyst)}
-      (deduction_id, filed_on, amount, recovered_before, letter, note, entered_by)
-    values ({deduction_id}, {new.filed_on}, {deduction.parts.open}, {deduction.parts.recovered},
-      {letter}, {new.note}, {analyst.id})
+      (deduction_id, filed_on, amount, recovered_before, written_off_before, last_settlement_id,
+        letter, note, entered_by)
+    values ({deduction_id}, {new.filed_on}, {parts.open}, {parts.recovered}, {parts.written_off},
+      {last_settlement_id}, {letter}, {new.note}, {analyst.id})
     returning *
     """)))
 }

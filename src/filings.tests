@@ -1,7 +1,11 @@
 import keys
 import tasks
 import server/scenarios
-import ./office { Office, created, is_invalid, is_refused, test_keys, with_office, tea_short, late }
+import server/test_db
+import ./office {
+  Office, admin, with_upgrade, created, is_invalid, is_refused, test_keys, with_office, tea_short,
+  late,
+}
 
 with scenarios
 with Keys, keys.KeyChecks = test_keys()
@@ -122,5 +126,38 @@ test "a repayment that's entered while a filing is recorded counts against that 
     // A filing that got in first asked for the 70, and none asked for the 30.
     expect office.analyst.post("/settlements/{mistaken}/void", "").status() == 204
     expect stage(office) == "to_file"
+  })
+}
+
+// Each deduction of 100 had a write-off voided, 30 written off, and then 70 filed for. Since then,
+// the first has had 20 more written off. The second has had 70, and its 30 voided.
+const saved_filings: Sql = """
+  insert into retailer (name, dispute_window_days, late_fee_percent) values ('BigMart', 30, 0);
+  insert into invoice (retailer_id, number, shipped_on, late_fee_percent, entered_by)
+  values (1, 'INV-1', '2027-02-10', 0, 1);
+  insert into invoice_line values (1, 'TEA', 100, 2.50);
+  with added as (
+    insert into deduction (invoice_id, reference, reason, amount, deducted_on, dispute_by,
+      accepted, recovered, written_off, open, entered_by)
+    values (1, 'D-1', 'late_delivery', 100, '2027-02-20', '2027-03-22', 0, 0, 50, 50, 1),
+      (1, 'D-2', 'late_delivery', 100, '2027-02-20', '2027-03-22', 0, 0, 70, 30, 1))
+  insert into settlement
+    (deduction_id, kind, reference, amount, settled_on, entered_by, entered_at, voided_at)
+  select id, 'write_off', reference, amount, day::date, 1, day::date, voided::date
+  from (values
+    (1, 'W-1', 40, '2027-02-21', '2027-02-22'), (2, 'W-1', 40, '2027-02-21', '2027-02-22'),
+    (1, 'W-2', 30, '2027-02-23', null), (2, 'W-2', 30, '2027-02-23', '2027-02-26'),
+    (1, 'W-3', 20, '2027-02-25', null), (2, 'W-3', 70, '2027-02-25', null)
+  ) saved (id, reference, amount, day, voided);
+  insert into filing (deduction_id, filed_on, amount, recovered_before, letter, entered_by, entered_at)
+  select id, '2027-02-23', 70, 0, '', 1, '2027-02-24' from deduction
+  """
+
+test "filings that were saved before write-offs counted still cover what they asked for" {
+  with_upgrade(steps_run: 22, saved: saved_filings, () => {
+    work = admin().get("/work-list")
+    expect [0, 1].map(at => work.text_at("items.{at}.stage")) == ["filed", "to_file"]
+    expect test_db.rows("select written_off_before, last_settlement_id from filing order by id")
+      == [[some("30.00"), some("3")], [some("30.00"), some("4")]]
   })
 }

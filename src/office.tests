@@ -2,6 +2,7 @@
 // clock, and someone in each role. The clock starts on 2027-03-01.
 import json
 import keys { FakeKeys }
+import sql
 import server/db { Schema }
 import server/scenarios { Reply, TestClient, as_user }
 import server/test_db
@@ -17,6 +18,11 @@ pub fn test_keys() -> FakeKeys {
 }
 
 pub fn with_server(scene: fn()) { test_db.run(main.main, database.Migrations.steps, scene) }
+
+// Starts the server on rows that were saved when only so many of the migrations had run.
+pub fn with_upgrade(steps_run: Size, saved: Sql, scene: fn()) {
+  test_db.run(main.main, database.Migrations.steps[..steps_run], inserts: [saved], scene)
+}
 
 fn with_token(name: Str, token: Str) -> TestClient {
   as_user(name).with_header("authorization", "Bearer {token}")
@@ -172,7 +178,13 @@ pub fn Office.repay(self, id: Int, reference: Str, amount: Money, on: Str = "202
   @analyst.post("/deductions/{id}/repayments", settlement_body(reference, amount, on))
 }
 
-pub fn Office.write_off(self, id: Int, reference: Str, amount: Money, on: Str = "2027-03-01") -> Reply {
+pub fn Office.write_off(
+  self,
+  id: Int,
+  reference: Str,
+  amount: Money,
+  on: Str = "2027-03-01",
+) -> Reply {
   @analyst.post("/deductions/{id}/write-offs", settlement_body(reference, amount, on))
 }
 

@@ -30,9 +30,9 @@ pub data Work is Json, Row {
 }
 
 // Every deduction that has money open. It's filed if a filing asked for all of that money, on top
-// of whatever has been repaid since. The rise in `recovered` falls short of that once an earlier
-// repayment is voided, so the later ones are added up too. One that's dated before the filing may
-// be that earlier repayment, entered again.
+// of whatever has been repaid or written off since. The rise in those parts falls short of that
+// once an earlier settlement is voided, so the later ones are added up too. One that's dated before
+// the filing may be that earlier settlement, entered again.
 fn open_work(today: Date) -> sql.Rows<Work> {
   """
     select deduction.id as deduction_id, retailer_id, retailer.name as retailer,
@@ -43,11 +43,11 @@ fn open_work(today: Date) -> sql.Rows<Work> {
           select 1 from {access.filings()}
           where filing.deduction_id = deduction.id and filing.voided_at is null
             and filing.amount >= deduction.open + greatest(
-              deduction.recovered - filing.recovered_before,
+              deduction.recovered + deduction.written_off
+                - filing.recovered_before - filing.written_off_before,
               (select coalesce(sum(settlement.amount), 0) from {access.settlements()}
                 where settlement.deduction_id = deduction.id and settlement.voided_at is null
-                  and kind = 'repayment' and settlement.entered_at > filing.entered_at
-                  and settled_on >= filing.filed_on)))
+                  and settlement.id > filing.last_settlement_id and settled_on >= filing.filed_on)))
           then 'filed'
         when dispute_by < {today}::date then 'missed_deadline'
         else 'to_file'
