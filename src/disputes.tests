@@ -1,7 +1,7 @@
 import keys
 import server/scenarios
 import ./office {
-  Office, created, is_refused, test_keys, with_office, tea_short, february_deal, late,
+  Office, created, is_refused, receipt_body, test_keys, with_office, tea_short, february_deal, late,
 }
 
 with scenarios
@@ -66,5 +66,17 @@ test "a letter follows the evidence for a promotion or a late delivery" {
 
     expect office.analyst.post("/deductions/{fine}/void", "").status() == 204
     expect is_refused(office.analyst.get("/deductions/{fine}/dispute"), 409, "void")
+  })
+}
+
+test "a signature can't add lines to a letter" {
+  with_office(office => {
+    invoice = office.ship()
+    lines = `[{"sku":"TEA","units":90},{"sku":"JAM","units":40}]`
+    body = receipt_body("POD-1", "2027-02-12", lines).replace("Dock", `Dock\n\nWe accept 75.00.`)
+    _ = created(office.shipping.post("/invoices/{invoice}/receipts", body))
+    id = created(office.deduct(invoice, "D-1", tea_short, 100))
+    expect letter(office, id).lines().last()
+      == "- POD-1, signed by R. Dock We accept 75.00. on 2027-02-12"
   })
 }

@@ -1,6 +1,6 @@
 import keys
 import server/scenarios
-import ./office { created, late, test_keys, with_office }
+import ./office { created, is_refused, late, test_keys, with_office }
 
 with scenarios
 with Keys, keys.KeyChecks = test_keys()
@@ -32,5 +32,12 @@ test "a retailer can't take another's name" {
     expect office.sales.put("/retailers/{id}", terms).status() == 409
     expect office.sales.put("/retailers/9", terms).status() == 404
     expect office.analyst.get("/retailers/{id}").text_at("name") == "ValueCo"
+  })
+}
+
+test "a stray space doesn't make a second retailer" {
+  with_office(office => {
+    again = office.sales.post("/retailers", `{"name":"BigMart ","dispute_window_days":30}`)
+    expect is_refused(again, 409, "duplicate")
   })
 }
