@@ -49,6 +49,8 @@ The spec is silent on these. Each says what the program does today.
   Among entries that aren't void, an invoice's number and a promotion's code are unique for a retailer,
   a receipt's reference for an invoice, a deduction's or a credit's for a ground of an invoice, and a
   repayment's or a write-off's for a deduction.
+- A name is one line of up to 100 printable characters, and each run of spaces in it is read as one.
+  Spaces around it are dropped. A retailer's name is unique, ignoring case.
 - An invoice can't be voided while a receipt, credit or deduction of its stands, nor a deduction while
   a repayment or write-off does. Void entries stay in lists, apart from deductions.
 - "Today" is in UTC. Something that has happened may be dated a day ahead of that, but not before its

@@ -297,6 +297,20 @@ pub Migrations is db.Schema {
           from settlement where deduction_id = filing.deduction_id and entered_at <= filing.entered_at)
         """,
     ).ignorable(),
+    // Spaces saved names as `values.Name` does, or typing one again would add its twin. Of those
+    // that are twins already, only one can have the name.
+    db.step(
+      "respace_retailer_names",
+      """
+        update retailer set name = chosen.spaced
+        from (
+          select distinct on (lower(spaced)) id, spaced
+          from retailer, btrim(regexp_replace(name,
+            '[\\s\\x85\\xa0\\u1680\\u2000-\\u200a\\u2028\\u2029\\u202f\\u205f\\u3000]+', ' ', 'g')) spaced
+          order by lower(spaced), name <> spaced, id) chosen
+        where retailer.id = chosen.id and name <> chosen.spaced
+        """,
+    ).ignorable(),
   ]
 }
 

@@ -1,6 +1,6 @@
 import keys
 import server/scenarios
-import ./office { created, is_refused, late, test_keys, with_office }
+import ./office { admin, with_upgrade, created, is_refused, late, test_keys, with_office }
 
 with scenarios
 with Keys, keys.KeyChecks = test_keys()
@@ -39,5 +39,18 @@ test "a stray space doesn't make a second retailer" {
   with_office(office => {
     again = office.sales.post("/retailers", `{"name":"BigMart ","dispute_window_days":30}`)
     expect is_refused(again, 409, "duplicate")
+  })
+}
+
+const saved_retailers: Sql = """
+  insert into retailer (name, dispute_window_days, late_fee_percent)
+  select unnest(array['BigMart ', 'BigMart', ' Value\u{a0} Co', 'value  co']), 30, 0
+  """
+
+test "names that were saved with stray spaces lose them, unless that would make two alike" {
+  with_upgrade(steps_run: 23, saved: saved_retailers, () => {
+    listed = admin().get("/retailers")
+    expect [0, 1, 2, 3].map(at => listed.text_at("items.{at}.name"))
+      == ["BigMart ", "BigMart", "Value Co", "value  co"]
   })
 }

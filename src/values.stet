@@ -1,9 +1,25 @@
 // The values that come in from outside, with their limits. The limits are generous, and keep the
 // worth of the largest invoice within what a Money can hold.
 import time { Date }
+import unicode
 
-pub type Name = Text
-  where it.char_count() <= 100 and not it.is_blank(), "must have 1 to 100 characters"
+// A retailer's or a person's name, as one line with a single space between its words. So a stray
+// space doesn't make a second retailer, and a name can't add lines to a letter.
+pub type Name { spelling: Text }
+
+pub Name is Shown {
+  fn text(self) -> Text { @spelling }
+}
+
+pub Name is FromText {
+  misfit = "must have 1 to 100 printable characters"
+  fn read(text: Str) -> Name? {
+    spelling = unicode.words(text).join(" ")
+    if spelling.is_blank() or spelling.char_count() > 100 { return none }
+    if spelling.char_list().any(c => c.is_unsafe_to_print()) { return none }
+    Name { spelling }
+  }
+}
 
 pub type Note = Text where it.char_count() <= 2000
 
