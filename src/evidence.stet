@@ -5,7 +5,7 @@ import server/db { Tx }
 import ./access
 import ./grounds { Ground }
 import ./support { Arrival, Deal, Item, Shipment, Support }
-import ./values { Code, Day, FeeRate, Price, Units, UnitsOrNone }
+import ./values { Code, Day, FeeRate, Price, Units }
 
 // Retailers choose their own promotion codes, so two of them may use the same one.
 data DealKey { retailer_id: Int, code: Code }
@@ -13,7 +13,8 @@ data Invoiced { retailer_id: Int, shipment: Shipment }
 
 pub type Evidence { invoices: Map<Int, Invoiced>, deals: Map<DealKey, Deal> }
 
-// It takes the same few statements however many invoices there are.
+// A request is stopped if it takes long over one statement's rows. So receipts are added up in the
+// database, and each promotion's lines are fetched by themselves.
 pub fn load(edit tx: Tx, invoice_ids: [Int]) -> Evidence {
   Evidence {
     invoices: load_invoices(edit tx, invoice_ids),
@@ -42,14 +43,18 @@ data InvoiceRow is Row {
 }
 
 data ItemRow is Row { invoice_id: Int, sku: Code, units: Units, unit_price: Price }
-data ArrivalRow is Row { invoice_id: Int, sku: Code, delivered_on: Day, units: UnitsOrNone }
+data ArrivalRow is Row { invoice_id: Int, sku: Code, delivered_on: Day, units: Size }
 
 fn load_invoices(edit tx: Tx, ids: [Int]) -> Map<Int, Invoiced> {
+  // A product has one arrival for the receipts that were on time, and one for those that were late.
   var arrivals = Map<(Int, Code), List<Arrival>>()
   for row in tx.all<ArrivalRow>("""
-    select invoice_id, sku, delivered_on, units
-    from {access.receipts()} join {access.receipt_lines()} on receipt_id = receipt.id
-    where invoice_id = any({ids}) and voided_at is null
+    select invoice_id, sku, max(delivered_on) as delivered_on, sum(units) as units
+    from {access.receipts()}
+      join {access.receipt_lines()} on receipt_id = receipt.id
+      join {access.invoices()} on invoice.id = invoice_id
+    where invoice_id = any({ids}) and receipt.voided_at is null
+    group by invoice_id, sku, delivered_on > deliver_by
     """) {
     arrival = Arrival { delivered_on: row.delivered_on, units: row.units }
     arrivals.get_or_insert((row.invoice_id, row.sku), []).push(arrival)
@@ -82,33 +87,28 @@ fn load_invoices(edit tx: Tx, ids: [Int]) -> Map<Int, Invoiced> {
   invoices
 }
 
-data AllowanceRow is Row {
-  retailer_id: Int,
-  code: Code,
-  starts_on: Day,
-  ends_on: Day,
-  sku: Code,
-  allowance_per_unit: Price,
-}
+data DealRow is Row { id: Int, retailer_id: Int, code: Code, starts_on: Day, ends_on: Day }
+data AllowanceRow is Row { sku: Code, allowance_per_unit: Price }
 
 // Only the promotions that these invoices' deductions cite.
 fn load_deals(edit tx: Tx, invoice_ids: [Int]) -> Map<DealKey, Deal> {
-  rows = tx.all<AllowanceRow>("""
-    select retailer_id, code, starts_on, ends_on, sku, allowance_per_unit
-    from {access.promotions()} join {access.promotion_lines()} on promotion_id = promotion.id
+  cited = tx.all<DealRow>("""
+    select * from {access.promotions()}
     where voided_at is null and (retailer_id, code) in (
       select invoice.retailer_id, deduction.promotion_code
       from {access.deductions()} join {access.invoices()} on invoice.id = deduction.invoice_id
-      where deduction.invoice_id = any({invoice_ids}))
+      where deduction.invoice_id = any({invoice_ids}) and deduction.voided_at is null)
     """)
 
   var deals = Map<DealKey, Deal>()
-  for row in rows {
-    edit deal = deals.get_or_insert(
-      DealKey { retailer_id: row.retailer_id, code: row.code },
-      Deal { starts_on: row.starts_on, ends_on: row.ends_on, allowances: Map() },
-    )
-    deal.allowances[row.sku] = row.allowance_per_unit
+  for row in cited {
+    lines =
+      tx.all<AllowanceRow>("select * from {access.promotion_lines()} where promotion_id = {row.id}")
+    deals[DealKey { retailer_id: row.retailer_id, code: row.code }] = Deal {
+      starts_on: row.starts_on,
+      ends_on: row.ends_on,
+      allowances: Map.of(lines, line => (line.sku, line.allowance_per_unit)),
+    }
   }
 
   deals

@@ -3,10 +3,10 @@
 import json { Json }
 import ./values { Code, Day, FeeRate, Money, Price, Total, Units, UnitsOrNone }
 
-// What one signed receipt says of one product.
-pub data Arrival { delivered_on: Day, units: UnitsOrNone }
+// What one or more signed receipts say of one product.
+pub data Arrival { delivered_on: Day, units: Size }
 
-// One product on an invoice. It has an arrival for each of the invoice's receipts.
+// One product on an invoice. It has no arrivals only if the invoice has no receipts.
 pub data Item { sku: Code, units: Units, unit_price: Price, arrivals: List<Arrival> = [] }
 
 pub data Shipment {
@@ -215,6 +215,13 @@ pub fn for_late_delivery(shipment: Shipment) -> Support {
   if units == 0 { return Support { finding: :delivered_on_time } }
 
   worth = shipment.items.sum(item => item.unit_price * item.late_units(deliver_by))
+  prove every item in shipment.items {
+    item.unit_price * item.late_units(deliver_by)
+      <= item.unit_price * min(signed_for(item), item.units)
+  }
+
+  prove worth <= shipment.items.sum(item => item.unit_price * min(signed_for(item), item.units))
+
   fee = worth.mul_div(shipment.late_fee_percent.units, 100_00, :down)
     else panic("a fee is at most the worth of the goods")
   Support { finding: :delivered_late, units, owed: fee }
