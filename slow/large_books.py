@@ -3,9 +3,11 @@
 run it."""
 import pathlib
 import sys
+import threading
+from concurrent.futures import ThreadPoolExecutor
 
 sys.path.insert(0, str(pathlib.Path(__file__).resolve().parent.parent / "test"))
-from servers import agree, deduct, ok, parts, receive, run, ship
+from servers import TODAY, agree, at_once, deduct, ok, parts, receive, run, ship
 
 SKUS = [f"{n:064}" for n in range(1000)]
 
@@ -38,4 +40,49 @@ def promotion_beside_many_large_ones():
     assert all(parts(each)["accepted"] == 20 for each in deductions)
 
 
-run([promotion_on_large_invoices, promotion_beside_many_large_ones])
+def while_others_work(job, chores):
+    """Runs the job while each chore is done twice a second. None of them may fail."""
+    done = threading.Event()
+
+    def repeat(chore):
+        n = 0
+        while not done.wait(0.5):
+            chore(n := n + 1)
+
+    with ThreadPoolExecutor(len(chores)) as pool:
+        working = [pool.submit(repeat, chore) for chore in chores]
+        try:
+            job()
+        finally:
+            done.set()
+        for each in working:
+            each.result()
+
+
+def wide_promotion_while_others_work():
+    skus = SKUS[:10]
+
+    def enter(n):
+        invoice = ship(f"WIDE-{n}", skus, 100, 2.5)
+        receive(invoice, "POD", skus, 90)
+        return deduct(invoice, "D", promotion("WIDE"), 300, n)
+
+    deductions = at_once(10_000, enter)
+
+    def enter_and_void():
+        deal = agree("WIDE", skus, 0.2)
+        assert all(parts(each)["accepted"] == 180 for each in deductions[::100])
+        ok("sales", f"/promotions/{deal}/void", {})
+        assert all(parts(each)["accepted"] == 0 for each in deductions[::100])
+
+    def deduct_elsewhere(n):
+        deduct(ship(f"ELSEWHERE-{n}", skus, 100, 2.5), "D", {"reason": "late_delivery"}, 5, n)
+
+    def repay(n):
+        body = {"reference": "R", "amount": 1, "settled_on": str(TODAY)}
+        ok("analyst", f"/deductions/{deductions[-n]['id']}/repayments", body, n)
+
+    while_others_work(enter_and_void, [deduct_elsewhere, repay])
+
+
+run([promotion_on_large_invoices, promotion_beside_many_large_ones, wide_promotion_while_others_work])
