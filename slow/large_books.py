@@ -4,6 +4,7 @@ run it."""
 import pathlib
 import sys
 import threading
+import time
 from concurrent.futures import ThreadPoolExecutor
 
 sys.path.insert(0, str(pathlib.Path(__file__).resolve().parent.parent / "test"))
@@ -72,6 +73,7 @@ def wide_promotion_while_others_work():
     def enter_and_void():
         deal = agree("WIDE", skus, 0.2)
         assert all(parts(each)["accepted"] == 180 for each in deductions[::100])
+        time.sleep(75)  # Other writes are only made to wait for a fifth of the time.
         ok("sales", f"/promotions/{deal}/void", {})
         assert all(parts(each)["accepted"] == 0 for each in deductions[::100])
 

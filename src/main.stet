@@ -56,6 +56,10 @@ fn main() {
   // Transactions behave as if they ran one at a time, across all copies of the server. So what a
   // handler has checked is still true when it commits.
   var opened = db.open_from_settings(db.all_serializable())
+
+  // A promotion that thousands of invoices cite takes seconds to enter or void, and conflicts with
+  // any write in that time. So others wait for it, for up to half of their own 30 s.
+  opened.max_write_pause = 15s
   opened.migrate<database.Migrations>()
 
   // Up to four cores serve requests. They share what's created above, and the database's

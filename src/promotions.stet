@@ -13,10 +13,14 @@ import ./retailers
 import ./values { Code, Day, Price, max_lines }
 
 pub fn add_routes(edit router: http.Router<Text>) {
-  router.change("POST /promotions", add_promotion)
   router.read("GET /promotions", list_promotions)
   router.query("GET /promotions/:id", show_promotion)
-  router.change("POST /promotions/:id/void", void_promotion)
+
+  // These reassess every invoice that cites the promotion, and may need several tries.
+  router.with(http.Options { time_limit: 2m }, patient => {
+    patient.change("POST /promotions", add_promotion)
+    patient.change("POST /promotions/:id/void", void_promotion)
+  })
 }
 
 data Line is Json, Row { sku: Code, allowance_per_unit: Price }

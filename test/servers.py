@@ -23,7 +23,7 @@ def call(role, path, body=None, server=0):
         headers={"authorization": f"Bearer {tokens[role]}", "content-type": "application/json"},
     )
     try:
-        reply = urllib.request.urlopen(request, timeout=60)
+        reply = urllib.request.urlopen(request, timeout=130)
     except urllib.error.HTTPError as refusal:
         reply = refusal
     text = reply.read()
