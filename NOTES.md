@@ -12,6 +12,25 @@ The spec is silent on these. Each says what the program does today.
    the units that were signed for after the invoice's `deliver_by`, rounded down to the cent.
 4. **May one deduction cover several invoices or products?** No. It cites one invoice and one
    ground, so a debit memo with several lines is entered as several deductions with one reference.
+5. **What if a retailer repays money that we've since accepted?** The repayment is refused, so cash
+   that came in can't be recorded. That can also block a correction: repay 100, enter a receipt that
+   supports 25, void the repayment to mend a typo, and only 75 can be entered again. The alternative
+   is to record it, and accept that much less.
+6. **Which money does a settlement after a filing settle?** What that filing asked for. So the work
+   list may ask for a needless filing, or show a missed deadline, rather than hide unfiled money. That
+   happens if you write off just the part that reopened, or correct an earlier settlement that's dated
+   on or after the filing's day. The alternative is for the analyst to say which it is.
+7. **May a filing that's recorded late cover money that opened after its date?** Yes. It keeps the
+   amount and the letter of the day that it's recorded, which may not be what was sent. The
+   alternative is for the analyst to enter the amount.
+8. **Is an invoice's number unique across retailers?** No. So if one retailer is entered under two
+   names, an invoice can be entered under both, and its shortage accepted twice. The alternative is
+   to refuse a number that any retailer has.
+9. **Must a credit's promotion be entered first?** No, so a credit under a mistyped code counts
+   against nothing, and the allowance can be accepted as well. The alternative is to refuse it.
+10. **Should an admin be kept from acting as someone else?** They aren't: an admin can issue any
+    account's token and use it, and the entries then name that account. Preventing that needs a
+    sign-in that the admin doesn't hand out.
 
 ## Rules that must always hold
 1. Every deduction divides exactly into accepted, recovered, written off and open amounts, and none
@@ -57,4 +76,8 @@ The spec is silent on these. Each says what the program does today.
   invoice was shipped or its deduction taken.
 - All amounts are in one currency, with two decimal places. An amount is at most 1,000,000,000. An
   invoice or a promotion has up to 1,000 lines, with units, prices and allowances of up to 1,000,000.
-- The first admin signs in with ADMIN_TOKEN, which no route can revoke. Change the setting instead.
+- While a promotion that thousands of invoices cite is entered or voided, other writes may wait for up
+  to 15 s. One that takes longer (over about 10,000 invoices), or that follows another within a
+  minute, may get 503 while others are writing, and has to be sent again at a quiet time.
+- The first admin signs in with ADMIN_TOKEN, which no route can revoke. Change the setting instead,
+  and revoke account 1's token too if one was issued.

@@ -78,8 +78,9 @@ of up to 100, and `after`, which is the last page's `next`.
 | `/invoices?retailer_id=&number=`, `/invoices/:id`, `/invoices/:id/receipts`, `/invoices/:id/credits`, `/receipts/:id` | Shipments and their evidence |
 | `/promotions?retailer_id=&code=`, `/promotions/:id`, `/retailers`, `/retailers/:id` | Deals and terms |
 
-A refusal has an `error`. A 400 also names the `field`, and most 409s have a `code`: duplicate, void,
-more_than_open, nothing_open or missed_deadline. `GET /healthz` needs no token.
+A refusal has an `error`. Most 400s also name the `field`, and most 409s have a `code`: duplicate, void,
+more_than_open, nothing_open or missed_deadline. `GET /healthz` needs no token, and doesn't
+test the database.
 
 ## What's proved, and what isn't
 **Proved,** of the calculations in src/division.stet and src/support.stet, for any entries they're given:
@@ -96,7 +97,7 @@ more_than_open, nothing_open or missed_deadline. `GET /healthz` needs no token.
   those entries show. No unit counts as missing and also as late or qualifying.
 
 The proofs stop at those calculations, and cover the calls that return. They don't show that a route
-gives them the right entries, saves the answer, or puts it in a letter.
+gives them the right entries, adds up the receipts rightly, saves the answer, or puts it in a letter.
 
 **Checked by the database at each commit,** whichever route or program made the change. A change
 that breaks one of these is rolled back:
@@ -104,9 +105,10 @@ that breaks one of these is rolled back:
 - On all three grounds, each deduction that isn't void is accepted for exactly what the saved
   evidence supports, after credits and earlier deductions. So nothing is accepted twice or outside a
   promotion's dates, and no supported money is open. The database works this out for itself.
-- Repayments and write-offs never grow by more than was open.
-- No reference is entered twice, and nothing is voided while a receipt, credit, deduction, repayment
-  or write-off of its stands.
+- No one update of a deduction adds more repayments and write-offs than it had open. A program that
+  first moved accepted money to open, in the same transaction, would get past this. No route does.
+- No reference is entered twice where NOTES.md says that it's unique, and nothing is voided while a
+  receipt, credit, deduction, repayment or write-off of its stands.
 
 **Only tested:**
 - Against a plain model, with two retailers and changing terms, promotions and dates: that valid
@@ -114,3 +116,9 @@ that breaks one of these is rolled back:
   deadlines, filings, and the work list's order, stages, filters and pages.
 - By examples: the rest of a letter, roles on every route, retries after crashes, and races, including
   those between two real servers.
+- On generated text: that a name is one line, and the same however it's spaced.
+- By a script that takes about seven minutes, and that the gate doesn't run: promotions over very
+  many receipts and invoices, while others are working. Run it after changing how evidence is loaded
+  or checked:
+
+      stet build && DATA=$(mktemp -d) PROGRAM=tmp/main PORT=8090 kit/bin/with-database slow/large_books.py
