@@ -297,8 +297,8 @@ pub Migrations is db.Schema {
           from settlement where deduction_id = filing.deduction_id and entered_at <= filing.entered_at)
         """,
     ).ignorable(),
-    // Spaces saved names as `values.Name` does, or typing one again would add its twin. Of those
-    // that are twins already, only one can have the name.
+    // A saved name has to be spaced as `values.Name` would read it, or typing it again would add a
+    // twin. Of those that are twins already, only one can have that spelling.
     db.step(
       "respace_retailer_names",
       """
