@@ -1,36 +1,7 @@
 # Notes
 
 ## Open questions for the owner
-The spec is silent on these. Each says what the program does today.
-
-1. **Does a promoted unit that never arrived earn the allowance?** No. The retailer may already
-   withhold its whole price as a shortage. With no receipt yet, every shipped unit counts.
-2. **Does a credit count if it was issued after the deduction?** Yes, since the retailer would
-   otherwise have the money twice. So a credit memo that only clears an accepted deduction in the
-   books must not be entered as a credit.
-3. **What supports a deduction for late delivery?** The retailer's agreed percentage of the value of
-   the units that were signed for after the invoice's `deliver_by`, rounded down to the cent.
-4. **May one deduction cover several invoices or products?** No. It cites one invoice and one
-   ground, so a debit memo with several lines is entered as several deductions with one reference.
-5. **What if a retailer repays money that we've since accepted?** The repayment is refused, so cash
-   that came in can't be recorded. That can also block a correction: repay 100, enter a receipt that
-   supports 25, void the repayment to mend a typo, and only 75 can be entered again. The alternative
-   is to record it, and accept that much less.
-6. **Which money does a settlement after a filing settle?** What that filing asked for. So the work
-   list may ask for a needless filing, or show a missed deadline, rather than hide unfiled money. That
-   happens if you write off just the part that reopened, or correct an earlier settlement that's dated
-   on or after the filing's day. The alternative is for the analyst to say which it is.
-7. **May a filing that's recorded late cover money that opened after its date?** Yes. It keeps the
-   amount and the letter of the day that it's recorded, which may not be what was sent. The
-   alternative is for the analyst to enter the amount.
-8. **Is an invoice's number unique across retailers?** No. So if one retailer is entered under two
-   names, an invoice can be entered under both, and its shortage accepted twice. The alternative is
-   to refuse a number that any retailer has.
-9. **Must a credit's promotion be entered first?** No, so a credit under a mistyped code counts
-   against nothing, and the allowance can be accepted as well. The alternative is to refuse it.
-10. **Should an admin be kept from acting as someone else?** They aren't: an admin can issue any
-    account's token and use it, and the entries then name that account. Preventing that needs a
-    sign-in that the admin doesn't hand out.
+None.
 
 ## Rules that must always hold
 1. Every deduction divides exactly into accepted, recovered, written off and open amounts, and none
@@ -43,9 +14,18 @@ The spec is silent on these. Each says what the program does today.
 5. No repayment or write-off is counted twice, or takes more than is open.
 6. All open money is on the work list, with the earliest deadline first.
 7. Analysts enter deductions, sales staff enter deals and shipping staff enter receipts. No account
-   can do another role's job, and that includes an admin's.
+   can do another role's job, and that includes an admin's. But an admin hands out every token, so
+   they could use another account's, and the entries would then name that account.
 
 ## Other rules
+- A deduction cites one invoice and one ground, so a debit memo with several lines is entered as
+  several deductions with one reference.
+- A promoted unit that never arrived earns no allowance, since the retailer may withhold its whole
+  price as a shortage. With no receipt yet, every shipped unit counts.
+- Late delivery supports the retailer's agreed percentage of the value of the units that were signed
+  for after the invoice's `deliver_by`, rounded down to the cent.
+- A credit counts even if it was issued after the deduction. So a credit memo that only clears an
+  accepted deduction in the books must not be entered as a credit.
 - Deductions on the same ground of an invoice get its support in the order that they were entered.
 - Evidence that's entered or voided later changes what's accepted, in either direction. Money that
   reopens keeps its deadline.
@@ -63,6 +43,10 @@ The spec is silent on these. Each says what the program does today.
 - If more is open than a filing asked for, less what has been repaid or written off since, the
   deduction has to be filed again. Voiding an earlier repayment or write-off and entering it again,
   dated before the filing, doesn't count as one since.
+- A settlement after a filing settles what that filing asked for. So the work list may ask for a
+  needless filing, or show a missed deadline, but doesn't hide unfiled money.
+- A filing keeps the amount and the letter of the day that it's recorded. If that's late, it may
+  cover money that opened after its date, and differ from what was sent.
 - New terms for a retailer apply to the invoices (late fee) and deductions (window) entered afterward.
 - Codes, numbers and references are up to 64 ASCII characters, and ignore case and surrounding spaces.
   Among entries that aren't void, an invoice's number and a promotion's code are unique for a retailer,

@@ -3,7 +3,7 @@
 A supplier's HTTP service, on Postgres, that tests each amount a retailer withheld against
 promotions, signed delivery receipts and earlier credits. It accepts what the evidence supports,
 builds a dispute for the rest, tracks repayments, and ranks the open money by its deadline.
-NOTES.md has the open questions and the finer rules.
+NOTES.md has the finer rules.
 
 ## Running it
 It needs Postgres 14 or later. Build it with `stet release`, and give it an empty database:
@@ -65,6 +65,10 @@ To correct a mistake, the role that entered it voids it and enters it again: `PO
 where KIND is promotions, invoices, receipts, credits, deductions, filings or settlements (which are
 repayments and write-offs). A write that's repeated with the same `Idempotency-Key` header gets its
 first reply, unless it hands out a token.
+
+Correcting a settlement, or writing off only money that reopened, can make filed money show as
+to_file or missed_deadline. The analyst then records the filing again, with its original date. A
+filing that's recorded late covers all that's open when it's recorded, so check that amount first.
 
 Anyone who's signed in may read these, and an admin may also `GET /accounts`. A list takes `limit`,
 of up to 100, and `after`, which is the last page's `next`.

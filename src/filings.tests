@@ -89,6 +89,29 @@ test "a filing that's recorded late covers what is open then" {
   })
 }
 
+test "filed money that no longer shows as filed is mended by recording its filing again" {
+  is_corrected = each(true, false)
+  with_office(office => {
+    invoice = office.ship()
+    _ = created(office.receive(invoice, "POD-1", tea: 90))
+    id = created(office.deduct(invoice, "D-1", tea_short, 100, dispute_by: "2027-02-25"))
+    earlier = created(office.repay(id, "R-1", 30, on: "2027-02-24"))
+    _ = created(office.file(id, on: "2027-02-24"))
+
+    if is_corrected {
+      expect office.analyst.post("/settlements/{earlier}/void", "").status() == 204
+      _ = created(office.repay(id, "R-2", 30, on: "2027-02-24"))
+    } else {
+      _ = created(office.credit(invoice, "CM-1", tea_short, 25))
+      _ = created(office.write_off(id, "W-1", 25))
+    }
+
+    expect stage(office) == "missed_deadline"
+    expect office.file(id, on: "2027-02-24").json_at("amount") == "45.00"
+    expect stage(office) == "filed"
+  })
+}
+
 test "analysts who file at once record one filing" {
   with_office(office => {
     id = created(office.deduct(office.ship(), "D-1", late, 50))
