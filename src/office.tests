@@ -170,12 +170,22 @@ pub fn Office.credit(self, invoice: Int, reference: Str, ground: Str, amount: Mo
   @analyst.post("/invoices/{invoice}/credits", body.finish())
 }
 
-fn settlement_body(reference: Str, amount: Money, on: Str) -> Text {
-  json.object().put("reference", reference).put("amount", amount).put("settled_on", on).finish()
+fn settlement_body(reference: Str, amount: Money, on: Str, include_accepted: Bool?) -> Text {
+  var body = json.object().put("reference", reference).put("amount", amount).put("settled_on", on)
+  if include_accepted is some(flag) { body = body.put("include_accepted", flag) }
+  body.finish()
 }
 
-pub fn Office.repay(self, id: Int, reference: Str, amount: Money, on: Str = "2027-03-01") -> Reply {
-  @analyst.post("/deductions/{id}/repayments", settlement_body(reference, amount, on))
+pub fn Office.repay(
+  self,
+  id: Int,
+  reference: Str,
+  amount: Money,
+  on: Str = "2027-03-01",
+  include_accepted: Bool? = none,
+) -> Reply {
+  body = settlement_body(reference, amount, on, include_accepted)
+  @analyst.post("/deductions/{id}/repayments", body)
 }
 
 pub fn Office.write_off(
@@ -184,8 +194,10 @@ pub fn Office.write_off(
   reference: Str,
   amount: Money,
   on: Str = "2027-03-01",
+  include_accepted: Bool? = none,
 ) -> Reply {
-  @analyst.post("/deductions/{id}/write-offs", settlement_body(reference, amount, on))
+  body = settlement_body(reference, amount, on, include_accepted)
+  @analyst.post("/deductions/{id}/write-offs", body)
 }
 
 pub fn Office.file(self, id: Int, on: Str = "2027-03-01") -> Reply {

@@ -81,3 +81,79 @@ test "a repayment is counted once, whatever fails before it's sent again" {
     expect office.parts(id) == (25, 30, 0, 45)
   })
 }
+
+// ## Repaying money that was accepted
+
+test "a repayment of money that has since been accepted is recorded, if the analyst says so" {
+  with_office(office => {
+    invoice = office.ship()
+    id = created(office.deduct(invoice, "D-1", tea_short, 100))
+    _ = created(office.file(id))
+    _ = created(office.receive(invoice, "POD-1", tea: 90))
+    expect office.parts(id) == (25, 0, 0, 75)
+
+    refusal = office.repay(id, "R-1", 100, include_accepted: each(none, some(false)))
+    expect is_refused(refusal, 409, "more_than_open")
+    expect ["25.00", "include_accepted"].all(words => refusal.text_at("error").contains(words))
+
+    _ = created(office.repay(id, "R-1", 100, include_accepted: true))
+    expect office.parts(id) == (0, 100, 0, 0)
+    expect office.analyst.get("/work-list").int_at("items.size") == 0
+  })
+}
+
+test "a repayment takes open money before accepted money" {
+  with_office(office => {
+    id = partly_supported(office)
+    first = created(office.repay(id, "R-1", 40, include_accepted: true))
+    expect office.parts(id) == (25, 40, 0, 35)
+    _ = created(office.repay(id, "R-2", 45, include_accepted: true))
+    expect office.parts(id) == (15, 85, 0, 0)
+    expect is_refused(office.repay(id, "R-2", 45, include_accepted: true), 409, "duplicate")
+
+    expect office.analyst.post("/settlements/{first}/void", "").status() == 204
+    expect office.parts(id) == (25, 45, 0, 30)
+  })
+}
+
+test "support that a repayment frees goes to a later deduction, until the repayment is voided" {
+  with_office(office => {
+    invoice = office.ship()
+    _ = created(office.receive(invoice, "POD-1", tea: 90))
+    first = created(office.deduct(invoice, "D-1", tea_short, 25))
+    second = created(office.deduct(invoice, "D-2", tea_short, 25))
+    _ = created(office.file(second))
+
+    repayment = created(office.repay(first, "R-1", 25, include_accepted: true))
+    expect office.parts(first) == (0, 25, 0, 0) and office.parts(second) == (25, 0, 0, 0)
+    expect office.analyst.get("/work-list").int_at("items.size") == 0
+
+    expect office.analyst.post("/settlements/{repayment}/void", "").status() == 204
+    expect office.parts(first) == (25, 0, 0, 0) and office.parts(second) == (0, 0, 0, 25)
+    expect office.analyst.get("/work-list").text_at("items.0.stage") == "filed"
+  })
+}
+
+test "a write-off never takes accepted money, nor a repayment what was written off" {
+  with_office(office => {
+    id = partly_supported(office)
+    _ = created(office.write_off(id, "W-1", 10))
+    expect office.parts(id) == (25, 0, 10, 65)
+    expect is_refused(office.write_off(id, "W-2", 66), 409, "more_than_open")
+    expect is_invalid(office.write_off(id, "W-2", 1, include_accepted: true), "include_accepted")
+
+    expect is_refused(office.repay(id, "R-1", 90.01, include_accepted: true), 409, "more_than_held")
+    _ = created(office.repay(id, "R-1", 90, include_accepted: true))
+    expect office.parts(id) == (0, 90, 10, 0)
+    expect office.parts(created(office.deduct(1, "D-2", tea_short, 25))) == (15, 0, 0, 10)
+  })
+}
+
+test "repayments that are entered at once never take more than the retailer holds" {
+  with_office(office => {
+    id = partly_supported(office)
+    statuses =
+      tasks.map_index(4, i => office.repay(id, "R-{i}", 30, include_accepted: true).status())
+    expect statuses.sorted() == [201, 201, 201, 409] and office.parts(id) == (10, 90, 0, 0)
+  })
+}
