@@ -50,8 +50,8 @@ data Delivery { tea_short: Few, jam_short: Few, is_late: Bool, is_small: Bool }
 data Sum { about: About, cents: Cents }
 data Notice { sum: Sum, days_late: Days = 0, deadline: Deadline? = none }
 
-// One with no `cents` is for all that's open.
-data Payment { cents: Cents?, is_write_off: Bool, days_ago: Days }
+// One with no `cents` is for all that it may take.
+data Payment { cents: Cents?, is_write_off: Bool, include_accepted: Bool, days_ago: Days }
 
 data Deal {
   retailer: Retailer,
@@ -352,19 +352,31 @@ fn Model.deduct(edit self, office: Office, reference: Str, invoice: Invoice, not
 }
 
 fn Model.settle(edit self, office: Office, reference: Str, deduction: Deduction, payment: Payment) {
-  (id, open, is_write_off) = (deduction.id, @parts(deduction).open, payment.is_write_off)
-  cents: Int = payment.cents else max(open, 1)
+  Payment { is_write_off, include_accepted, .. } = payment
+  (id, before) = (deduction.id, @parts(deduction))
+  held = deduction.sum.cents - total(@settled(id))
+  cents: Int = payment.cents else max(if include_accepted { held } else { before.open }, 1)
   day = @today - payment.days_ago
+  flag = if include_accepted { some(true) } else { none }
   reply = if is_write_off {
-    office.write_off(id, reference, Money.units(cents), date(day))
+    office.write_off(id, reference, Money.units(cents), date(day), flag)
   } else {
-    office.repay(id, reference, Money.units(cents), date(day))
+    office.repay(id, reference, Money.units(cents), date(day), flag)
   }
 
-  if cents <= open {
-    @settlements.push(Settlement { id: created(reply), deduction: id, cents, is_write_off, day })
-  } else {
+  if include_accepted and is_write_off {
+    expect is_invalid(reply, "include_accepted")
+  } else if include_accepted and cents > held {
+    expect is_refused(reply, 409, "more_than_held")
+  } else if not include_accepted and cents > before.open {
     expect is_refused(reply, 409, "more_than_open")
+    message = reply.text_at("error")
+    has_remedy = not is_write_off and before.accepted > 0
+    expect message.contains("include_accepted") == has_remedy
+    if has_remedy { expect message.contains(" {Money.units(before.accepted)} ") }
+  } else {
+    @settlements.push(Settlement { id: created(reply), deduction: id, cents, is_write_off, day })
+    expect @parts(deduction).accepted == before.accepted - max(cents - before.open, 0)
   }
 }
 
@@ -643,6 +655,7 @@ fn draw_step(edit rng: Rng) -> Step {
     17..=23 => :settle(which, Payment {
       cents: if rng.chance(0.8) { rng.between(1, 700) } else { none },
       is_write_off: rng.chance(0.3),
+      include_accepted: rng.chance(0.25),
       days_ago: days,
     })
     24..=29 => :file(which, days)
@@ -669,7 +682,12 @@ fn draw_dispute_step(edit rng: Rng) -> Step {
   (which, days, cents) = (rng.below(13), rng.below(3), 100 * rng.between(1, 3))
   match rng.below(16) {
     0..=2 => :file(1, days)
-    3..=6 => :settle(1, Payment { cents, is_write_off: rng.chance(0.5), days_ago: days })
+    3..=6 => :settle(1, Payment {
+      cents,
+      is_write_off: rng.chance(0.5),
+      include_accepted: false,
+      days_ago: days,
+    })
     7..=9 => :void(:settlement, which)
     10 => :credit(0, Sum { about: :tea, cents })
     11 => :void(:credit, which)
@@ -684,5 +702,33 @@ test "the server agrees with the model as one dispute is filed, settled and reop
   var rng = random.new(u64(each(1..=3)))
   _ = compare_over(
     [Step.receive(0, delivery)] + List.filled_by(120, _ => draw_dispute_step(edit rng))
+  )
+}
+
+// Three deductions are after one shortage, so what a repayment frees has somewhere to go.
+fn draw_repayment_step(edit rng: Rng) -> Step {
+  (deduction, days, cents) = ([1, 5, 6][rng.below(3)], rng.below(3), 500 * rng.between(1, 3))
+  match rng.below(12) {
+    0..=4 => :settle(deduction, Payment {
+      cents: if rng.chance(0.8) { cents } else { none },
+      is_write_off: rng.chance(0.2),
+      include_accepted: rng.chance(0.7),
+      days_ago: days,
+    })
+    5..=7 => :void(:settlement, rng.below(13))
+    8 => :file(deduction, days)
+    9 => :credit(0, Sum { about: :tea, cents: 500 })
+    else => :void(:credit, rng.below(13))
+  }
+}
+
+test "the server agrees with the model as one shortage is taken three times and repaid" {
+  set_time_limit(5m)
+  delivery = Delivery { tea_short: 8, jam_short: 0, is_late: false, is_small: false }
+  again = Step.deduct(0, Notice { sum: Sum { about: :tea, cents: 1500 } })
+  var rng = random.new(u64(each(1..=3)))
+  _ = compare_over(
+    [Step.receive(0, delivery), again, again]
+      + List.filled_by(80, _ => draw_repayment_step(edit rng))
   )
 }
