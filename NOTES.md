@@ -11,7 +11,8 @@ None.
 3. A promotion supports a deduction only for qualifying units shipped within its dates.
 4. Nothing is accepted without evidence, and nothing that the evidence supports is left open,
    whichever of the two was entered first.
-5. No repayment or write-off is counted twice, or takes more than is open.
+5. No repayment or write-off is counted twice. No repayment takes more than the retailer still holds,
+   or takes accepted money unless the analyst said so. No write-off takes more than is open.
 6. All open money is on the work list, with the earliest deadline first.
 7. Analysts enter deductions, sales staff enter deals and shipping staff enter receipts. No account
    can do another role's job, and that includes an admin's. But an admin hands out every token, so
@@ -31,8 +32,9 @@ None.
   reopens keeps its deadline.
 - Evidence never changes a repayment or a write-off. Money that was written off counts as money that
   the retailer has had, so a later deduction can't be accepted for it.
-- Only open money can be repaid. If a retailer repays what was written off, void the write-off first.
-  A repayment of money that was accepted is refused. A repayment needs no filing.
+- Support that a repayment frees goes to the later deductions on its ground, until it's voided.
+- If a retailer repays what was written off, void the write-off first. A repayment needs no filing.
+- A write-off with `"include_accepted": true` is refused, and one with false is like any other.
 - An invoice's receipts are added together, so until the rest of a split delivery is entered, it counts
   as short. A receipt lists every product on its invoice, and extra units offset nothing.
 - A deduction may cite a product that wasn't invoiced or a promotion that isn't entered, and then has

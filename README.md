@@ -56,10 +56,14 @@ Requests and replies are JSON, and a `?` marks an optional field.
 | analyst | `POST /invoices/:id/credits` | reference, ground, amount, issued_on |
 | analyst | `POST /deductions` | invoice_id, reference, ground, amount, deducted_on, dispute_by? |
 | analyst | `POST /deductions/:id/filings` | filed_on, note? |
-| analyst | `POST /deductions/:id/repayments` or `/write-offs` | reference, amount, settled_on, note? |
+| analyst | `POST /deductions/:id/repayments` | reference, amount, settled_on, note?, include_accepted? (false) |
+| analyst | `POST /deductions/:id/write-offs` | reference, amount, settled_on, note? |
 
 A ground is `{"reason": "shortage", "sku": "TEA"}`, `{"reason": "promotion", "promotion_code": "FEB"}`
 or `{"reason": "late_delivery"}`. A filing records that you sent the dispute. The service sends nothing.
+
+A repayment or a write-off takes open money. If the retailer also repays money that was accepted, send
+`"include_accepted": true`, and the repayment takes that once the open money is used up.
 
 To correct a mistake, the role that entered it voids it and enters it again: `POST /KIND/:id/void`,
 where KIND is promotions, invoices, receipts, credits, deductions, filings or settlements (which are
@@ -83,14 +87,17 @@ of up to 100, and `after`, which is the last page's `next`.
 | `/promotions?retailer_id=&code=`, `/promotions/:id`, `/retailers`, `/retailers/:id` | Deals and terms |
 
 A refusal has an `error`. Most 400s also name the `field`, and most 409s have a `code`: duplicate, void,
-more_than_open, nothing_open or missed_deadline. `GET /healthz` needs no token, and doesn't
-test the database.
+more_than_open, more_than_held, nothing_open or missed_deadline. `GET /healthz` needs no token, and
+doesn't test the database.
 
 ## What's proved, and what isn't
-**Proved,** of the calculations in src/division.stet and src/support.stet, for any entries they're given:
+**Proved,** of the calculations in src/division.stet and src/support.stet, and the test of a
+settlement's amount in src/settlements.stet, for any entries they're given:
 - A deduction's accepted, recovered, written off and open amounts add up to exactly its amount.
 - The deductions on one ground together are never accepted for more than is owed on it, less its
   credits. None has money open while any of that is left for it.
+- A settlement's amount passes if it's no more than is open. More passes only for a repayment with
+  `include_accepted`, and then just if it's no more than is open and accepted together.
 - A shortage is worth the invoiced price of the units that the receipts leave out, and nothing if
   there's no receipt.
 - A promotion is worth its allowance on each promoted unit that was shipped and isn't shown missing,
@@ -109,8 +116,9 @@ that breaks one of these is rolled back:
 - On all three grounds, each deduction that isn't void is accepted for exactly what the saved
   evidence supports, after credits and earlier deductions. So nothing is accepted twice or outside a
   promotion's dates, and no supported money is open. The database works this out for itself.
-- No one update of a deduction adds more repayments and write-offs than it had open. A program that
-  first moved accepted money to open, in the same transaction, would get past this. No route does.
+- No one update of a deduction adds more repayments and write-offs than it had open, unless it adds
+  just the newest repayment, and that has `include_accepted`. A program that first moved accepted
+  money to open, in the same transaction, would get past this. No route does.
 - No reference is entered twice where NOTES.md says that it's unique, and nothing is voided while a
   receipt, credit, deduction, repayment or write-off of its stands.
 

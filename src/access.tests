@@ -43,7 +43,9 @@ fn set_up_trade(name: Str) -> Customer {
     id = created(office.deduct(invoice, "D-1", ground, 30, dispute_by: "2027-04-01"))
     _ = created(office.file(id))
     _ = created(office.repay(id, "R-1", 2))
+    _ = created(office.repay(id, "R-2", 1, include_accepted: true))
     _ = created(office.write_off(id, "W-1", 1))
+    _ = created(office.write_off(id, "W-2", 1, include_accepted: false))
   }
 
   // These have nothing that would stop them from being voided.

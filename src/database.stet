@@ -311,6 +311,28 @@ pub Migrations is db.Schema {
         where retailer.id = chosen.id and name <> chosen.spaced
         """,
     ).ignorable(),
+    db.step(
+      "add_settlement_include_accepted",
+      """
+        alter table settlement
+          add column include_accepted boolean not null default false,
+          add constraint write_off_leaves_accepted check (kind = 'repayment' or not include_accepted)
+        """,
+    ).ignorable(),
+    // More than was open can only be taken by the newest settlement, alone, and if it says so.
+    db_rules.on_update(
+      "settled_from_open_unless_told",
+      "deduction",
+      """
+        new.recovered + new.written_off <= old.recovered + old.written_off + old.open
+          or (new.written_off = old.written_off and exists (
+            select 1 from settlement
+            where deduction_id = new.id and include_accepted
+              and amount = new.recovered - old.recovered
+              and id = (select max(id) from settlement where deduction_id = new.id)))
+        """,
+    ).ignorable(),
+    db_rules.drop("settled_from_open").ignorable(),
   ]
 }
 

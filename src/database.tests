@@ -145,14 +145,16 @@ test "the database refuses a late fee that's the wrong size, doubled or left ope
 }
 
 // What a route would send if it didn't look at how much is open.
-fn settle(kind: Str, amount: Money) -> sql.Statement {
+fn settle(kind: Str, amount: Money, include_accepted: Bool = false) -> sql.Statement {
   """
     with added as (
-      insert into settlement (deduction_id, kind, reference, amount, settled_on, entered_by)
-      values (1, {kind}, 'S-1', {amount}, '2027-03-01', 1) returning kind, amount)
-    update deduction set open = 0, accepted = deduction.amount - added.amount,
-      recovered = case kind when 'repayment' then added.amount else 0 end,
-      written_off = case kind when 'write_off' then added.amount else 0 end
+      insert into settlement
+        (deduction_id, kind, reference, amount, settled_on, include_accepted, entered_by)
+      values (1, {kind}, 'S-1', {amount}, '2027-03-01', {include_accepted}, 1)
+      returning kind, amount)
+    update deduction set open = 0, accepted = accepted + open - added.amount,
+      recovered = recovered + case kind when 'repayment' then added.amount else 0 end,
+      written_off = written_off + case kind when 'write_off' then added.amount else 0 end
     from added
     """
 }
@@ -164,7 +166,26 @@ test "the database refuses a repayment or a write-off of more than is open" {
     _ = created(office.receive(invoice, "POD-1", tea: 90))
     expect office.parts(created(office.deduct(invoice, "D-1", tea_short, 30))) == (25, 0, 0, 5)
 
-    expect is_rejected(settle(kind, 5.01), by: "settled_from_open")
+    expect is_rejected(settle(kind, 5.01), by: "settled_from_open_unless_told")
     expect not is_rejected(settle(kind, 5))
+  })
+}
+
+test "the database lets accepted money go only to a repayment that says so" {
+  with_office(office => {
+    invoice = office.ship()
+    _ = created(office.receive(invoice, "POD-1", tea: 90))
+    id = created(office.deduct(invoice, "D-1", tea_short, 30))
+    _ = created(office.repay(id, "R-1", 10, include_accepted: true))
+    expect office.parts(id) == (20, 10, 0, 0)
+
+    // That the earlier repayment said so doesn't count.
+    expect is_rejected(
+      settle(each("repayment", "write_off"), 10),
+      by: "settled_from_open_unless_told",
+    )
+    expect is_rejected(settle("write_off", 10, true), by: "write_off_leaves_accepted")
+    expect is_rejected(settle("repayment", 20.01, true), by: "deduction_accepted_check")
+    expect not is_rejected(settle("repayment", 20, true))
   })
 }

@@ -1,4 +1,4 @@
-// Analysts settle a deduction's open money in parts, as the retailer repays it or as it's given up.
+// Analysts settle a deduction in parts, as the retailer repays its money or as that's given up.
 import error
 import json { Json }
 import sql { Row }
@@ -9,7 +9,8 @@ import server/verbs { Verbs }
 import ./access { Analyst, Settlements }
 import ./assessment
 import ./deductions
-import ./entries { Audit, Paging }
+import ./division { Parts }
+import ./entries { Audit, Paging, require_that }
 import ./values { Amount, Code, Day, Note }
 
 pub fn add_routes(edit router: http.Router<Text>) {
@@ -34,7 +35,13 @@ data Settlement is Json, Row {
 }
 
 // The reference is the retailer's remittance, or the journal entry of a write-off.
-data NewSettlement is Json { reference: Code, amount: Amount, settled_on: Day, note: Note? }
+data NewSettlement is Json {
+  reference: Code,
+  amount: Amount,
+  settled_on: Day,
+  note: Note?,
+  include_accepted: Bool = false,
+}
 
 fn add_repayment(
   analyst: Analyst,
@@ -51,6 +58,7 @@ fn add_write_off(
   deduction_id: Int,
   new: NewSettlement,
 ) -> Created<Settlement> {
+  require_that(not new.include_accepted, "include_accepted", "is only for a repayment")
   Created(settle(analyst, edit tx, deduction_id, :write_off, new))
 }
 
@@ -68,19 +76,47 @@ fn settle(
   // This comes before the test of the amount, so that a repeat is told that it's a repeat.
   added = tx.execute_one<Settlement>("""
     insert into {access.settlements_for(analyst)}
-      (deduction_id, kind, reference, amount, settled_on, note, entered_by)
+      (deduction_id, kind, reference, amount, settled_on, note, include_accepted, entered_by)
     values ({deduction_id}, {kind}, {new.reference}, {new.amount}, {new.settled_on}, {new.note},
-      {analyst.id})
+      {new.include_accepted}, {analyst.id})
     on conflict do nothing returning *
     """)
   settlement = added else fail error.conflict("That is already entered.", code: "duplicate")
 
-  if new.amount > deduction.parts.open {
-    fail error.conflict("Only {deduction.parts.open} is open.", code: "more_than_open")
-  }
-
+  check_amount(kind, new, deduction.parts)
   assessment.reassess(edit tx, [deduction.invoice_id])
   settlement
+}
+
+fn check_amount(kind: Kind, new: NewSettlement, parts: Parts) {
+  // The harm: money is taken that the retailer doesn't hold, or that we accept and didn't ask for.
+  claim if succeeds { new.amount <= parts.open + parts.accepted }
+  claim if succeeds and new.amount > parts.open { kind == :repayment and new.include_accepted }
+
+  // The other harm: cash that came back can't be recorded.
+  claim if new.amount <= parts.open { succeeds }
+  claim if kind == :repayment
+      and new.include_accepted
+      and new.amount <= parts.open + parts.accepted {
+    succeeds
+  }
+
+  Parts { open, accepted, .. } = parts
+  if new.amount <= open { return }
+  if kind == :repayment and new.include_accepted {
+    held = open + accepted
+    if new.amount <= held { return }
+    fail error.conflict("Only {held} is open or accepted.", code: "more_than_held")
+  }
+
+  if kind == :repayment and accepted > 0 {
+    fail error.conflict(
+      "Only {open} is open. To repay any of the {accepted} that is accepted, set include_accepted.",
+      code: "more_than_open",
+    )
+  }
+
+  fail error.conflict("Only {open} is open.", code: "more_than_open")
 }
 
 fn list_settlements(
