@@ -1,3 +1,4 @@
+import json
 import keys
 import server/scenarios
 import ./office {
@@ -33,5 +34,31 @@ test "a credit is entered once, for a product that was invoiced" {
     oil_short = `{"reason":"shortage","sku":"OIL"}`
     expect is_invalid(office.credit(invoice, "CM-2", oil_short, 10), "ground.sku")
     expect office.shipping.post("/invoices/{invoice}/void", "").status() == 409
+  })
+}
+
+fn under(code: Str) -> Text {
+  json.object().put("reason", "promotion").put("promotion_code", code).finish()
+}
+
+test "a promotion's credit needs the code of one that stands, for the invoice's retailer" {
+  with_office(office => {
+    other = created(office.sales.post("/retailers", `{"name":"ValueCo","dispute_window_days":9}`))
+    _ = created(office.agree("THEIRS", retailer: other))
+    promotion = created(office.agree("Q4"))
+    invoice = office.ship()
+    for code in ["Q44", "THEIRS"] {
+      expect is_invalid(office.credit(invoice, "CM-1", under(code), 20), "ground.promotion_code")
+    }
+
+    _ = created(office.credit(invoice, "CM-1", under(" q4 "), 20))
+    id = created(office.deduct(invoice, "D-1", under("Q4"), 20))
+    expect office.parts(id) == (0, 0, 0, 20)
+
+    // The credit outlasts its promotion, and counts again when that code is entered again.
+    expect office.sales.post("/promotions/{promotion}/void", "").status() == 204
+    expect is_invalid(office.credit(invoice, "CM-2", under("Q4"), 20), "ground.promotion_code")
+    _ = created(office.agree("Q4", allowance: 0.30))
+    expect office.parts(id) == (10, 0, 0, 10)
   })
 }

@@ -105,20 +105,21 @@ pub fn Office.receive(
   @shipping.post("/invoices/{invoice}/receipts", receipt_body(reference, on, lines))
 }
 
-// A promotion that allows 0.20 on each unit of TEA.
+// A promotion that allows so much on each unit of TEA.
 pub fn Office.agree(
   self,
   code: Str,
   from: Str = "2027-02-01",
   to: Str = "2027-02-10",
   retailer: Int = 1,
+  allowance: Money = 0.20,
 ) -> Reply {
   body = json.object()
     .put("retailer_id", retailer)
     .put("code", code)
     .put("starts_on", from)
     .put("ends_on", to)
-    .raw("lines", `[{"sku":"TEA","allowance_per_unit":0.20}]`)
+    .raw("lines", "[\{\"sku\":\"TEA\",\"allowance_per_unit\":{allowance}}]")
   @sales.post("/promotions", body.finish())
 }
 
