@@ -121,6 +121,29 @@ test "the database refuses a promotion that's added without the deductions that 
   })
 }
 
+fn credit_under(code: Str) -> sql.Statement {
+  """
+    insert into credit (invoice_id, reference, reason, promotion_code, amount, issued_on, entered_by)
+    values (1, 'CM-1', 'promotion', {code}, 20, '2027-02-18', 1)
+    """
+}
+
+test "the database refuses a credit for a promotion that the retailer doesn't have" {
+  with_office(office => {
+    other = created(office.sales.post("/retailers", `{"name":"ValueCo","dispute_window_days":9}`))
+    _ = office.ship()
+    _ = created(office.agree("FEB"))
+    _ = created(office.agree("THEIRS", retailer: other))
+    expect office.sales.post("/promotions/{created(office.agree("VOID"))}/void", "").status() == 204
+
+    for code in ["FEBB", "THEIRS", "VOID"] {
+      expect is_rejected(credit_under(code), by: "credit_has_promotion")
+    }
+
+    expect not is_rejected(credit_under("FEB"))
+  })
+}
+
 test "the database refuses a late fee that's the wrong size, doubled or left open" {
   with_office(office => {
     invoice = office.ship()

@@ -328,6 +328,17 @@ fn Model.agree(edit self, office: Office, deal: Deal) {
   }
 }
 
+// A credit has to name something that it can count against.
+fn Model.credit(edit self, office: Office, reference: Str, invoice: Invoice, sum: Sum) {
+  reply = office.credit(invoice.id, reference, sum.about.json, Money.units(sum.cents))
+  match sum.about {
+    :oil => expect is_invalid(reply, "ground.sku")
+    :deal | :coupon if @deal(invoice.shipment.retailer, sum.about == :coupon) is none =>
+      expect is_invalid(reply, "ground.promotion_code")
+    else => @credits.push(Credit { id: created(reply), invoice: invoice.id, sum })
+  }
+}
+
 fn Model.deduct(edit self, office: Office, reference: Str, invoice: Invoice, notice: Notice) {
   Notice { sum, days_late, deadline } = notice
   day = 20 + days_late
@@ -463,15 +474,7 @@ fn Model.step(edit self, office: Office, reference: Str, step: Step) {
       @receipts.push(Receipt { id, invoice, delivery })
     }
     :agree(deal) => @agree(office, deal)
-    :credit(which, sum) => {
-      invoice = (chosen(@invoices, which) else return).id
-      reply = office.credit(invoice, reference, sum.about.json, Money.units(sum.cents))
-      if sum.about == :oil {
-        expect is_invalid(reply, "ground.sku")
-      } else {
-        @credits.push(Credit { id: created(reply), invoice, sum })
-      }
-    }
+    :credit(which, sum) => @credit(office, reference, chosen(@invoices, which) else return, sum)
     :deduct(which, notice) =>
       @deduct(office, reference, chosen(@invoices, which) else return, notice)
     :settle(which, payment) =>
@@ -731,4 +734,29 @@ test "the server agrees with the model as one shortage is taken three times and 
     [Step.receive(0, delivery), again, again]
       + List.filled_by(80, _ => draw_repayment_step(edit rng))
   )
+}
+
+// Promotions come and go for both retailers, whatever their dates and products.
+fn draw_credit_step(edit rng: Rng) -> Step {
+  is_coupon = rng.chance(0.3)
+  sum = Sum { about: if is_coupon { :coupon } else { :deal }, cents: rng.between(1, 500) }
+  match rng.below(8) {
+    0..=1 => :agree(Deal {
+      retailer: rng.between(1, 2),
+      is_coupon,
+      first_day: rng.between(9, 11),
+      more_days: 1,
+      tea: if rng.chance(0.7) { rng.below(31) } else { none },
+      jam: none,
+    })
+    2..=5 => :credit(rng.below(3), sum)
+    6 => :void(:promotion, rng.below(13))
+    else => :void(:credit, rng.below(13))
+  }
+}
+
+test "the server agrees with the model as promotions are credited, voided and entered again" {
+  set_time_limit(5m)
+  var rng = random.new(u64(each(1..=3)))
+  _ = compare_over(List.filled_by(50, _ => draw_credit_step(edit rng)))
 }
