@@ -38,8 +38,11 @@ None.
 - An invoice's receipts are added together, so until the rest of a split delivery is entered, it counts
   as short. A receipt lists every product on its invoice, and extra units offset nothing.
 - A deduction may cite a product that wasn't invoiced or a promotion that isn't entered, and then has
-  no support. A credit has to be for an invoiced product. Credit beyond what's owed on its ground
-  isn't carried to another.
+  no support. Credit beyond what's owed on its ground isn't carried to another.
+- A new credit for a shortage has to be for an invoiced product. One for a promotion needs the
+  invoice's retailer to have that code on a promotion that isn't void, whatever its dates and products.
+- A promotion that has credits may be voided. A saved credit whose code has no promotion stays, and
+  counts once that code is entered.
 - A deduction's deadline is its `dispute_by`, or else its date plus the retailer's window, and includes
   that day. A filing can't be dated later, but may be recorded later. The money stays on the work list.
 - If more is open than a filing asked for, less what has been repaid or written off since, the

@@ -119,6 +119,7 @@ that breaks one of these is rolled back:
 - No one update of a deduction adds more repayments and write-offs than it had open, unless it adds
   just the newest repayment, and that has `include_accepted`. A program that first moved accepted
   money to open, in the same transaction, would get past this. No route does.
+- No credit is added for a promotion unless its retailer has one with that code that isn't void.
 - No reference is entered twice where NOTES.md says that it's unique, and nothing is voided while a
   receipt, credit, deduction, repayment or write-off of its stands.
 

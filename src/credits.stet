@@ -12,6 +12,7 @@ import ./assessment
 import ./entries { Audit, Paging, require_that }
 import ./grounds { Ground }
 import ./invoices
+import ./promotions
 import ./values { Amount, Code, Day }
 
 pub fn add_routes(edit router: http.Router<Text>) {
@@ -41,10 +42,17 @@ fn add_credit(analyst: Analyst, edit tx: Tx, invoice_id: Int, new: NewCredit) ->
   invoice.audit.refuse_if_void()
   invoice.check_day(edit tx, "issued_on", new.issued_on)
 
-  // A credit under a mistyped product would count against nothing.
-  if new.ground is :shortage(sku) {
-    is_invoiced = invoices.lines_of(edit tx, invoice_id).any(line => line.sku == sku)
-    require_that(is_invoiced, "ground.sku", "must be one of the invoice's products")
+  // A credit under a mistyped product or promotion would count against nothing.
+  match new.ground {
+    :shortage(sku) => {
+      is_invoiced = invoices.lines_of(edit tx, invoice_id).any(line => line.sku == sku)
+      require_that(is_invoiced, "ground.sku", "must be one of the invoice's products")
+    }
+    :promotion(code) => {
+      is_agreed = promotions.is_agreed(edit tx, invoice.retailer_id, code)
+      require_that(is_agreed, "ground.promotion_code", "must be one of the retailer's promotions")
+    }
+    :late_delivery => {}
   }
 
   ground = new.ground.stand_in()

@@ -2,7 +2,8 @@ import json
 import keys
 import server/scenarios
 import ./office {
-  created, is_invalid, is_refused, test_keys, with_office, tea_short, jam_short, late,
+  hire_office, with_upgrade, created, is_invalid, is_refused, test_keys, with_office, tea_short,
+  jam_short, late,
 }
 
 with scenarios
@@ -60,5 +61,25 @@ test "a promotion's credit needs the code of one that stands, for the invoice's 
     expect is_invalid(office.credit(invoice, "CM-2", under("Q4"), 20), "ground.promotion_code")
     _ = created(office.agree("Q4", allowance: 0.30))
     expect office.parts(id) == (10, 0, 0, 10)
+  })
+}
+
+const saved_credit: Sql = """
+  insert into retailer (name, dispute_window_days, late_fee_percent) values ('BigMart', 30, 0);
+  insert into invoice (retailer_id, number, shipped_on, late_fee_percent, entered_by)
+  values (1, 'INV-1', '2027-02-10', 0, 1);
+  insert into invoice_line values (1, 'TEA', 100, 2.50);
+  insert into credit (invoice_id, reference, reason, promotion_code, amount, issued_on, entered_by)
+  values (1, 'CM-1', 'promotion', 'Q44', 15, '2027-02-18', 1)
+  """
+
+test "a credit that was saved with no promotion stays, counts once there is one, and can be voided" {
+  with_upgrade(steps_run: 24, saved: saved_credit, () => {
+    office = hire_office()
+    _ = created(office.agree("Q44"))
+    id = created(office.deduct(1, "D-1", under("Q44"), 20))
+    expect office.parts(id) == (5, 0, 0, 15)
+    expect office.analyst.post("/credits/1/void", "").status() == 204
+    expect office.parts(id) == (20, 0, 0, 0)
   })
 }

@@ -333,6 +333,17 @@ pub Migrations is db.Schema {
         """,
     ).ignorable(),
     db_rules.drop("settled_from_open").ignorable(),
+    // It's only for new credits, since one may outlast its promotion.
+    db_rules.on_insert(
+      "credit_has_promotion",
+      "credit",
+      """
+        new.promotion_code is null or exists (
+          select 1 from invoice join promotion on promotion.retailer_id = invoice.retailer_id
+          where invoice.id = new.invoice_id and promotion.code = new.promotion_code
+            and promotion.voided_at is null)
+        """,
+    ).ignorable(),
   ]
 }
 

@@ -53,15 +53,18 @@ pub fn is_invalid(reply: Reply, field: Str) -> Bool {
 
 pub data Office { analyst: TestClient, sales: TestClient, shipping: TestClient }
 
+pub fn hire_office() -> Office {
+  Office {
+    analyst: hire("ann", "analyst"),
+    sales: hire("sam", "sales"),
+    shipping: hire("shay", "shipping"),
+  }
+}
+
 // Retailer 1 allows 30 days for a dispute, and charges 3% of what arrives late.
 pub fn with_office(scene: fn(Office)) {
   with_server(() => {
-    office = Office {
-      analyst: hire("ann", "analyst"),
-      sales: hire("sam", "sales"),
-      shipping: hire("shay", "shipping"),
-    }
-
+    office = hire_office()
     terms = `{"name":"BigMart","dispute_window_days":30,"late_fee_percent":3}`
     _ = created(office.sales.post("/retailers", terms))
     scene(office)

@@ -43,6 +43,15 @@ fn find(edit tx: Tx, id: Int) -> Promotion {
   error.found(tx.find<Promotion>(access.promotions(), id))
 }
 
+// Whether the retailer has a promotion with this code that isn't void.
+pub fn is_agreed(edit tx: Tx, retailer_id: Int, code: Code) -> Bool {
+  standing = tx.one<Int>("""
+    select id from {access.promotions()}
+    where retailer_id = {retailer_id} and code = {code} and voided_at is null
+    """)
+  standing is not none
+}
+
 type Lines = List<Line>
   where 1 <= it.size <= max_lines and are_distinct(it.map(line => line.sku)),
     "must list 1 to 1000 products, each once"
