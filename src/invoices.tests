@@ -1,6 +1,10 @@
 import keys
-import server/scenarios
-import ./office { created, invoice_body, is_invalid, is_refused, test_keys, with_office }
+import tasks
+import server/scenarios { Reply }
+import ./office {
+  Office, created, hire_office, invoice_body, is_invalid, is_refused, tea_short, test_keys,
+  with_office, with_upgrade,
+}
 
 with scenarios
 with Keys, keys.KeyChecks = test_keys()
@@ -44,5 +48,86 @@ test "an invoice that makes no sense is refused" {
 
     unknown = invoice_body("A").replace(`"retailer_id":1`, `"retailer_id":9`)
     expect office.shipping.post("/invoices", unknown).status() == 404
+  })
+}
+
+// ## One number under two retailers
+
+fn enter(office: Office, number: Str, retailer: Int) -> Reply {
+  office.shipping.post("/invoices", invoice_body(number, retailer: retailer))
+}
+
+fn is_held_by(reply: Reply, retailer: Str) -> Bool {
+  is_refused(reply, 409, "duplicate") and reply.text_at("error").contains(retailer)
+}
+
+test "a number that any retailer has is refused, until that invoice is void" {
+  with_office(office => {
+    corner_shop = office.add_retailer("CornerShop")
+    id = office.ship("INV-7")
+    expect is_held_by(enter(office, "inv-7", corner_shop), "BigMart")
+    expect office.shipping.post("/invoices/{id}/void", "").status() == 204
+    _ = created(enter(office, "inv-7", corner_shop))
+    expect is_held_by(enter(office, "INV-7", 1), "CornerShop")
+  })
+}
+
+test "the refusal has the retailer's name just as it was entered" {
+  name = each(`Müller & "Söhne" \ {retailers}`, "店".repeat(100)[..])
+  with_office(office => {
+    _ = created(enter(office, "INV-7", office.add_retailer(name)))
+    expect is_held_by(enter(office, "INV-7", 1), name)
+  })
+}
+
+test "of those who enter one number at once, one succeeds, and the other is told who has it" {
+  second = each(1, 2)
+  head_start = each(0us, 100us, 1ms, 3ms)
+  with_office(office => {
+    _ = office.add_retailer("CornerShop")
+    replies = tasks.map_index(2, i => {
+      if i == 0 { return enter(office, "INV-7", 1) }
+      _ = tasks.sleep(head_start)
+      enter(office, "INV-7", second)
+    })
+
+    expect replies.map(reply => reply.status()).sorted() == [201, 409]
+    holder = office.analyst.get("/invoices").int_at("items.0.retailer_id")
+    expect replies.any(
+      reply => is_held_by(reply, if holder == 1 { "BigMart" } else { "CornerShop" })
+    )
+  })
+}
+
+const saved_twins: Sql = """
+  insert into retailer (name, dispute_window_days, late_fee_percent)
+  values ('BigMart', 30, 0), ('CornerShop', 30, 0), ('ValueCo', 30, 0);
+  insert into invoice (retailer_id, number, shipped_on, late_fee_percent, entered_by)
+  values (1, 'INV-8', '2027-02-10', 0, 1), (2, 'INV-8', '2027-02-10', 0, 1);
+  insert into invoice_line
+  values (1, 'TEA', 100, 2.50), (1, 'JAM', 40, 5), (2, 'TEA', 100, 2.50), (2, 'JAM', 40, 5)
+  """
+
+test "twins that were saved before go on working" {
+  with_upgrade(steps_run: 24, saved: saved_twins, () => {
+    office = hire_office()
+    for invoice in [1, 2] {
+      expect office.analyst.get("/invoices/{invoice}").text_at("number") == "INV-8"
+      _ = created(office.receive(invoice, "POD-1", tea: 90))
+      expect office.parts(created(office.deduct(invoice, "D-1", tea_short, 100))) == (25, 0, 0, 75)
+    }
+
+    expect is_held_by(enter(office, "INV-8", 3), "BigMart, CornerShop")
+  })
+}
+
+test "a number that twins have is free only once both are void" {
+  (first, second, name) = each((1, 2, "CornerShop"), (2, 1, "BigMart"))
+  with_upgrade(steps_run: 24, saved: saved_twins, () => {
+    office = hire_office()
+    expect office.shipping.post("/invoices/{first}/void", "").status() == 204
+    for retailer in 1..=3 { expect is_held_by(enter(office, "INV-8", retailer), name) }
+    expect office.shipping.post("/invoices/{second}/void", "").status() == 204
+    _ = created(enter(office, "INV-8", 3))
   })
 }

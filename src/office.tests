@@ -71,11 +71,16 @@ pub fn with_office(scene: fn(Office)) {
   })
 }
 
+pub fn Office.add_retailer(self, name: Str) -> Int {
+  terms = json.object().put("name", name).put("dispute_window_days", 30)
+  created(@sales.post("/retailers", terms.finish()))
+}
+
 // 100 of TEA at 2.50 and 40 of JAM at 5.00, due on 15 February.
-pub fn invoice_body(number: Str, shipped_on: Str = "2027-02-10") -> Text {
+pub fn invoice_body(number: Str, shipped_on: Str = "2027-02-10", retailer: Int = 1) -> Text {
   lines = `[{"sku":"TEA","units":100,"unit_price":2.50},{"sku":"JAM","units":40,"unit_price":5}]`
   json.object()
-    .put("retailer_id", 1)
+    .put("retailer_id", retailer)
     .put("number", number)
     .put("shipped_on", shipped_on)
     .put("deliver_by", "2027-02-15")
