@@ -212,3 +212,28 @@ test "the database lets accepted money go only to a repayment that says so" {
     expect not is_rejected(settle("repayment", 20, true))
   })
 }
+
+fn invoice_numbered(number: Str) -> sql.Statement {
+  """
+    insert into invoice (retailer_id, number, shipped_on, late_fee_percent, entered_by)
+    values (2, {number}, '2027-02-10', 0, 1)
+    """
+}
+
+test "the database refuses an invoice's number that another retailer has, however it gets there" {
+  with_office(office => {
+    _ = office.add_retailer("CornerShop")
+    first = office.ship("INV-7")
+    expect is_rejected(invoice_numbered("INV-7"), by: "invoice_number_is_new")
+
+    expect office.shipping.post("/invoices/{first}/void", "").status() == 204
+    expect not is_rejected(invoice_numbered("INV-7"))
+    _ = office.ship("INV-9")
+    expect is_rejected("update invoice set voided_at = null", by: "invoice_number_stays_unique")
+    expect is_rejected(
+      "update invoice set number = 'INV-7' where number = 'INV-9'",
+      by: "invoice_number_stays_unique",
+    )
+    expect not is_rejected("update invoice set number = 'INV-10' where number = 'INV-9'")
+  })
+}

@@ -67,6 +67,7 @@ type Kind = invoice | receipt | promotion | credit | deduction | settlement | fi
 type Step =
   | change_terms(Terms)
   | ship(Shipment)
+  | ship_again(Which, Shipment)
   | receive(Which, Delivery)
   | agree(Deal)
   | credit(Which, Sum)
@@ -109,6 +110,7 @@ data Filing {
 data Model {
   today: Int = 29,
   terms: Map<Int, Terms> = Map(),
+  numbers_used: List<Text> = [],  // These include the numbers of void invoices.
   invoices: List<Invoice> = [],
   receipts: List<Receipt> = [],
   promotions: List<Promotion> = [],
@@ -302,8 +304,17 @@ fn Model.ship(edit self, office: Office, number: Str, shipment: Shipment) {
     .raw("lines", lines)
   if not shipment.has_no_due_date { body = body.put("deliver_by", date(15)) }
 
-  id = created(office.shipping.post("/invoices", body.finish()))
-  @invoices.push(Invoice { id, number, shipment, fee: @terms_of(shipment.retailer).fee })
+  // A number means one shipment, whoever it's for.
+  reply = office.shipping.post("/invoices", body.finish())
+  if @invoices.first_where(each => each.number == number) is some(first) {
+    expect is_refused(reply, 409, "duplicate")
+    expect reply.text_at("error").contains("Retailer {first.shipment.retailer}")
+    return
+  }
+
+  fee = @terms_of(shipment.retailer).fee
+  @invoices.push(Invoice { id: created(reply), number, shipment, fee })
+  @numbers_used.push(number)
 }
 
 data AllowanceLine is json.Json { sku: Text, allowance_per_unit: Money }
@@ -467,6 +478,8 @@ fn Model.step(edit self, office: Office, reference: Str, step: Step) {
   match step {
     :change_terms(terms) => @change_terms(office, terms)
     :ship(shipment) => @ship(office, reference, shipment)
+    :ship_again(which, shipment) =>
+      @ship(office, chosen(@numbers_used, which) else return, shipment)
     :receive(which, delivery) => {
       invoice = (chosen(@invoices, which) else return).id
       on = date(if delivery.is_late { 16 } else { 15 })
@@ -759,4 +772,16 @@ test "the server agrees with the model as promotions are credited, voided and en
   set_time_limit(5m)
   var rng = random.new(u64(each(1..=3)))
   _ = compare_over(List.filled_by(50, _ => draw_credit_step(edit rng)))
+}
+
+fn draw_invoice_step(edit rng: Rng) -> Step {
+  if rng.chance(0.4) { return :void(:invoice, rng.below(13)) }
+  shipment = Shipment { retailer: rng.between(1, 2), day: 10 }
+  if rng.chance(0.2) { :ship(shipment) } else { :ship_again(rng.below(13), shipment) }
+}
+
+test "the server agrees with the model as invoices' numbers are used again" {
+  set_time_limit(5m)
+  var rng = random.new(1)
+  _ = compare_over(List.filled_by(60, _ => draw_invoice_step(edit rng)))
 }

@@ -2,7 +2,7 @@
 """Runs two copies of the built server on one database, with races and the largest requests."""
 import os
 
-from servers import TODAY, agree, at_once, call, deduct, ok, parts, receive, run, ship
+from servers import SHIPPED, TODAY, agree, at_once, call, deduct, ok, parts, receive, run, ship
 
 
 def races():
@@ -18,6 +18,22 @@ def races():
     statuses = at_once(16, lambda i: call("analyst", path, {**body, "reference": f"R-{i}"}, i)[0])
     assert sorted(statuses) == [201] * 3 + [409] * 13, statuses
     assert parts(fine) == {"accepted": 0, "recovered": 90, "written_off": 0, "open": 10}
+
+
+def one_number_for_many_retailers():
+    terms = [{"name": f"Shop {i}", "dispute_window_days": 30} for i in range(8)]
+    shops = [ok("sales", "/retailers", each) for each in terms]
+    for n in range(20):
+        lines = [{"sku": "TEA", "units": 100, "unit_price": 2.5}]
+        body = {"number": f"SAME-{n}", "shipped_on": SHIPPED, "lines": lines}
+        replies = at_once(
+            16, lambda i: call("shipping", "/invoices", {**body, "retailer_id": shops[i // 2]["id"]}, i)
+        )
+        statuses = [status for status, _ in replies]
+        assert sorted(statuses) == [201] + [409] * 15, statuses
+        holder = shops[statuses.index(201) // 2]["name"]
+        refusals = [reply for status, reply in replies if status == 409]
+        assert all(each["code"] == "duplicate" and holder in each["error"] for each in refusals), refusals
 
 
 def promotion_races_its_deductions():
@@ -65,4 +81,10 @@ def promotion_on_many_invoices():
     assert all(listed[id] == 10 for id in ids)
 
 
-run([races, promotion_races_its_deductions, largest_invoice, promotion_on_many_invoices])
+run([
+    races,
+    one_number_for_many_retailers,
+    promotion_races_its_deductions,
+    largest_invoice,
+    promotion_on_many_invoices,
+])
