@@ -54,9 +54,12 @@ None.
   cover money that opened after its date, and differ from what was sent.
 - New terms for a retailer apply to the invoices (late fee) and deductions (window) entered afterward.
 - Codes, numbers and references are up to 64 ASCII characters, and ignore case and surrounding spaces.
-  Among entries that aren't void, an invoice's number and a promotion's code are unique for a retailer,
-  a receipt's reference for an invoice, a deduction's or a credit's for a ground of an invoice, and a
-  repayment's or a write-off's for a deduction.
+  Among entries that aren't void, an invoice's number is unique across all retailers. A promotion's
+  code is unique for a retailer, a receipt's reference for an invoice, a deduction's or a credit's for
+  a ground of an invoice, and a repayment's or a write-off's for a deduction.
+- The refusal of an invoice's number names each retailer that has it. Invoices that were saved with
+  one number under several retailers go on working as separate shipments, so each can have the same
+  shortage accepted. Their number can't be entered again until all of them are void.
 - A name is one line of up to 100 printable characters, and each run of spaces in it is read as one.
   Spaces around it are dropped. A retailer's name is unique, ignoring case.
 - An invoice can't be voided while a receipt, credit or deduction of its stands, nor a deduction while

@@ -121,7 +121,8 @@ that breaks one of these is rolled back:
   money to open, in the same transaction, would get past this. No route does.
 - No credit is added for a promotion unless its retailer has one with that code that isn't void.
 - No reference is entered twice where NOTES.md says that it's unique, and nothing is voided while a
-  receipt, credit, deduction, repayment or write-off of its stands.
+  receipt, credit, deduction, repayment or write-off of its stands. Invoices that an older version
+  saved with one number under several retailers stay, and each is checked by itself.
 
 **Only tested:**
 - Against a plain model, with two retailers and changing terms, promotions and dates: that valid

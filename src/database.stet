@@ -344,6 +344,23 @@ pub Migrations is db.Schema {
             and promotion.voided_at is null)
         """,
     ).ignorable(),
+    // A unique index would say this, but couldn't be added to a database that already has twins.
+    db_rules.on_insert(
+      "invoice_number_is_new",
+      "invoice",
+      """
+        not exists (
+          select 1 from invoice where number = new.number and id <> new.id and voided_at is null)
+        """,
+    ).ignorable(),
+    db_rules.on_update(
+      "invoice_number_stays_unique",
+      "invoice",
+      """
+        new.voided_at is not null or (old.voided_at is null and new.number = old.number) or not exists (
+          select 1 from invoice where number = new.number and id <> new.id and voided_at is null)
+        """,
+    ).ignorable(),
   ]
 }
 

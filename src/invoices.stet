@@ -4,6 +4,7 @@ import json { Json }
 import sql { Row }
 import server/db { Page, Tx }
 import server/http { Created, SignedIn }
+import server/row
 import server/row_ids { Id }
 import server/verbs { Verbs }
 import ./access { Invoices, Shipping }
@@ -12,7 +13,7 @@ import ./retailers
 import ./values { Code, Day, FeeRate, Price, Units, max_lines }
 
 pub fn add_routes(edit router: http.Router<Text>) {
-  router.change("POST /invoices", add_invoice)
+  router.with_errors(name_retailers, naming => naming.change("POST /invoices", add_invoice))
   router.read("GET /invoices", list_invoices)
   router.query("GET /invoices/:id", show_invoice)
   router.change("POST /invoices/:id/void", void_invoice)
@@ -66,19 +67,43 @@ data LineRow is Row { invoice_id: Int, line: Line }
 fn add_invoice(shipping: Shipping, edit tx: Tx, new: NewInvoice) -> Created<Invoice> {
   retailer = retailers.find(edit tx, new.retailer_id)
   entries.refuse_future(edit tx, "shipped_on", new.shipped_on)
+  refuse_if_taken(edit tx, new.number)
 
-  added = tx.execute_one<Int>("""
+  id = row.required(tx.execute_one<Int>("""
     insert into {access.invoices_for(shipping)}
       (retailer_id, number, shipped_on, deliver_by, late_fee_percent, entered_by)
     values ({retailer.id}, {new.number}, {new.shipped_on}, {new.deliver_by},
       {retailer.late_fee_percent}, {shipping.id})
-    on conflict do nothing returning id
-    """)
-  id = added else fail error.conflict("That invoice is already entered.", code: "duplicate")
+    returning id
+    """))
 
   rows = new.lines.map(line => LineRow { invoice_id: id, line })
   _ = tx.insert_all(access.invoice_lines_for(shipping), rows)
   Created(with_lines(edit tx, id))
+}
+
+// We number our own invoices, so a number means one shipment. Several retailers have one only if
+// they did before that was checked.
+fn refuse_if_taken(edit tx: Tx, number: Code) {
+  names = tx.all<Text>("""
+    select retailer.name
+    from {access.invoices()} join {access.retailers()} on retailer.id = retailer_id
+    where number = {number} and voided_at is null order by invoice.id
+    """)
+  if names.is_empty() { return }
+
+  fail error.with_sentence(
+    error.conflict("That invoice is already entered.", code: "duplicate"),
+    `That invoice is already entered for {retailers}.`,
+    [("retailers", names.join(", "))],
+  )
+}
+
+// An error's own message is logged, so it can't hold a name. This puts the names in the reply.
+fn name_retailers(_: http.Request, e: error.Error) -> http.Response {
+  some((sentence, [("retailers", names)])) = e.sentence() else fail e
+  message = sentence.replace(`{retailers}`, names)
+  http.json(e.status, json.object().put("error", message).put("code", e.client_code()).finish())
 }
 
 fn with_lines(edit tx: Tx, id: Int) -> Invoice {
