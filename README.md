@@ -127,9 +127,10 @@ that breaks one of these is rolled back:
 **Only tested:**
 - Against a plain model, with two retailers and changing terms, promotions and dates: that valid
   entries are accepted and divided rightly, the finding, units and amount in a dispute and its letter,
-  deadlines, filings, and the work list's order, stages, filters and pages.
-- By examples: the rest of a letter, roles on every route, retries after crashes, and races, including
-  those between two real servers.
+  deadlines, filings, the work list's order, stages, filters and pages, and the refusals of settlements,
+  credits and invoice numbers.
+- By examples: the rest of a letter, roles on every route, data that an older version saved, retries
+  after crashes, and races, including those between two real servers.
 - On generated text: that a name is one line, and the same however it's spaced.
 - By a script that takes about seven minutes, and that the gate doesn't run: promotions over very
   many receipts and invoices, while others are working. Run it after changing how evidence is loaded

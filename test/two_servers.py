@@ -64,6 +64,14 @@ def largest_invoice():
         deduction = deduct(invoice, "D", ground, 10**9)
         assert deduction["parts"]["accepted"] == 10**9
         assert ok("analyst", f"/deductions/{deduction['id']}/dispute")["amount"] == 0
+
+        most = {"reference": "MOST", "amount": 10**9}
+        repayment = {**most, "settled_on": str(TODAY), "include_accepted": True}
+        ok("analyst", f"/deductions/{deduction['id']}/repayments", repayment)
+        assert parts(deduction) == {"accepted": 0, "recovered": 10**9, "written_off": 0, "open": 0}
+        credit = {**most, "ground": ground, "issued_on": str(TODAY)}
+        ok("analyst", f"/invoices/{invoice}/credits", credit)
+        assert deduct(invoice, "AGAIN", ground, 10**9)["parts"]["accepted"] == 10**9
     receive(invoice, "LAST", skus, 10**6)
 
 
