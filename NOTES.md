@@ -7,8 +7,10 @@ None.
 1. Every deduction divides exactly into accepted, recovered, written off and open amounts, and none
    of them is negative.
 2. The same shortage is never accepted twice, even under different references, and nor is one that
-   was already credited. That goes for allowances and late fees too.
-3. A promotion supports a deduction only for qualifying units shipped within its dates.
+   was already credited. That goes for allowances and late fees too. Each invoice's allowance is used
+   at most once, across credits, deductions and billbacks, even if they're entered at the same moment.
+3. A promotion supports a deduction only for qualifying units shipped within its dates. For a
+   billback, they have to be shipped within its period too.
 4. Nothing is accepted without evidence, and nothing that the evidence supports is left open,
    whichever of the two was entered first.
 5. No repayment or write-off is counted twice. No repayment takes more than the retailer still holds,
@@ -17,17 +19,29 @@ None.
 7. Analysts enter deductions, sales staff enter deals and shipping staff enter receipts. No account
    can do another role's job, and that includes an admin's. But an admin hands out every token, so
    they could use another account's, and the entries would then name that account.
+8. A billback is a deduction, so all of these rules hold for it too.
 
 ## Other rules
-- A deduction cites one invoice and one ground, so a debit memo with several lines is entered as
-  several deductions with one reference.
+- A deduction cites one ground, and one invoice unless it's a billback. So a debit memo with several
+  lines is entered as several deductions with one reference.
 - A promoted unit that never arrived earns no allowance, since the retailer may withhold its whole
   price as a shortage. With no receipt yet, every shipped unit counts.
 - Late delivery supports the retailer's agreed percentage of the value of the units that were signed
   for after the invoice's `deliver_by`, rounded down to the cent.
 - A credit counts even if it was issued after the deduction. So a credit memo that only clears an
   accepted deduction in the books must not be entered as a credit.
-- Deductions on the same ground of an invoice get its support in the order that they were entered.
+- Deductions on the same ground of an invoice get its support in the order that they were entered,
+  and that includes the billbacks that cover the invoice.
+- A billback's period includes both days, and can't end before it starts or after the billback was
+  taken. It covers the retailer's invoices that were shipped then and aren't void, whenever they're
+  entered. Each is owed its allowance less its own credits, and an excess on one takes nothing from
+  another.
+- A billback uses what's left on its invoices, earliest shipped first and then in the order entered,
+  until it has used its amount less repayments. It's accepted for what was left on them, up to its
+  amount less repayments and write-offs.
+- A billback's letter counts an invoice's credits first and then earlier deductions, and only up to
+  that invoice's allowance. It names each earlier billback for the same promotion that used any of its
+  invoices, with what was used on those. So does the dispute of a later deduction on one invoice.
 - Evidence that's entered or voided later changes what's accepted, in either direction. Money that
   reopens keeps its deadline.
 - Evidence never changes a repayment or a write-off. Money that was written off counts as money that
@@ -56,14 +70,16 @@ None.
 - Codes, numbers and references are up to 64 ASCII characters, and ignore case and surrounding spaces.
   Among entries that aren't void, an invoice's number is unique across all retailers. A promotion's
   code is unique for a retailer, a receipt's reference for an invoice, a deduction's or a credit's for
-  a ground of an invoice, and a repayment's or a write-off's for a deduction.
+  a ground of an invoice, a billback's for a retailer, code and period, and a repayment's or a
+  write-off's for a deduction.
 - The refusal of an invoice's number names each retailer that has it. Invoices that were saved with
   one number under several retailers go on working as separate shipments, so each can have the same
   shortage accepted. Their number can't be entered again until all of them are void.
 - A name is one line of up to 100 printable characters, and each run of spaces in it is read as one.
   Spaces around it are dropped. A retailer's name is unique, ignoring case.
 - An invoice can't be voided while a receipt, credit or deduction of its stands, nor a deduction while
-  a repayment or write-off does. Void entries stay in lists, apart from deductions.
+  a repayment or write-off does. A billback doesn't stop an invoice from being voided. Void entries
+  stay in lists, apart from deductions.
 - "Today" is in UTC. Something that has happened may be dated a day ahead of that, but not before its
   invoice was shipped or its deduction taken.
 - All amounts are in one currency, with two decimal places. An amount is at most 1,000,000,000. An
