@@ -1,12 +1,14 @@
-// Shares out what the supplier owes on one ground among the deductions that cite it.
+// Shares out what the supplier owes on one ground among the deductions that cite it, and spreads a
+// billback over the invoices that it covers.
 //
 // References play no part here. That's why a shortage can't be accepted again under a new one.
 import json { Json }
 import sql { Row }
-import ./values { Amount, Money, Total }
+import ./values { Money, Total }
 
-// What has happened to a deduction, apart from the evidence.
-pub data Withheld { amount: Amount, recovered: Total = 0, written_off: Total = 0 }
+// What has happened to a deduction, apart from the evidence. On one of its invoices, a billback is
+// a deduction of what it uses there, which may be nothing.
+pub data Withheld { amount: Total, recovered: Total = 0, written_off: Total = 0 }
   where written_off <= amount - recovered
 
 // What the retailer still has. That includes what was written off: if evidence for it turns up
@@ -54,4 +56,42 @@ pub fn divide(owed: Total, credited: Total, deductions: [Withheld]) -> List<Part
   }
 
   divided
+}
+
+// What is available on one invoice to a billback that was entered after those deductions.
+pub fn left_after(owed: Total, credited: Total, earlier: [Withheld]) -> Total {
+  claim result == left_for(owed, credited, earlier)
+
+  max(owed - credited - earlier.sum(each => Money(each.kept())), 0)
+}
+
+pub data Spread { parts: Parts, used: List<Total> }
+
+// `available` has what is left on each of a billback's invoices, in the order that it uses them.
+// The code never adds them up, since many large invoices have more than a Money can hold.
+pub fn spread(billback: Withheld, available: [Total]) -> Spread {
+  spec kept = billback.amount - billback.recovered
+  claim is_divided(billback, result.parts, available.sum(each => Money(each)))
+  claim result.used.size == available.size
+  claim every at in 0..available.size {
+    result.used[at] == min(available[at], max(kept - available[..at].sum(each => Money(each)), 0))
+  }
+
+  // The harm: money is accepted that no invoice gives up, so that it can be accepted again.
+  claim result.parts.accepted <= result.used.sum(each => Money(each))
+
+  // The other harm: a later deduction is denied support that the retailer hasn't had.
+  claim result.used.sum(each => Money(each)) <= kept
+
+  var wanted: Total = billback.kept(), used = List<Total>()
+  for at, left in available {
+    invariant used.size == at and wanted == max(kept - available[..at].sum(each => Money(each)), 0)
+    invariant used.sum(each => Money(each)) + wanted == kept
+
+    here = min(left, wanted)
+    used.push(here)
+    wanted -= here
+  }
+
+  Spread { parts: billback.divide(billback.kept() - wanted), used }
 }

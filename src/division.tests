@@ -23,3 +23,20 @@ test "money that was written off has paid for the shortage, and money that was r
   expect accepted(50, 0, [Withheld { amount: 50, written_off: 50 }, again]) == [0, 0]
   expect accepted(50, 0, [Withheld { amount: 50, recovered: 50 }, again]) == [0, 50]
 }
+
+test "a billback gets what credits and earlier deductions leave, and never less than nothing" {
+  expect left_after(20, 5, [Withheld { amount: 10, recovered: 4, written_off: 1 }]) == 9
+  expect left_after(20, 25, []) == 0 and left_after(20, 0, [Withheld { amount: 30 }]) == 0
+}
+
+test "a billback uses its invoices in order, until it has what the retailer kept" {
+  billback = spread(Withheld { amount: 40, recovered: 10, written_off: 25 }, [0, 20, 20, 20])
+  expect billback.used == [0, 20, 10, 0]
+  expect billback.parts == Parts { accepted: 5, recovered: 10, written_off: 25, open: 0 }
+  expect spread(Withheld { amount: 40 }, []).parts.open == 40
+}
+
+test "a billback's invoices may have more on them than a Money can hold" {
+  most: Total = 1_000_000_000_000_000
+  expect spread(Withheld { amount: 40 }, List.filled(100, most)).parts.accepted == 40
+}
