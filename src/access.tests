@@ -10,7 +10,7 @@ with scenarios
 with Keys, keys.KeyChecks = test_keys()
 
 const analyst_writes: Str =
-  "/deductions/* /invoices/:invoice_id/credits /credits/* /settlements/* /filings/*"
+  "/deductions/* /billbacks /invoices/:invoice_id/credits /credits/* /settlements/* /filings/*"
 
 const sales_writes: Str = "/retailers/* /promotions/*"
 
@@ -47,6 +47,8 @@ fn set_up_trade(name: Str) -> Customer {
     _ = created(office.write_off(id, "W-1", 1))
     _ = created(office.write_off(id, "W-2", 1, include_accepted: false))
   }
+
+  _ = created(office.bill_back(name, 30, dispute_by: "2027-04-01"))
 
   // These have nothing that would stop them from being voided.
   _ = office.analyst.post("/deductions/{created(office.deduct(invoice, "D-2", late, 1))}/void", "")

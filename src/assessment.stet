@@ -71,10 +71,16 @@ pub fn reassess(edit tx: Tx, invoice_ids: [Int]) {
       amounts = matter.deductions.map(each => withheld.get(each.id) else panic("it was loaded"))
       for at, parts in division.divide(matter.support.owed, matter.credited(), amounts) {
         before = matter.deductions[at]
-        tx.save(access.deductions_to_reassess(), before, Standing { ..before, parts })
+        save_parts(edit tx, before.id, before.parts, parts)
       }
     }
   }
+}
+
+data PartsRow is Row { id: Int, parts: Parts }
+
+fn save_parts(edit tx: Tx, id: Int, before: Parts, parts: Parts) {
+  tx.save(access.deductions_to_reassess(), PartsRow { id, parts: before }, PartsRow { id, parts })
 }
 
 data WithheldRow is Row { id: Int, withheld: Withheld }
@@ -95,10 +101,11 @@ fn withheld_on(edit tx: Tx, invoice_ids: [Int]) -> Map<Int, Withheld> {
 
 pub fn reassess_promotion(edit tx: Tx, retailer_id: Int, code: Code) {
   citing = tx.all<Int>("""
-    select distinct invoice_id
+    select distinct invoice.id
     from {access.deductions()} join {access.invoices()} on invoice.id = invoice_id
-    where promotion_code = {code} and retailer_id = {retailer_id} and deduction.voided_at is null
-    order by invoice_id
+    where promotion_code = {code} and invoice.retailer_id = {retailer_id}
+      and deduction.voided_at is null
+    order by invoice.id
     """)
   reassess(edit tx, citing)
 }

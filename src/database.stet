@@ -361,6 +361,26 @@ pub Migrations is db.Schema {
           select 1 from invoice where number = new.number and id <> new.id and voided_at is null)
         """,
     ).ignorable(),
+    // A billback is a deduction that has a retailer and a period in place of an invoice. An older
+    // build would leave it off the work list, so it must not start.
+    db.step(
+      "add_deduction_period",
+      """
+        alter table deduction
+          alter column invoice_id drop not null,
+          add column retailer_id bigint references retailer,
+          add column shipped_from date,
+          add column shipped_to date,
+          add constraint cites_invoice_or_period check (
+            case when invoice_id is null
+              then num_nulls(retailer_id, shipped_from, shipped_to) = 0 and reason = 'promotion'
+                and shipped_to between shipped_from and deducted_on
+              else num_nonnulls(retailer_id, shipped_from, shipped_to) = 0 end);
+        create unique index billback_entered_once
+          on deduction (retailer_id, shipped_to, shipped_from, promotion_code, reference)
+          where voided_at is null and retailer_id is not null
+        """,
+    ).block_rollback(),
   ]
 }
 

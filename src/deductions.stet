@@ -13,7 +13,7 @@ import ./division { Parts }
 import ./entries { Audit, Paging, require_that }
 import ./grounds { Ground }
 import ./invoices
-import ./retailers
+import ./retailers { Retailer }
 import ./values { Amount, Code, Day }
 
 pub fn add_routes(edit router: http.Router<Text>) {
@@ -23,9 +23,13 @@ pub fn add_routes(edit router: http.Router<Text>) {
   router.change("POST /deductions/:id/void", void_deduction)
 }
 
+// A billback has a retailer and a period, and any other has an invoice.
 pub data Deduction {
   id: Id<Deductions>,
-  invoice_id: Int,
+  invoice_id: Int?,
+  retailer_id: Int?,
+  shipped_from: Day?,
+  shipped_to: Day?,
   reference: Code,
   ground: Ground,
   amount: Amount,
@@ -49,13 +53,27 @@ pub fn Deduction.check_day(self, edit tx: Tx, field: Str, day: Day) {
   entries.refuse_future(edit tx, field, day)
 }
 
+// Call this after voiding the deduction, or changing its settlements.
+pub fn Deduction.reassess(self, edit tx: Tx) {
+  if @invoice_id is some(invoice_id) { assessment.reassess(edit tx, [invoice_id]) }
+}
+
+// A notice may have a deadline of its own.
+pub fn deadline(retailer: Retailer, deducted_on: Day, given: Day?) -> Date {
+  usual = deducted_on.plus_days(retailer.dispute_window_days)
+    else panic("a Day is far from the last Date")
+  dispute_by: Date = given else usual
+  require_that(dispute_by >= deducted_on, "dispute_by", "can't be before deducted_on")
+  dispute_by
+}
+
 data NewDeduction is Json {
   invoice_id: Int,
   reference: Code,
   ground: Ground,
   amount: Amount,
   deducted_on: Day,
-  dispute_by: Day?,  // For a notice that has a deadline of its own.
+  dispute_by: Day?,
 }
 
 fn add_deduction(analyst: Analyst, edit tx: Tx, new: NewDeduction) -> Created<Deduction> {
@@ -63,10 +81,8 @@ fn add_deduction(analyst: Analyst, edit tx: Tx, new: NewDeduction) -> Created<De
   invoice.audit.refuse_if_void()
   invoice.check_day(edit tx, "deducted_on", new.deducted_on)
 
-  window = retailers.find(edit tx, invoice.retailer_id).dispute_window_days
-  usual = new.deducted_on.plus_days(window) else panic("a Day is far from the last Date")
-  dispute_by: Date = new.dispute_by else usual
-  require_that(dispute_by >= new.deducted_on, "dispute_by", "can't be before deducted_on")
+  retailer = retailers.find(edit tx, invoice.retailer_id)
+  dispute_by = deadline(retailer, new.deducted_on, new.dispute_by)
 
   ground = new.ground.stand_in()
   added = tx.execute_one<Int>("""
@@ -84,13 +100,27 @@ fn add_deduction(analyst: Analyst, edit tx: Tx, new: NewDeduction) -> Created<De
 }
 
 // Void deductions are left out unless they're asked for, so that nobody adds them up by mistake.
-data Filter is http.Query { invoice_id: Int?, reference: Code?, include_void: Bool = false }
+data Filter is http.Query {
+  invoice_id: Int?,
+  retailer_id: Int?,
+  promotion_code: Code?,
+  reference: Code?,
+  include_void: Bool = false,
+}
 
 fn list_deductions(_: SignedIn<Text>, filter: Filter, paging: Paging) -> Page<Deduction> {
   var rows = access.deductions()
   if not filter.include_void { rows = rows.where("voided_at is null") }
   if filter.invoice_id is some(id) { rows = rows.where("invoice_id = {id}") }
   if filter.reference is some(reference) { rows = rows.where("reference = {reference}") }
+  if filter.promotion_code is some(code) { rows = rows.where("promotion_code = {code}") }
+  if filter.retailer_id is some(id) {
+    rows = rows.where("""
+      {id} = coalesce(deduction.retailer_id,
+        (select invoice.retailer_id from {access.invoices()} where invoice.id = deduction.invoice_id))
+      """)
+  }
+
   db.page<Deduction>(rows, "id", paging.page())
 }
 
@@ -100,5 +130,5 @@ fn show_deduction(_: SignedIn<Text>, edit tx: Tx, id: Int) -> Deduction { find(e
 fn void_deduction(analyst: Analyst, edit tx: Tx, id: Int) {
   void = entries.voided<Deductions>(analyst.id)
   tx.must_change("update {access.deductions_for(analyst)} set {void} where id = {id}")
-  assessment.reassess(edit tx, [find(edit tx, id).invoice_id])
+  find(edit tx, id).reassess(edit tx)
 }

@@ -1,4 +1,5 @@
 // Builds the dispute for whatever is open on a deduction, from the evidence as it stands now.
+import error
 import json { Json }
 import server/db { Tx }
 import server/http { SignedIn }
@@ -26,9 +27,10 @@ fn show_dispute(_: SignedIn<Text>, edit tx: Tx, id: Int) -> Dispute {
 pub fn facts_of(edit tx: Tx, id: Int) -> Facts {
   deduction = deductions.find(edit tx, id)
   deduction.audit.refuse_if_void()
-  invoice = invoices.find(edit tx, deduction.invoice_id)
+  invoice_id = deduction.invoice_id else fail error.not_found()
+  invoice = invoices.find(edit tx, invoice_id)
 
-  matters = assessment.matters_of(edit tx, [deduction.invoice_id])
+  matters = assessment.matters_of(edit tx, [invoice_id])
   matter = matters.first_where(each => each.deductions.any(other => other.id == id))
     else panic("a deduction that isn't void is part of a matter")
 

@@ -11,6 +11,7 @@ import server/db { Db, Tx }
 import server/http
 import ./access { Role }
 import ./accounts
+import ./billbacks
 import ./credits
 import ./database
 import ./deductions
@@ -30,6 +31,7 @@ fn add_routes(edit router: http.Router<Text>) {
   receipts.add_routes(edit router)
   promotions.add_routes(edit router)
   deductions.add_routes(edit router)
+  billbacks.add_routes(edit router)
   credits.add_routes(edit router)
   settlements.add_routes(edit router)
   disputes.add_routes(edit router)

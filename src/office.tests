@@ -155,6 +155,29 @@ pub fn Office.deduct(
   @analyst.post("/deductions", body.finish())
 }
 
+pub fn Office.bill_back(
+  self,
+  reference: Str,
+  amount: Money,
+  code: Str = "FEB",
+  from: Str = "2027-02-01",
+  to: Str = "2027-02-15",
+  on: Str = "2027-02-20",
+  dispute_by: Str? = none,
+  retailer: Int = 1,
+) -> Reply {
+  var body = json.object()
+    .put("retailer_id", retailer)
+    .put("promotion_code", code)
+    .put("reference", reference)
+    .put("amount", amount)
+    .put("deducted_on", on)
+    .put("shipped_from", from)
+    .put("shipped_to", to)
+  if dispute_by is some(day) { body = body.put("dispute_by", day) }
+  @analyst.post("/billbacks", body.finish())
+}
+
 pub fn money_at(reply: Reply, path: Str) -> Money {
   Money.read(reply.json_at(path)) else panic("that isn't an amount")
 }

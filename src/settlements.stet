@@ -7,7 +7,6 @@ import server/http { Created, SignedIn }
 import server/row_ids { Id }
 import server/verbs { Verbs }
 import ./access { Analyst, Settlements }
-import ./assessment
 import ./deductions
 import ./division { Parts }
 import ./entries { Audit, Paging, require_that }
@@ -84,7 +83,7 @@ fn settle(
   settlement = added else fail error.conflict("That is already entered.", code: "duplicate")
 
   check_amount(kind, new, deduction.parts)
-  assessment.reassess(edit tx, [deduction.invoice_id])
+  deduction.reassess(edit tx)
   settlement
 }
 
@@ -134,5 +133,5 @@ fn void_settlement(analyst: Analyst, edit tx: Tx, id: Int) {
   settlement = error.found(tx.find<Settlement>(access.settlements(), id))
   void = entries.voided<Settlements>(analyst.id)
   tx.must_change("update {access.settlements_for(analyst)} set {void} where id = {id}")
-  assessment.reassess(edit tx, [deductions.find(edit tx, settlement.deduction_id).invoice_id])
+  deductions.find(edit tx, settlement.deduction_id).reassess(edit tx)
 }

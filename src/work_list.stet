@@ -20,7 +20,7 @@ pub data Work is Json, Row {
   deduction_id: Int,
   retailer_id: Int,
   retailer: Text,
-  invoice_number: Code,
+  invoice_number: Code?,  // A billback has none.
   reference: Code,
   ground: Ground,
   open: Total,
@@ -35,7 +35,7 @@ pub data Work is Json, Row {
 // the filing may be that earlier settlement, entered again.
 fn open_work(today: Date) -> sql.Rows<Work> {
   """
-    select deduction.id as deduction_id, retailer_id, retailer.name as retailer,
+    select deduction.id as deduction_id, retailer.id as retailer_id, retailer.name as retailer,
       invoice.number as invoice_number, reference, reason, sku, promotion_code, open, dispute_by,
       dispute_by - {today}::date as days_left,
       case
@@ -53,8 +53,8 @@ fn open_work(today: Date) -> sql.Rows<Work> {
         else 'to_file'
       end as stage
     from {access.deductions()}
-      join {access.invoices()} on invoice.id = invoice_id
-      join {access.retailers()} on retailer.id = retailer_id
+      left join {access.invoices()} on invoice.id = invoice_id
+      join {access.retailers()} on retailer.id = coalesce(invoice.retailer_id, deduction.retailer_id)
     where open > 0 and deduction.voided_at is null
     """
 }

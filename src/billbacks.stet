@@ -1,0 +1,46 @@
+// Analysts enter an allowance that a retailer took as one amount, for all of a period's shipments.
+// Once it's entered, a billback is a deduction like any other.
+import error
+import json { Json }
+import server/db { Tx }
+import server/http { Created }
+import server/verbs { Verbs }
+import ./access { Analyst }
+import ./deductions { Deduction }
+import ./entries { require_that }
+import ./retailers
+import ./values { Amount, Code, Day }
+
+pub fn add_routes(edit router: http.Router<Text>) { router.change("POST /billbacks", add_billback) }
+
+data NewBillback is Json {
+  retailer_id: Int,
+  promotion_code: Code,
+  reference: Code,
+  amount: Amount,
+  deducted_on: Day,
+  shipped_from: Day,
+  shipped_to: Day,
+  dispute_by: Day?,
+}
+
+fn add_billback(analyst: Analyst, edit tx: Tx, new: NewBillback) -> Created<Deduction> {
+  retailer = retailers.find(edit tx, new.retailer_id)
+  require_that(new.shipped_to >= new.shipped_from, "shipped_to", "can't be before shipped_from")
+  require_that(new.shipped_to <= new.deducted_on, "shipped_to", "can't be after deducted_on")
+  entries.refuse_future(edit tx, "deducted_on", new.deducted_on)
+  dispute_by = deductions.deadline(retailer, new.deducted_on, new.dispute_by)
+
+  added = tx.execute_one<Int>("""
+    insert into {access.deductions_for(analyst)}
+      (retailer_id, shipped_from, shipped_to, reference, reason, promotion_code, amount, deducted_on,
+        dispute_by, accepted, recovered, written_off, open, entered_by)
+    values ({retailer.id}, {new.shipped_from}, {new.shipped_to}, {new.reference}, 'promotion',
+      {new.promotion_code}, {new.amount}, {new.deducted_on}, {dispute_by}, 0, 0, 0, {new.amount},
+      {analyst.id})
+    on conflict do nothing returning id
+    """)
+  id = added else fail error.conflict("That billback is already entered.", code: "duplicate")
+
+  Created(deductions.find(edit tx, id))
+}

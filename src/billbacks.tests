@@ -1,0 +1,146 @@
+import json
+import keys
+import server/scenarios { Reply }
+import ./office { Office, created, is_invalid, is_refused, receipt_body, test_keys, with_office }
+import ./values { Money }
+
+with scenarios
+with Keys, keys.KeyChecks = test_keys()
+
+// ## The fourth quarter
+
+const taken_on: Str = "2026-12-20"
+
+// 100 of TEA at 2.50.
+fn ship(office: Office, number: Str, on: Str, retailer: Int = 1) -> Int {
+  body = json.object()
+    .put("retailer_id", retailer)
+    .put("number", number)
+    .put("shipped_on", on)
+    .raw("lines", `[{"sku":"TEA","units":100,"unit_price":2.50}]`)
+  created(office.shipping.post("/invoices", body.finish()))
+}
+
+fn agree(office: Office, code: Str, allowance: Money = 0.20) -> Int {
+  created(office.agree(code, from: "2026-10-01", to: "2026-11-30", allowance: allowance))
+}
+
+// These are the invoices' ids, since they're entered latest first.
+const invoice_d = 1
+const invoice_c = 2
+const invoice_b = 3
+
+// Q4 allows 20.00 on each of B, C and D. A was shipped the day before it began.
+fn with_quarter(scene: fn(Office)) {
+  with_office(office => {
+    _ = agree(office, "Q4")
+    for (number, day) in [("D", "11-30"), ("C", "10-31"), ("B", "10-01"), ("A", "09-30")] {
+      _ = ship(office, number, "2026-{day}")
+    }
+
+    scene(office)
+  })
+}
+
+fn bill_back(
+  office: Office,
+  reference: Str,
+  amount: Money,
+  code: Str = "Q4",
+  from: Str = "2026-09-01",
+  to: Str = "2026-12-15",
+) -> Reply {
+  office.bill_back(reference, amount, code, from, to, on: taken_on)
+}
+
+fn under(code: Str) -> Text {
+  json.object().put("reason", "promotion").put("promotion_code", code).finish()
+}
+
+fn deduct(office: Office, invoice: Int, reference: Str, amount: Money, code: Str = "Q4") -> Int {
+  created(office.deduct(invoice, reference, under(code), amount, on: taken_on))
+}
+
+fn void(office: Office, id: Int) {
+  expect office.analyst.post("/deductions/{id}/void", "").status() == 204
+}
+
+fn references(office: Office, path: Str) -> List<Text> {
+  page = office.sales.get(path)
+  List.filled_by(page.int_at("items.size"), at => page.text_at("items.{at}.reference"))
+}
+
+fn letter(office: Office, id: Int) -> Text {
+  office.analyst.get("/deductions/{id}/dispute").text_at("letter")
+}
+
+// ## Entering one
+
+test "a billback is a deduction that has a retailer and a period in place of an invoice" {
+  with_quarter(office => {
+    reply = bill_back(office, "bb", 100)
+    for shown in [reply, office.sales.get("/deductions/{created(reply)}")] {
+      expect shown.json_at("ground") == under("Q4") and shown.int_at("retailer_id") == 1
+      expect shown.text_at("shipped_from") == "2026-09-01"
+      expect shown.text_at("shipped_to") == "2026-12-15" and not shown.contains("invoice_id")
+    }
+
+    work = office.analyst.get("/work-list?retailer_id=1")
+    expect work.text_at("items.0.reference") == "BB" and not work.contains("invoice_number")
+    expect work.text_at("items.0.retailer") == "BigMart"
+    expect work.text_at("items.0.dispute_by") == "2027-01-19"
+
+    plain = office.sales.get("/deductions/{deduct(office, invoice_b, "D1", 5)}")
+    expect plain.int_at("invoice_id") == invoice_b
+    expect not plain.contains("retailer_id") and not plain.contains("shipped_")
+  })
+}
+
+test "a billback that makes no sense is refused" {
+  with_quarter(office => {
+    backward = bill_back(office, "BB", 100, from: "2026-10-02", to: "2026-10-01")
+    expect is_invalid(backward, "shipped_to")
+    expect is_invalid(bill_back(office, "BB", 100, to: "2026-12-21"), "shipped_to")
+    expect is_invalid(bill_back(office, "BB", 0), "amount")
+    expect is_invalid(office.bill_back("BB", 100, on: "2027-03-03"), "deducted_on")
+    expect is_invalid(office.bill_back("BB", 100, dispute_by: "2027-02-19"), "dispute_by")
+    expect office.bill_back("BB", 100, retailer: 2).status() == 404
+    expect bill_back(Office { ..office, analyst: office.sales }, "BB", 100).status() == 403
+
+    _ = created(bill_back(office, "BB", 100, from: taken_on, to: taken_on))
+    expect office.bill_back("BB", 100, dispute_by: "2027-02-20").text_at("dispute_by")
+      == "2027-02-20"
+  })
+}
+
+test "a billback's reference is entered once for a retailer, code and period, until it's voided" {
+  with_quarter(office => {
+    id = created(bill_back(office, "BB", 100))
+    expect is_refused(bill_back(office, " bb ", 100), 409, "duplicate")
+    _ = created(bill_back(office, " bb ", 100, from: "2026-09-02"))
+    _ = created(bill_back(office, " bb ", 100, to: "2026-12-14"))
+    _ = created(bill_back(office, " bb ", 100, code: "Q5"))
+    other = office.add_retailer("ValueCo")
+    _ = created(office.bill_back("BB", 100, "Q4", "2026-09-01", "2026-12-15", retailer: other))
+
+    void(office, id)
+    _ = created(bill_back(office, "BB", 100))
+  })
+}
+
+test "deductions of both kinds are listed by retailer and by promotion" {
+  with_quarter(office => {
+    other = office.add_retailer("ValueCo")
+    _ = created(bill_back(office, "BB-5", 30, code: "Q5"))
+    _ = deduct(office, invoice_c, "D-5", 20, code: "Q5")
+    _ = deduct(office, invoice_c, "D-4", 20)
+    _ = created(office.bill_back("THEIR-BB", 30, "Q5", retailer: other))
+    _ = deduct(office, ship(office, "E", "2026-11-15", other), "THEIR-D", 20, code: "Q5")
+
+    expect references(office, "/deductions?retailer_id=1&promotion_code=q5") == ["BB-5", "D-5"]
+    expect references(office, "/deductions?retailer_id={other}") == ["THEIR-BB", "THEIR-D"]
+    expect references(office, "/deductions?promotion_code=Q4") == ["D-4"]
+    expect references(office, "/deductions?invoice_id={invoice_c}") == ["D-5", "D-4"]
+    expect references(office, "/deductions").size == 5
+  })
+}
