@@ -172,6 +172,15 @@ pub fn deductions_for(_: Analyst) -> Writable<Deductions, sql.Everyone> { Deduct
 // this.
 pub fn deductions_to_reassess() -> Writable<Deductions, sql.Everyone> { Deductions.rows() }
 
+pub type Shares {}
+Shares is tables.Shared { name = "share" }
+
+pub fn shares() -> Rows<Shares> { Shares.rows().read_only() }
+
+// Like a deduction's parts, these follow from anyone's evidence, and only assessment.stet writes
+// them.
+pub fn shares_to_reassess() -> Writable<Shares, sql.Everyone> { Shares.rows() }
+
 pub type Credits {}
 Credits is tables.Shared { name = "credit" }
 

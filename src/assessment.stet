@@ -2,16 +2,20 @@
 //
 // A deduction's parts are worked out afresh from everything that stands, and never adjusted. So
 // each change to what an invoice's deductions depend on has to end with a call to `reassess`.
+//
+// A billback has a saved share of each invoice that it covers. So new evidence for one invoice is
+// all that has to be loaded, however many others the billback covers.
 import sql { Row }
 import server/db { Tx }
+import server/row
 import ./access
-import ./division { Parts, Withheld }
+import ./division { Parts, Spread, Withheld }
 import ./evidence
 import ./grounds { Ground }
 import ./support { Support }
 import ./values { Amount, Code, Money, Total }
 
-// A deduction that isn't void.
+// A deduction on an invoice, that isn't void.
 pub data Standing is Row {
   id: Int,
   invoice_id: Int,
@@ -31,17 +35,58 @@ pub data Credited is Row {
   amount: Amount,
 }
 
-// All that bears on one ground of one invoice. Its deductions are in the order they were entered.
-pub data Matter { support: Support, credits: List<Credited>, deductions: List<Standing> }
+// What one invoice has for a billback that covers it. Neither is void.
+data Share {
+  billback_id: Int,
+  invoice_id: Int,
+  promotion_code: Code,
+  units: Int,
+  owed: Total,
+  credited: Total,  // No more than is owed.
+  available: Total,
+  used: Total,
+}
+
+Share is Row { keyed_by = ["invoice_id", "billback_id"] }
+
+pub type Taker = deduction(Standing) | billback(Share)
+
+pub fn Taker.id(self) -> Int {
+  match self {
+    :deduction(deduction) => deduction.id
+    :billback(share) => share.billback_id
+  }
+}
+
+fn Taker.after(self) -> (Int, Ground) {
+  match self {
+    :deduction(deduction) => (deduction.invoice_id, deduction.ground)
+    :billback(share) => (share.invoice_id, :promotion(share.promotion_code))
+  }
+}
+
+// All that bears on one ground of one invoice. Its takers are in the order they were entered.
+pub data Matter { support: Support, credits: List<Credited>, takers: List<Taker> }
 
 pub fn Matter.credited(self) -> Total { @credits.sum(credit => Money(credit.amount)) }
 
-pub fn matters_of(edit tx: Tx, invoice_ids: [Int]) -> List<Matter> {
+pub fn Matter.deductions(self) -> List<Standing> {
+  @takers.filter_map(taker => if taker is :deduction(deduction) { some(deduction) } else { none })
+}
+
+// `only` is a promotion's code, if the other grounds aren't wanted.
+pub fn matters_of(edit tx: Tx, invoice_ids: [Int], only: Code? = none) -> List<Matter> {
   standing = tx.all<Standing>("""
     select * from {access.deductions()}
-    where invoice_id = any({invoice_ids}) and voided_at is null order by id
+    where invoice_id = any({invoice_ids}) and voided_at is null
+      and ({only}::text is null or promotion_code = {only})
     """)
-  if standing.is_empty() { return [] }
+  shares = tx.all<Share>("""
+    select * from {access.shares()}
+    where invoice_id = any({invoice_ids}) and ({only}::text is null or promotion_code = {only})
+    """)
+  takers = standing.map(each => Taker.deduction(each)) + shares.map(each => Taker.billback(each))
+  if takers.is_empty() { return [] }
 
   credited = tx.all<Credited>("""
     select * from {access.credits()}
@@ -49,32 +94,94 @@ pub fn matters_of(edit tx: Tx, invoice_ids: [Int]) -> List<Matter> {
     """)
   var credits = credited.group_by(each => (each.invoice_id, each.ground))
 
-  known = evidence.load(edit tx, invoice_ids)
-  standing
-    .group_by(each => (each.invoice_id, each.ground))
-    .map(((invoice_id, ground), deductions) => {
+  cited = Set.of(takers.filter_map(each => each.after().1.stand_in().promotion_code))
+  known = evidence.load(edit tx, invoice_ids, cited.keys())
+  takers
+    .sorted_by(each => each.id())
+    .group_by(each => each.after())
+    .map(((invoice_id, ground), in_order) => {
       Matter {
         support: known.support_for(invoice_id, ground),
         credits: credits.swap_remove((invoice_id, ground)) else [],
-        deductions,
+        takers: in_order,
       }
     })
+}
+
+pub fn reassess(edit tx: Tx, invoice_ids: [Int], only: Code? = none) {
+  reassess_billbacks(edit tx, divide_on(edit tx, invoice_ids, only))
+}
+
+// Spreading a billback can only disturb later ones, so each is spread once.
+pub fn reassess_billbacks(edit tx: Tx, ids: Set<Int>) {
+  var waiting = copy ids
+  while waiting.keys().min() is some(earliest) {
+    _ = waiting.swap_remove(earliest)
+    waiting.add_all(spread(edit tx, earliest))
+  }
 }
 
 // This bounds what's in memory when a promotion is cited on thousands of invoices.
 const invoices_at_once = 50
 
-pub fn reassess(edit tx: Tx, invoice_ids: [Int]) {
+// Divides the deductions on these invoices, and saves what each invoice has for its billbacks.
+// Returns the billbacks for which that has changed, since they have to be spread again.
+fn divide_on(edit tx: Tx, invoice_ids: [Int], only: Code?) -> Set<Int> {
+  var disturbed = Set<Int>()
   for some_ids in invoice_ids.chunks(invoices_at_once) {
-    withheld = withheld_on(edit tx, some_ids)
-    for matter in matters_of(edit tx, some_ids) {
-      amounts = matter.deductions.map(each => withheld.get(each.id) else panic("it was loaded"))
-      for at, parts in division.divide(matter.support.owed, matter.credited(), amounts) {
-        before = matter.deductions[at]
-        save_parts(edit tx, before.id, before.parts, parts)
+    matters = matters_of(edit tx, some_ids, only)
+    withheld =
+      withheld_by(edit tx, matters.flat_map(each => each.deductions()).map(each => each.id))
+    for matter in matters {
+      (units, owed, credited) = (matter.support.units, matter.support.owed, matter.credited())
+      amounts = matter.takers.map(taker => match taker {
+        :deduction(deduction) => withheld.get(deduction.id) else panic("it was loaded")
+        :billback(share) => Withheld { amount: share.used }
+      })
+
+      for at, parts in division.divide(owed, credited, amounts) {
+        match matter.takers[at] {
+          :deduction(before) => save_parts(edit tx, before.id, before.parts, parts)
+          :billback(before) => {
+            available = division.left_after(owed, credited, amounts[..at])
+            after = Share { ..before, units, owed, credited: min(credited, owed), available }
+            tx.save(access.shares_to_reassess(), before, after)
+            if available != before.available { disturbed.add(before.billback_id) }
+          }
+        }
       }
     }
   }
+
+  disturbed
+}
+
+data Billback is Row { id: Int, promotion_code: Code?, parts: Parts }
+
+data Use { billback_id: Int, invoice_id: Int, available: Total, used: Total }
+Use is Row { keyed_by = ["invoice_id", "billback_id"] }
+
+// Divides a billback, and saves what it uses of each invoice. Returns the billbacks that this
+// disturbs.
+fn spread(edit tx: Tx, id: Int) -> Set<Int> {
+  billback = row.required(tx.find<Billback>(access.deductions(), id))
+  withheld = withheld_by(edit tx, [id]).get(id) else panic("it was loaded")
+  uses = tx.all<Use>("""
+    select billback_id, invoice_id, available, used from {access.shares()}
+    where billback_id = {id} order by shipped_on, invoice_id
+    """)
+
+  Spread { parts, used } = division.spread(withheld, uses.map(each => each.available))
+  save_parts(edit tx, id, billback.parts, parts)
+
+  var changed = List<Int>()
+  for at, before in uses {
+    if used[at] == before.used { continue }
+    tx.save(access.shares_to_reassess(), before, Use { ..before, used: used[at] })
+    changed.push(before.invoice_id)
+  }
+
+  divide_on(edit tx, changed, billback.promotion_code)
 }
 
 data PartsRow is Row { id: Int, parts: Parts }
@@ -86,26 +193,73 @@ fn save_parts(edit tx: Tx, id: Int, before: Parts, parts: Parts) {
 data WithheldRow is Row { id: Int, withheld: Withheld }
 
 // Each deduction's amount and the totals of its settlements, by its id.
-fn withheld_on(edit tx: Tx, invoice_ids: [Int]) -> Map<Int, Withheld> {
+fn withheld_by(edit tx: Tx, ids: [Int]) -> Map<Int, Withheld> {
+  if ids.is_empty() { return Map() }
   rows = tx.all<WithheldRow>("""
     select deduction.id, deduction.amount,
       coalesce(sum(settlement.amount) filter (where kind = 'repayment'), 0) as recovered,
       coalesce(sum(settlement.amount) filter (where kind = 'write_off'), 0) as written_off
     from {access.deductions()}
       left join {access.settlements()} on deduction_id = deduction.id and settlement.voided_at is null
-    where invoice_id = any({invoice_ids})
+    where deduction.id = any({ids})
     group by deduction.id, deduction.amount
     """)
-  Map.of(rows, row => (row.id, row.withheld))
+  Map.of(rows, each => (each.id, each.withheld))
 }
 
 pub fn reassess_promotion(edit tx: Tx, retailer_id: Int, code: Code) {
   citing = tx.all<Int>("""
-    select distinct invoice.id
-    from {access.deductions()} join {access.invoices()} on invoice.id = invoice_id
-    where promotion_code = {code} and invoice.retailer_id = {retailer_id}
-      and deduction.voided_at is null
-    order by invoice.id
+    select id from {access.invoices()}
+    where retailer_id = {retailer_id} and id in (
+      select invoice_id from {access.deductions()}
+      where promotion_code = {code} and deduction.voided_at is null
+      union all
+      select invoice_id from {access.shares()} where promotion_code = {code})
+    order by id
     """)
-  reassess(edit tx, citing)
+  reassess(edit tx, citing, code)
+}
+
+// ## Which invoices a billback covers
+
+// Adds a share for each pair of a billback and an invoice that's chosen, if the one covers the
+// other. Returns their invoices.
+fn add_shares(edit tx: Tx, chosen: sql.Fragment<Share>) -> List<Int> {
+  tx.execute_all<Int>("""
+    insert into {access.shares_to_reassess()} (billback_id, invoice_id, promotion_code, shipped_on)
+    select deduction.id, invoice.id, promotion_code, shipped_on
+    from {access.deductions()} join {access.invoices()} on invoice.retailer_id = deduction.retailer_id
+    where {chosen} and shipped_on between shipped_from and shipped_to
+      and deduction.voided_at is null and invoice.voided_at is null
+    returning invoice_id
+    """)
+}
+
+pub fn add_billback(edit tx: Tx, id: Int, code: Code) {
+  reassess(edit tx, add_shares(edit tx, "deduction.id = {id}"), code)
+}
+
+pub fn add_invoice(edit tx: Tx, id: Int) {
+  if not add_shares(edit tx, "invoice.id = {id}").is_empty() { reassess(edit tx, [id]) }
+}
+
+data Removed is Row { billback_id: Int, invoice_id: Int, used: Total }
+
+pub fn remove_billback(edit tx: Tx, id: Int, code: Code?) {
+  removed = tx.execute_all<Removed>(
+    "delete from {access.shares_to_reassess()} where billback_id = {id} returning *"
+  )
+  reassess(edit tx, removed.filter(each => each.used > 0).map(each => each.invoice_id), code)
+}
+
+pub fn remove_invoice(edit tx: Tx, id: Int) {
+  billbacks = tx.execute_all<Int>(
+    "delete from {access.shares_to_reassess()} where invoice_id = {id} returning billback_id"
+  )
+  if billbacks.is_empty() { return }
+
+  // An invoice that still has deductions is refused at the commit. That has to be for having them,
+  // and not for how they're divided.
+  reassess(edit tx, [id])
+  reassess_billbacks(edit tx, Set.of(billbacks))
 }

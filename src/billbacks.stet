@@ -6,12 +6,18 @@ import server/db { Tx }
 import server/http { Created }
 import server/verbs { Verbs }
 import ./access { Analyst }
+import ./assessment
 import ./deductions { Deduction }
 import ./entries { require_that }
 import ./retailers
 import ./values { Amount, Code, Day }
 
-pub fn add_routes(edit router: http.Router<Text>) { router.change("POST /billbacks", add_billback) }
+pub fn add_routes(edit router: http.Router<Text>) {
+  // It loads the evidence of every invoice in the period, and may need several tries.
+  router.with(http.Options { time_limit: 2m }, patient => {
+    patient.change("POST /billbacks", add_billback)
+  })
+}
 
 data NewBillback is Json {
   retailer_id: Int,
@@ -42,5 +48,6 @@ fn add_billback(analyst: Analyst, edit tx: Tx, new: NewBillback) -> Created<Dedu
     """)
   id = added else fail error.conflict("That billback is already entered.", code: "duplicate")
 
+  assessment.add_billback(edit tx, id, new.promotion_code)
   Created(deductions.find(edit tx, id))
 }

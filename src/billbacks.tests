@@ -1,5 +1,6 @@
 import json
 import keys
+import tasks
 import server/scenarios { Reply }
 import ./office { Office, created, is_invalid, is_refused, receipt_body, test_keys, with_office }
 import ./values { Money }
@@ -142,5 +143,121 @@ test "deductions of both kinds are listed by retailer and by promotion" {
     expect references(office, "/deductions?promotion_code=Q4") == ["D-4"]
     expect references(office, "/deductions?invoice_id={invoice_c}") == ["D-5", "D-4"]
     expect references(office, "/deductions").size == 5
+  })
+}
+
+// ## What supports it
+
+fn receive(office: Office, invoice: Int, units: Int) -> Int {
+  body = receipt_body("POD", "2026-12-01", "[\{\"sku\":\"TEA\",\"units\":{units}}]")
+  created(office.shipping.post("/invoices/{invoice}/receipts", body))
+}
+
+test "a billback follows its invoices, their receipts and credits, and its promotion" {
+  with_quarter(office => {
+    id = created(bill_back(office, "BB", 100))
+    expect office.parts(id) == (60, 0, 0, 40)
+    _ = receive(office, invoice_b, 90)
+    expect office.parts(id) == (58, 0, 0, 42)
+    _ = created(office.credit(invoice_c, "CM", under("Q4"), 25))
+    expect office.parts(id) == (38, 0, 0, 62)
+
+    expect office.shipping.post("/invoices/{invoice_d}/void", "").status() == 204
+    expect office.parts(id) == (18, 0, 0, 82)
+    _ = ship(office, "E", "2026-11-15")
+    expect office.parts(id) == (38, 0, 0, 62)
+    _ = ship(office, "F", "2026-12-01")
+    _ = ship(office, "G", "2026-11-15", office.add_retailer("ValueCo"))
+    expect office.parts(id) == (38, 0, 0, 62)
+
+    expect office.sales.post("/promotions/1/void", "").status() == 204
+    expect office.parts(id) == (0, 0, 0, 100)
+    _ = agree(office, "Q4", 0.30)
+    expect office.parts(id) == (62, 0, 0, 38)
+  })
+}
+
+test "billbacks and deductions get an allowance in the order that they were entered" {
+  with_quarter(office => {
+    first = deduct(office, invoice_b, "D1", 30)
+    id = created(bill_back(office, "BB", 30))
+    second = deduct(office, invoice_d, "D2", 20)
+    expect [first, id, second].map(each => office.parts(each))
+      == [(20, 0, 0, 10), (30, 0, 0, 0), (10, 0, 0, 10)]
+
+    // It's the deduction that keeps the invoice from being voided.
+    expect office.shipping.post("/invoices/{invoice_d}/void", "").status() == 409
+
+    void(office, first)
+    expect office.parts(id) == (30, 0, 0, 0) and office.parts(second) == (20, 0, 0, 0)
+    expect references(office, "/work-list").is_empty()
+  })
+}
+
+test "what a billback repays, or used before it was voided, goes to the next" {
+  with_quarter(office => {
+    october = created(bill_back(office, "OCT", 50, from: "2026-10-01", to: "2026-10-31"))
+    id = created(bill_back(office, "BB", 60))
+    expect office.parts(october) == (40, 0, 0, 10) and office.parts(id) == (20, 0, 0, 40)
+
+    repayment = created(office.repay(october, "R-1", 25, include_accepted: true))
+    expect office.parts(october) == (25, 25, 0, 0) and office.parts(id) == (35, 0, 0, 25)
+    expect office.analyst.post("/deductions/{october}/void", "").status() == 409
+
+    expect office.analyst.post("/settlements/{repayment}/void", "").status() == 204
+    expect office.parts(october) == (40, 0, 0, 10) and office.parts(id) == (20, 0, 0, 40)
+
+    for _ in 0..2 {
+      void(office, october)
+      expect office.parts(id) == (60, 0, 0, 0)
+    }
+  })
+}
+
+test "a billback that was written off uses support that turns up later" {
+  with_quarter(office => {
+    id = created(bill_back(office, "BB", 30, code: "Q5"))
+    expect office.parts(id) == (0, 0, 0, 30)
+    _ = created(office.write_off(id, "W-1", 30))
+    _ = agree(office, "Q5")
+    expect office.parts(id) == (0, 0, 30, 0)
+
+    expect office.parts(deduct(office, invoice_c, "D-5", 20, code: "Q5")) == (10, 0, 0, 10)
+    expect office.parts(deduct(office, invoice_c, "D-4", 20)) == (20, 0, 0, 0)
+  })
+}
+
+test "a deduction that a billback left open is accepted once the billback is entered again" {
+  with_quarter(office => {
+    id = created(bill_back(office, "BB", 40))
+    early = deduct(office, invoice_b, "D1", 20)
+    expect office.parts(early) == (0, 0, 0, 20)
+
+    void(office, id)
+    expect office.parts(created(bill_back(office, "BB", 40))) == (40, 0, 0, 0)
+    expect office.parts(early) == (20, 0, 0, 0)
+  })
+}
+
+test "an allowance is accepted once when billbacks and a deduction are entered at once" {
+  deduction_at = each(0..3)
+  with_quarter(office => {
+    ids = tasks.map_index(3, at => {
+      if at == deduction_at { return deduct(office, invoice_b, "D1", 20) }
+      created(bill_back(office, "BB-{at}", 60))
+    })
+
+    expect ids.sum(id => office.parts(id).0) == 60
+  })
+}
+
+test "a billback covers the invoices that are entered at the same moment" {
+  with_quarter(office => {
+    ids = tasks.map_index(5, at => {
+      if at == 2 { return created(bill_back(office, "BB", 200)) }
+      ship(office, "E-{at}", "2026-11-15")
+    })
+
+    expect office.parts(ids[2]) == (140, 0, 0, 60)
   })
 }

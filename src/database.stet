@@ -381,6 +381,28 @@ pub Migrations is db.Schema {
           where voided_at is null and retailer_id is not null
         """,
     ).block_rollback(),
+    // There's a share for each billback and each invoice that it covers.
+    db.step(
+      "create_share",
+      """
+        create table share (
+          billback_id bigint not null references deduction,
+          invoice_id bigint not null references invoice,
+          promotion_code text not null,
+          shipped_on date not null,
+          units bigint not null default 0,
+          owed numeric(18, 2) not null default 0,
+          credited numeric(18, 2) not null default 0,
+          available numeric(18, 2) not null default 0,
+          used numeric(18, 2) not null default 0,
+          primary key (invoice_id, billback_id));
+        create index share_in_order on share (billback_id, shipped_on, invoice_id);
+        create index share_by_promotion on share (promotion_code, invoice_id);
+        create index invoice_by_day on invoice (retailer_id, shipped_on) where voided_at is null
+        """,
+    ),
+    db_rules.always("parts_match_evidence_left", "invoice", parts_match_evidence_left),
+    db_rules.drop("parts_match_evidence"),
   ]
 }
 
@@ -399,6 +421,81 @@ const parts_match_evidence: Literal = """
       select id, reason, coalesce(sku, promotion_code, '') as subject, accepted, open,
         sum(amount - recovered) over (partition by reason, sku, promotion_code order by id)
           - written_off - open as conceded
+      from deduction where invoice_id = invoice.id and voided_at is null
+
+    -- least() skips a null, so with no receipt, every unit counts as arrived and on time.
+    ), line as (
+      select counted.sku, max(counted.unit_price) as unit_price, max(counted.invoiced) as invoiced,
+        least(max(counted.invoiced), sum(counted.signed_for)) as arrived,
+        least(max(counted.invoiced), sum(counted.on_time)) as on_time
+      from (
+        select sku, unit_price, units as invoiced, null as signed_for, null as on_time
+        from invoice_line where invoice_id = invoice.id
+        union all
+        select receipt_line.sku, null, null, receipt_line.units,
+          case when receipt.delivered_on > invoice.deliver_by then 0 else receipt_line.units end
+        from receipt join receipt_line on receipt_line.receipt_id = receipt.id
+        where receipt.invoice_id = invoice.id and receipt.voided_at is null) counted
+      group by counted.sku having max(counted.invoiced) is not null
+
+    -- The rows of a ground add up to what is owed on it, less its credits.
+    ), owed as (
+      select 'shortage' as reason, line.sku as subject,
+        line.unit_price * (line.invoiced - line.arrived) as amount
+      from line
+      union all
+      select 'promotion', cited.code, line.arrived * deal.allowance_per_unit
+      from (
+        select standing.subject as code, min(standing.id) as first_id from standing
+        where standing.reason = 'promotion' group by standing.subject) cited
+      cross join line
+      cross join lateral (
+        select promotion_line.allowance_per_unit
+        from deduction
+          join promotion on promotion.code = deduction.promotion_code
+          join promotion_line on promotion_line.promotion_id = promotion.id
+        where deduction.id = cited.first_id and deduction.invoice_id = invoice.id
+          and promotion.code = cited.code and promotion.retailer_id = invoice.retailer_id
+          and promotion.voided_at is null
+          and invoice.shipped_on between promotion.starts_on and promotion.ends_on
+          and promotion_line.sku = line.sku
+        limit 1) deal
+      union all
+      select 'late_delivery', '', trunc(
+        sum(line.unit_price * (line.arrived - line.on_time)) * invoice.late_fee_percent * 0.01, 2)
+      from line
+      union all
+      select reason, coalesce(sku, promotion_code, ''), -amount
+      from credit where invoice_id = invoice.id and voided_at is null
+    )
+
+    -- A ground that owes less than its deductions concede, or more than one with open money does.
+    select 1
+    from (
+      select owed.reason, owed.subject, owed.amount, null as at_least, null as at_most from owed
+      union all
+      select standing.reason, standing.subject, 0,
+        case when standing.accepted > 0 then standing.conceded end,
+        case when standing.open > 0 then standing.conceded end
+      from standing) ground
+    where exists (select 1 from standing)
+    group by ground.reason, ground.subject
+    having sum(ground.amount) < max(ground.at_least) or sum(ground.amount) > min(ground.at_most))
+  """
+
+// This replaces the rule above, and differs only in counting what billbacks have used. It's a
+// migration too.
+const parts_match_evidence_left: Literal = """
+  not exists (
+    -- What is conceded by a deduction is its accepted part, all that earlier ones have kept, and
+    -- all that earlier billbacks have used here.
+    with standing as (
+      select id, reason, coalesce(sku, promotion_code, '') as subject, accepted, open,
+        sum(amount - recovered) over (partition by reason, sku, promotion_code order by id)
+          - written_off - open
+          + (select coalesce(sum(used), 0) from share
+            where share.invoice_id = invoice.id and share.promotion_code = deduction.promotion_code
+              and share.billback_id < deduction.id) as conceded
       from deduction where invoice_id = invoice.id and voided_at is null
 
     -- least() skips a null, so with no receipt, every unit counts as arrived and on time.

@@ -55,7 +55,11 @@ pub fn Deduction.check_day(self, edit tx: Tx, field: Str, day: Day) {
 
 // Call this after voiding the deduction, or changing its settlements.
 pub fn Deduction.reassess(self, edit tx: Tx) {
-  if @invoice_id is some(invoice_id) { assessment.reassess(edit tx, [invoice_id]) }
+  match @invoice_id {
+    some(invoice_id) => assessment.reassess(edit tx, [invoice_id])
+    none if @audit.voided_at is none => assessment.reassess_billbacks(edit tx, Set.of([@id.value]))
+    none => assessment.remove_billback(edit tx, @id.value, @ground.stand_in().promotion_code)
+  }
 }
 
 // A notice may have a deadline of its own.

@@ -31,10 +31,10 @@ pub fn facts_of(edit tx: Tx, id: Int) -> Facts {
   invoice = invoices.find(edit tx, invoice_id)
 
   matters = assessment.matters_of(edit tx, [invoice_id])
-  matter = matters.first_where(each => each.deductions.any(other => other.id == id))
+  matter = matters.first_where(each => each.takers.any(taker => taker.id() == id))
     else panic("a deduction that isn't void is part of a matter")
 
-  earlier_deductions = matter.deductions
+  earlier_deductions = matter.deductions()
     .filter(other => other.id < id and other.kept() > 0)
     .map(other => CitedAmount { id: other.id, reference: other.reference, amount: other.kept() })
   credits = matter.credits.map(credit => {

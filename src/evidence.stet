@@ -15,10 +15,10 @@ pub type Evidence { invoices: Map<Int, Invoiced>, deals: Map<DealKey, Deal> }
 
 // A request is stopped if it takes long over one statement's rows. So receipts are added up in the
 // database, and each promotion's lines are fetched by themselves.
-pub fn load(edit tx: Tx, invoice_ids: [Int]) -> Evidence {
+pub fn load(edit tx: Tx, invoice_ids: [Int], promotion_codes: [Code]) -> Evidence {
   Evidence {
     invoices: load_invoices(edit tx, invoice_ids),
-    deals: load_deals(edit tx, invoice_ids),
+    deals: load_deals(edit tx, invoice_ids, promotion_codes),
   }
 }
 
@@ -90,14 +90,11 @@ fn load_invoices(edit tx: Tx, ids: [Int]) -> Map<Int, Invoiced> {
 data DealRow is Row { id: Int, retailer_id: Int, code: Code, starts_on: Day, ends_on: Day }
 data AllowanceRow is Row { sku: Code, allowance_per_unit: Price }
 
-// Only the promotions that these invoices' deductions cite.
-fn load_deals(edit tx: Tx, invoice_ids: [Int]) -> Map<DealKey, Deal> {
+fn load_deals(edit tx: Tx, invoice_ids: [Int], codes: [Code]) -> Map<DealKey, Deal> {
   cited = tx.all<DealRow>("""
     select * from {access.promotions()}
-    where voided_at is null and (retailer_id, code) in (
-      select invoice.retailer_id, deduction.promotion_code
-      from {access.deductions()} join {access.invoices()} on invoice.id = deduction.invoice_id
-      where deduction.invoice_id = any({invoice_ids}) and deduction.voided_at is null)
+    where voided_at is null and code = any({codes}) and retailer_id in (
+      select invoice.retailer_id from {access.invoices()} where invoice.id = any({invoice_ids}))
     """)
 
   var deals = Map<DealKey, Deal>()

@@ -8,6 +8,7 @@ import server/row
 import server/row_ids { Id }
 import server/verbs { Verbs }
 import ./access { Invoices, Shipping }
+import ./assessment
 import ./entries { Audit, Paging, are_distinct, require_that }
 import ./retailers
 import ./values { Code, Day, FeeRate, Price, Units, max_lines }
@@ -79,6 +80,7 @@ fn add_invoice(shipping: Shipping, edit tx: Tx, new: NewInvoice) -> Created<Invo
 
   rows = new.lines.map(line => LineRow { invoice_id: id, line })
   _ = tx.insert_all(access.invoice_lines_for(shipping), rows)
+  assessment.add_invoice(edit tx, id)
   Created(with_lines(edit tx, id))
 }
 
@@ -125,4 +127,5 @@ fn show_invoice(_: SignedIn<Text>, edit tx: Tx, id: Int) -> Invoice { with_lines
 fn void_invoice(shipping: Shipping, edit tx: Tx, id: Int) {
   void = entries.voided<Invoices>(shipping.id)
   tx.must_change("update {access.invoices_for(shipping)} set {void} where id = {id}")
+  assessment.remove_invoice(edit tx, id)
 }
