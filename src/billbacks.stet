@@ -2,21 +2,24 @@
 // Once it's entered, a billback is a deduction like any other.
 import error
 import json { Json }
-import server/db { Tx }
-import server/http { Created }
+import sql { Row }
+import server/db { Page, Tx }
+import server/http { Created, SignedIn }
 import server/verbs { Verbs }
 import ./access { Analyst }
 import ./assessment
 import ./deductions { Deduction }
-import ./entries { require_that }
+import ./entries { Paging, require_that }
 import ./retailers
-import ./values { Amount, Code, Day }
+import ./values { Amount, Code, Day, Total }
 
 pub fn add_routes(edit router: http.Router<Text>) {
   // It loads the evidence of every invoice in the period, and may need several tries.
   router.with(http.Options { time_limit: 2m }, patient => {
     patient.change("POST /billbacks", add_billback)
   })
+
+  router.query("GET /deductions/:id/invoices", list_invoices)
 }
 
 data NewBillback is Json {
@@ -50,4 +53,28 @@ fn add_billback(analyst: Analyst, edit tx: Tx, new: NewBillback) -> Created<Dedu
 
   assessment.add_billback(edit tx, id, new.promotion_code)
   Created(deductions.find(edit tx, id))
+}
+
+data Covered is Json, Row {
+  invoice_id: Int,
+  number: Code,
+  shipped_on: Day,
+  units: Int,
+  owed: Total,
+  available: Total,
+  used: Total,
+}
+
+// They're in the order that the billback uses them.
+fn list_invoices(_: SignedIn<Text>, edit tx: Tx, id: Int, paging: Paging) -> Page<Covered> {
+  billback = deductions.find(edit tx, id)
+  if billback.invoice_id is not none { fail error.not_found() }
+  billback.audit.refuse_if_void()
+
+  rows: sql.Rows<Covered> = """
+    select invoice_id, number, share.shipped_on, units, owed, available, used
+    from {access.shares()} join {access.invoices()} on invoice.id = invoice_id
+    where billback_id = {id}
+    """
+  tx.page<Covered>(rows, "shipped_on, invoice_id", paging.page())
 }

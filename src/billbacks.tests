@@ -2,7 +2,9 @@ import json
 import keys
 import tasks
 import server/scenarios { Reply }
-import ./office { Office, created, is_invalid, is_refused, receipt_body, test_keys, with_office }
+import ./office {
+  Office, created, is_invalid, is_refused, money_at, receipt_body, test_keys, with_office,
+}
 import ./values { Money }
 
 with scenarios
@@ -69,6 +71,31 @@ fn void(office: Office, id: Int) {
 fn references(office: Office, path: Str) -> List<Text> {
   page = office.sales.get(path)
   List.filled_by(page.int_at("items.size"), at => page.text_at("items.{at}.reference"))
+}
+
+// Each covered invoice's number, and what it's owed, has available and gives to this billback.
+fn covered(office: Office, id: Int) -> List<(Text, Money, Money, Money)> {
+  var rows = List<(Text, Money, Money, Money)>(), after = ""
+  loop {
+    page = office.sales.get("/deductions/{id}/invoices?limit=3&after={after}")
+    for at in 0..page.int_at("items.size") {
+      rows.push(
+        (
+          page.text_at("items.{at}.number"),
+          money_at(page, "items.{at}.owed"),
+          money_at(page, "items.{at}.available"),
+          money_at(page, "items.{at}.used"),
+        )
+      )
+    }
+
+    if not page.contains(`"next":"`) { return rows }
+    after = page.text_at("next")
+  }
+}
+
+fn used(office: Office, id: Int) -> List<(Text, Money)> {
+  covered(office, id).filter(each => each.3 > 0).map(each => (each.0, each.3))
 }
 
 fn letter(office: Office, id: Int) -> Text {
@@ -184,12 +211,14 @@ test "billbacks and deductions get an allowance in the order that they were ente
     second = deduct(office, invoice_d, "D2", 20)
     expect [first, id, second].map(each => office.parts(each))
       == [(20, 0, 0, 10), (30, 0, 0, 0), (10, 0, 0, 10)]
+    expect used(office, id) == [("C", 20), ("D", 10)]
 
     // It's the deduction that keeps the invoice from being voided.
     expect office.shipping.post("/invoices/{invoice_d}/void", "").status() == 409
 
     void(office, first)
     expect office.parts(id) == (30, 0, 0, 0) and office.parts(second) == (20, 0, 0, 0)
+    expect used(office, id) == [("B", 20), ("C", 10)]
     expect references(office, "/work-list").is_empty()
   })
 }
@@ -220,7 +249,7 @@ test "a billback that was written off uses support that turns up later" {
     expect office.parts(id) == (0, 0, 0, 30)
     _ = created(office.write_off(id, "W-1", 30))
     _ = agree(office, "Q5")
-    expect office.parts(id) == (0, 0, 30, 0)
+    expect office.parts(id) == (0, 0, 30, 0) and used(office, id) == [("B", 20), ("C", 10)]
 
     expect office.parts(deduct(office, invoice_c, "D-5", 20, code: "Q5")) == (10, 0, 0, 10)
     expect office.parts(deduct(office, invoice_c, "D-4", 20)) == (20, 0, 0, 0)
@@ -259,5 +288,38 @@ test "a billback covers the invoices that are entered at the same moment" {
     })
 
     expect office.parts(ids[2]) == (140, 0, 0, 60)
+  })
+}
+
+// ## Showing the retailer
+
+test "a billback lists its invoices, earliest shipped first and then as they were entered" {
+  with_quarter(office => {
+    id = created(bill_back(office, "BB", 100))
+    expect covered(office, id)
+      == [("A", 0, 0, 0), ("B", 20, 20, 20), ("C", 20, 20, 20), ("D", 20, 20, 20)]
+
+    _ = receive(office, invoice_b, 90)
+    _ = created(office.credit(invoice_b, "CM", under("Q4"), 3))
+    expect office.shipping.get("/deductions/{id}/invoices").json_at("items.1")
+      == `{"invoice_id":3,"number":"B","shipped_on":"2026-10-01","units":90,`
+        + `"owed":18.00,"available":15.00,"used":15.00}`
+
+    for number in ["Z", "Y"] { _ = ship(office, number, "2026-10-31") }
+    _ = ship(office, "TOO LATE", "2026-12-16")
+    expect office.shipping.post("/invoices/{invoice_d}/void", "").status() == 204
+    expect covered(office, id).map(each => each.0) == ["A", "B", "C", "Z", "Y"]
+  })
+}
+
+test "only a billback that isn't void has a list of invoices" {
+  with_quarter(office => {
+    (plain, id) = (deduct(office, invoice_b, "D1", 5), created(bill_back(office, "BB", 100)))
+    expect office.analyst.get("/deductions/{plain}/invoices").status() == 404
+    expect office.analyst.get("/deductions/{id + 1}/invoices").status() == 404
+
+    for each_id in [plain, id] { void(office, each_id) }
+    expect office.analyst.get("/deductions/{plain}/invoices").status() == 404
+    expect is_refused(office.analyst.get("/deductions/{id}/invoices"), 409, "void")
   })
 }
