@@ -188,6 +188,7 @@ test "a billback follows its invoices, their receipts and credits, and its promo
     expect office.parts(id) == (58, 0, 0, 42)
     _ = created(office.credit(invoice_c, "CM", under("Q4"), 25))
     expect office.parts(id) == (38, 0, 0, 62)
+    expect letter(office, id).contains("We have already credited 20.00 of that allowance.")
 
     expect office.shipping.post("/invoices/{invoice_d}/void", "").status() == 204
     expect office.parts(id) == (18, 0, 0, 82)
@@ -212,6 +213,8 @@ test "billbacks and deductions get an allowance in the order that they were ente
     expect [first, id, second].map(each => office.parts(each))
       == [(20, 0, 0, 10), (30, 0, 0, 0), (10, 0, 0, 10)]
     expect used(office, id) == [("C", 20), ("D", 10)]
+    expect letter(office, second).contains("You have already withheld 10.00 for this, under BB.")
+    expect not letter(office, first).contains("BB")
 
     // It's the deduction that keeps the invoice from being voided.
     expect office.shipping.post("/invoices/{invoice_d}/void", "").status() == 409
@@ -228,6 +231,8 @@ test "what a billback repays, or used before it was voided, goes to the next" {
     october = created(bill_back(office, "OCT", 50, from: "2026-10-01", to: "2026-10-31"))
     id = created(bill_back(office, "BB", 60))
     expect office.parts(october) == (40, 0, 0, 10) and office.parts(id) == (20, 0, 0, 40)
+    expect letter(office, id)
+      .contains("withheld 40.00 of that allowance.\nThat includes 40.00 under OCT.")
 
     repayment = created(office.repay(october, "R-1", 25, include_accepted: true))
     expect office.parts(october) == (25, 25, 0, 0) and office.parts(id) == (35, 0, 0, 25)
@@ -321,5 +326,70 @@ test "only a billback that isn't void has a list of invoices" {
     for each_id in [plain, id] { void(office, each_id) }
     expect office.analyst.get("/deductions/{plain}/invoices").status() == 404
     expect is_refused(office.analyst.get("/deductions/{id}/invoices"), 409, "void")
+    expect is_refused(office.analyst.get("/deductions/{id}/dispute"), 409, "void")
+  })
+}
+
+test "a billback is disputed, filed for and settled like any other deduction" {
+  with_quarter(office => {
+    id = created(bill_back(office, "BB", 100))
+    sent = letter(office, id)
+    expect sent == """
+      To: BigMart
+      Dispute of deduction BB for shipments from 2026-09-01 to 2026-12-15
+
+      On 2026-12-20 you withheld 100.00 for promotion Q4.
+      It ran from 2026-10-01 to 2026-11-30.
+      It covers 300 units on 3 invoices, for an allowance of 60.00.
+      We have already credited 0.00 of that allowance.
+      You have already withheld 0.00 of that allowance.
+
+      We accept 60.00.
+      Please repay 40.00.
+      """
+    expect office.analyst.get("/deductions/{id}/dispute").json_at("facts.support")
+      == `{"invoices":3,"units":300,"owed":60.00,"credited":0.00,"withheld":0.00}`
+
+    expect is_refused(office.file(id, on: "2027-01-20"), 409, "missed_deadline")
+    expect office.file(id, on: "2027-01-19").text_at("letter") == sent
+    _ = created(office.repay(id, "R-1", 10))
+    _ = created(office.write_off(id, "W-1", 5))
+    expect is_refused(office.write_off(id, "W-2", 25.01), 409, "more_than_open")
+    expect office.parts(id) == (60, 10, 5, 25)
+    expect references(office, "/work-list?retailer_id=1&stage=filed") == ["BB"]
+  })
+}
+
+test "a billback's letter names just the earlier billbacks that used its invoices' allowance" {
+  with_quarter(office => {
+    _ = agree(office, "Q5")
+    _ = receive(office, invoice_c, 100)
+    _ = deduct(office, invoice_d, "D1", 7)
+    _ = created(bill_back(office, "OTHER DEAL", 60, code: "Q5"))
+    _ = created(bill_back(office, "ONLY B", 15))
+    _ = created(bill_back(office, "B AND C", 8))
+    id = created(bill_back(office, "BB", 100, from: "2026-10-02"))
+    _ = created(bill_back(office, "LATER", 100))
+
+    expect letter(office, id).lines()[5..] == [
+      "It covers 200 units on 2 invoices, for an allowance of 40.00.",
+      "We have already credited 0.00 of that allowance.",
+      "You have already withheld 10.00 of that allowance.",
+      "That includes 3.00 under B AND C.",
+      "",
+      "We accept 30.00.",
+      "Please repay 70.00.",
+    ]
+  })
+}
+
+test "a billback with no promotion and no invoices has a letter that says so" {
+  with_office(office => {
+    id = created(bill_back(office, "BB", 30))
+    expect covered(office, id).is_empty()
+    expect letter(office, id).lines()[4..6] == [
+      "We have no record of agreeing that promotion.",
+      "It covers 0 units on 0 invoices, for an allowance of 0.00.",
+    ]
   })
 }

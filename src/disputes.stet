@@ -1,14 +1,14 @@
 // Builds the dispute for whatever is open on a deduction, from the evidence as it stands now.
-import error
 import json { Json }
 import server/db { Tx }
 import server/http { SignedIn }
+import server/row
 import server/verbs { Verbs }
 import ./access
 import ./assessment
 import ./deductions { Deduction }
 import ./invoices
-import ./letters { CitedAmount, CitedPromotion, CitedReceipt, Facts }
+import ./letters { Allowance, BillbackFacts, CitedAmount, CitedPromotion, CitedReceipt, Facts }
 import ./retailers
 import ./values { Total }
 
@@ -16,18 +16,28 @@ pub fn add_routes(edit router: http.Router<Text>) {
   router.query("GET /deductions/:id/dispute", show_dispute)
 }
 
-data Dispute is Json { amount: Total, letter: Text?, facts: Facts }
+// One with nothing open has no letter, but its facts still say why. A billback's are of another
+// shape.
+pub data Dispute is Json { amount: Total, letter: Text?, facts: json.RawJson }
 
-// One with nothing open has no letter, but its facts still say why.
 fn show_dispute(_: SignedIn<Text>, edit tx: Tx, id: Int) -> Dispute {
-  facts = facts_of(edit tx, id)
-  Dispute { amount: facts.deduction.parts.open, letter: facts.letter(), facts }
+  build(edit tx, deductions.find(edit tx, id))
 }
 
-pub fn facts_of(edit tx: Tx, id: Int) -> Facts {
-  deduction = deductions.find(edit tx, id)
+pub fn build(edit tx: Tx, deduction: Deduction) -> Dispute {
   deduction.audit.refuse_if_void()
-  invoice_id = deduction.invoice_id else fail error.not_found()
+  amount = deduction.parts.open
+  if deduction.invoice_id is some(invoice_id) {
+    facts = facts_of(edit tx, deduction, invoice_id)
+    Dispute { amount, letter: facts.letter(), facts: json.encode_raw(facts) }
+  } else {
+    facts = facts_of_billback(edit tx, deduction)
+    Dispute { amount, letter: facts.letter(), facts: json.encode_raw(facts) }
+  }
+}
+
+fn facts_of(edit tx: Tx, deduction: Deduction, invoice_id: Int) -> Facts {
+  id = deduction.id.value
   invoice = invoices.find(edit tx, invoice_id)
 
   matters = assessment.matters_of(edit tx, [invoice_id])
@@ -37,6 +47,7 @@ pub fn facts_of(edit tx: Tx, id: Int) -> Facts {
   earlier_deductions = matter.deductions()
     .filter(other => other.id < id and other.kept() > 0)
     .map(other => CitedAmount { id: other.id, reference: other.reference, amount: other.kept() })
+  billbacks = billbacks_before(edit tx, deduction)
   credits = matter.credits.map(credit => {
     CitedAmount { id: credit.id, reference: credit.reference, amount: credit.amount }
   })
@@ -54,8 +65,42 @@ pub fn facts_of(edit tx: Tx, id: Int) -> Facts {
     support: matter.support,
     receipts,
     credits,
-    earlier_deductions,
+    earlier_deductions: (earlier_deductions + billbacks).sorted_by(each => each.id),
   }
+}
+
+fn facts_of_billback(edit tx: Tx, billback: Deduction) -> BillbackFacts {
+  retailer_id = billback.retailer_id else panic("a billback has a retailer")
+  support = row.required(tx.one<Allowance>("""
+    select count(*) filter (where units > 0) as invoices, coalesce(sum(units), 0)::bigint as units,
+      coalesce(sum(owed), 0.00)::text as owed, coalesce(sum(credited), 0) as credited,
+      coalesce(sum(owed - credited - available), 0) as withheld
+    from {access.shares()} where billback_id = {billback.id}
+    """))
+
+  BillbackFacts {
+    retailer: retailers.find(edit tx, retailer_id).name,
+    promotion: promotion_cited_by(edit tx, billback, retailer_id),
+    earlier_billbacks: billbacks_before(edit tx, billback),
+    deduction: billback,
+    support,
+  }
+}
+
+// What each billback that was entered before this deduction has used of its promotion's allowance,
+// on its one invoice or on those that it covers.
+fn billbacks_before(edit tx: Tx, later: Deduction) -> List<CitedAmount> {
+  :promotion(code) = later.ground else return []
+  tx.all<CitedAmount>("""
+    select deduction.id, reference, sum(used) as amount
+    from {access.shares()} join {access.deductions()} on deduction.id = billback_id
+    where share.promotion_code = {code} and billback_id < {later.id} and used > 0
+      and share.invoice_id in (
+        select {later.invoice_id}::bigint
+        union all
+        select own.invoice_id from {access.shares()} own where own.billback_id = {later.id})
+    group by deduction.id, reference order by deduction.id
+    """)
 }
 
 fn promotion_cited_by(edit tx: Tx, deduction: Deduction, retailer_id: Int) -> CitedPromotion? {

@@ -33,11 +33,11 @@ data Filing is Json, Row {
 data NewFiling is Json { filed_on: Day, note: Note? }
 
 fn add_filing(analyst: Analyst, edit tx: Tx, deduction_id: Int, new: NewFiling) -> Created<Filing> {
-  facts = disputes.facts_of(edit tx, deduction_id)
-  deduction = facts.deduction
+  deduction = deductions.find(edit tx, deduction_id)
+  dispute = disputes.build(edit tx, deduction)
   deduction.check_day(edit tx, "filed_on", new.filed_on)
 
-  letter = facts.letter() else fail error.conflict("Nothing is open.", code: "nothing_open")
+  letter = dispute.letter else fail error.conflict("Nothing is open.", code: "nothing_open")
   if work_list.is_filed(edit tx, deduction_id) {
     fail error.conflict("All that is open has been filed for.", code: "duplicate")
   }
