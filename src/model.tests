@@ -49,6 +49,7 @@ data Shipment { retailer: Retailer, day: ShippingDay, has_no_due_date: Bool = fa
 data Delivery { tea_short: Few, jam_short: Few, is_late: Bool, is_small: Bool }
 data Sum { about: About, cents: Cents }
 data Notice { sum: Sum, days_late: Days = 0, deadline: Deadline? = none }
+data Period { retailer: Retailer, first_day: ShippingDay, more_days: Days }
 
 // One with no `cents` is for all that it may take.
 data Payment { cents: Cents?, is_write_off: Bool, include_accepted: Bool, days_ago: Days }
@@ -72,6 +73,7 @@ type Step =
   | agree(Deal)
   | credit(Which, Sum)
   | deduct(Which, Notice)
+  | bill_back(Period, Notice)
   | settle(Which, Payment)
   | file(Which, Days)
   | void(Kind, Which)
@@ -94,8 +96,25 @@ data Invoice { id: Int, number: Text, shipment: Shipment, fee: BasisPoints }
 data Receipt { id: Int, invoice: Int, delivery: Delivery }
 data Promotion { id: Int, deal: Deal }
 data Credit { id: Int, invoice: Int, sum: Sum }
-data Deduction { id: Int, reference: Text, invoice: Invoice, sum: Sum, deadline: Int }
+data Deduction { id: Int, reference: Text, cites: Cited, sum: Sum, deadline: Int }
 data Settlement { id: Int, deduction: Int, cents: Int, is_write_off: Bool, day: Int }
+
+type Cited = invoice(Invoice) | period(Period)
+
+fn Cited.retailer(self) -> Retailer {
+  match self {
+    :invoice(invoice) => invoice.shipment.retailer
+    :period(period) => period.retailer
+  }
+}
+
+fn Cited.covers(self, invoice: Invoice) -> Bool {
+  match self {
+    :invoice(own) => own == invoice
+    :period(period) => period.retailer == invoice.shipment.retailer
+      and 0 <= invoice.shipment.day - period.first_day <= period.more_days
+  }
+}
 
 data Filing {
   id: Int,
@@ -199,10 +218,10 @@ fn late_fee(fee: BasisPoints, tea: Fate, jam: Fate) -> Shown {
   Shown { finding: "delivered_late", words, units, cents }
 }
 
-fn Model.shown(self, deduction: Deduction) -> Shown {
-  Invoice { id, shipment, fee, .. } = deduction.invoice
+fn Model.shown_on(self, invoice: Invoice, about: About) -> Shown {
+  Invoice { id, shipment, fee, .. } = invoice
   (tea, jam) = (@fate(id, 100, each => each.tea()), @fate(id, 40, each => each.jam()))
-  match deduction.sum.about {
+  match about {
     :oil => Shown { finding: "not_on_invoice", words: "not on the invoice" }
     :deal => @allowance(shipment, false, tea, jam)
     :coupon => @allowance(shipment, true, tea, jam)
@@ -220,6 +239,20 @@ fn Model.shown(self, deduction: Deduction) -> Shown {
   }
 }
 
+// A billback has no finding.
+fn Model.shown(self, deduction: Deduction) -> Shown {
+  if deduction.cites is :invoice(invoice) { return @shown_on(invoice, deduction.sum.about) }
+
+  qualifying = @invoices
+    .filter(each => deduction.cites.covers(each))
+    .map(each => @shown_on(each, deduction.sum.about))
+    .filter(each => each.units > 0)
+  (units, cents) = (qualifying.sum(each => each.units), qualifying.sum(each => each.cents))
+  invoices = if qualifying.size == 1 { "1 invoice" } else { "{qualifying.size} invoices" }
+  words = "covers {counted(units)} on {invoices}, for an allowance of {Money.units(cents)}."
+  Shown { finding: "", words, units, cents }
+}
+
 fn Model.settled(self, id: Int) -> List<Settlement> {
   @settlements.filter(each => each.deduction == id)
 }
@@ -230,27 +263,44 @@ fn Model.repayments(self, id: Int) -> List<Settlement> {
 
 fn total(settlements: [Settlement]) -> Int { settlements.sum(each => each.cents) }
 
+// What a deduction found on one invoice when its turn came, and what it took.
+data Turn { deduction: Deduction, invoice: Invoice, available: Int, used: Int }
+
+fn Model.uncredited(self, invoice: Invoice, about: About) -> Int {
+  credits = @credits.filter(each => each.invoice == invoice.id and each.sum.about == about)
+  max(@shown_on(invoice, about).cents - credits.sum(each => Int(each.sum.cents)), 0)
+}
+
+// Each invoice starts with a pot, and the deductions take from the pots in turn.
+fn Model.turns(self, about: About) -> List<Turn> {
+  var pots = Map.of(@invoices, each => (each.id, @uncredited(each, about))), turns = List<Turn>()
+  for deduction in @deductions.filter(each => each.sum.about == about) {
+    var kept = deduction.sum.cents - total(@repayments(deduction.id))
+    covered = @invoices.filter(each => deduction.cites.covers(each))
+    for invoice in covered.sorted_by(each => each.shipment.day) {
+      edit pot = pots.get(invoice.id) else panic("each invoice has a pot")
+      used = min(pot, kept)
+      turns.push(Turn { deduction, invoice, available: pot, used })
+      pot -= used
+      kept -= used
+    }
+  }
+
+  turns
+}
+
+fn Model.turns_of(self, deduction: Deduction) -> List<Turn> {
+  @turns(deduction.sum.about).filter(each => each.deduction.id == deduction.id)
+}
+
 data Parts { accepted: Int, recovered: Int, written_off: Int, open: Int }
 
 fn Model.parts(self, deduction: Deduction) -> Parts {
-  Deduction { id, invoice, sum, .. } = deduction
-  var already_had = 0
-  for credit in @credits {
-    if credit.invoice == invoice.id and credit.sum.about == sum.about {
-      already_had += credit.sum.cents
-    }
-  }
-
-  for other in @deductions {
-    if other.invoice == invoice and other.sum.about == sum.about and other.id < id {
-      already_had += other.sum.cents - total(@repayments(other.id))
-    }
-  }
-
+  Deduction { id, sum, .. } = deduction
   recovered = total(@repayments(id))
   written_off = total(@settlements.filter(each => each.deduction == id and each.is_write_off))
   rest = sum.cents - recovered - written_off
-  accepted = (@shown(deduction).cents - already_had).clamp(0, rest)
+  accepted = min(@turns_of(deduction).sum(each => each.available), rest)
   Parts { accepted, recovered, written_off, open: rest - accepted }
 }
 
@@ -350,24 +400,25 @@ fn Model.credit(edit self, office: Office, reference: Str, invoice: Invoice, sum
   }
 }
 
-fn Model.deduct(edit self, office: Office, reference: Str, invoice: Invoice, notice: Notice) {
+fn Model.deduct(edit self, office: Office, reference: Str, cites: Cited, notice: Notice) {
   Notice { sum, days_late, deadline } = notice
-  day = 20 + days_late
+  (day, amount) = (20 + days_late, Money.units(sum.cents))
   dispute_by = deadline.map(last => date(last))
-  reply = office.deduct(
-    invoice.id,
-    reference,
-    sum.about.json,
-    Money.units(sum.cents),
-    date(day),
-    dispute_by,
-  )
+  reply = match cites {
+    :invoice(invoice) =>
+      office.deduct(invoice.id, reference, sum.about.json, amount, date(day), dispute_by)
+    :period(period) => {
+      code = if sum.about == :coupon { "COUPON" } else { "FEB" }
+      (from, to) = (date(period.first_day), date(period.first_day + period.more_days))
+      office.bill_back(reference, amount, code, from, to, date(day), dispute_by, period.retailer)
+    }
+  }
 
-  usual = day + @terms_of(invoice.shipment.retailer).window
+  usual = day + @terms_of(cites.retailer()).window
   @deductions.push(Deduction {
     id: created(reply),
     reference,
-    invoice,
+    cites,
     sum,
     deadline: deadline else usual,
   })
@@ -437,7 +488,7 @@ fn Model.void(edit self, office: Office, kind: Kind, which: Which) {
       id = (chosen(@invoices, which) else return).id
       is_cited = @receipts.any(each => each.invoice == id)
         or @credits.any(each => each.invoice == id)
-        or @deductions.any(each => each.invoice.id == id)
+        or @deductions.any(each => each.cites is :invoice(cited) and cited.id == id)
       if is_voided(office.shipping, "/invoices/{id}", is_cited) {
         @invoices.retain(each => each.id != id)
       }
@@ -489,7 +540,12 @@ fn Model.step(edit self, office: Office, reference: Str, step: Step) {
     :agree(deal) => @agree(office, deal)
     :credit(which, sum) => @credit(office, reference, chosen(@invoices, which) else return, sum)
     :deduct(which, notice) =>
-      @deduct(office, reference, chosen(@invoices, which) else return, notice)
+      @deduct(office, reference, :invoice(chosen(@invoices, which) else return), notice)
+    // A billback can only be for a promotion.
+    :bill_back(period, notice) => {
+      sum = Sum { ..notice.sum, about: if notice.sum.about == :coupon { :coupon } else { :deal } }
+      @deduct(office, reference, :period(period), Notice { ..notice, sum })
+    }
     :settle(which, payment) =>
       @settle(office, reference, chosen(@deductions, which) else return, payment)
     :file(which, days_ago) =>
@@ -522,10 +578,56 @@ fn Model.compare_parts(self, office: Office) {
   }
 }
 
+fn Model.compare_billback(self, office: Office, billback: Deduction, dispute: Reply) {
+  (turns, about) = (@turns_of(billback), billback.sum.about)
+  listed = office.analyst.get("/deductions/{billback.id}/invoices?limit=100")
+  expect listed.int_at("items.size") == turns.size
+  for at, turn in turns {
+    (item, shown) = ("items.{at}", @shown_on(turn.invoice, about))
+    expect listed.int_at("{item}.invoice_id") == turn.invoice.id
+    expect listed.int_at("{item}.units") == shown.units
+    expect cents_at(listed, "{item}.owed") == shown.cents
+    expect cents_at(listed, "{item}.available") == turn.available
+    expect cents_at(listed, "{item}.used") == turn.used
+  }
+
+  uncredited = turns.sum(each => @uncredited(each.invoice, about))
+  available = turns.sum(each => each.available)
+  expect cents_at(dispute, "facts.support.credited") == @shown(billback).cents - uncredited
+  expect cents_at(dispute, "facts.support.withheld") == uncredited - available
+}
+
+// The lines of a letter that name earlier deductions. A billback's only names billbacks.
+fn Model.names_earlier(self, later: Deduction) -> List<Text> {
+  var lines = List<Text>()
+  for earlier in @deductions.filter(
+    each => each.id < later.id and each.sum.about == later.sum.about
+  ) {
+    met = @turns_of(earlier).filter(each => later.cites.covers(each.invoice))
+    amount = Money.units(match (earlier.cites, later.cites) {
+      (:period(_), _) => met.sum(each => each.used)
+      (_, :invoice(_)) if not met.is_empty() => earlier.sum.cents - total(@repayments(earlier.id))
+      else => 0
+    })
+
+    if amount == 0 { continue }
+    lines.push(match later.cites {
+      :invoice(_) => "You have already withheld {amount} for this, under {earlier.reference}."
+      :period(_) => "That includes {amount} under {earlier.reference}."
+    })
+  }
+
+  lines
+}
+
 fn Model.compare_dispute(self, office: Office, deduction: Deduction) {
   (shown, open) = (@shown(deduction), @parts(deduction).open)
   dispute = office.analyst.get("/deductions/{deduction.id}/dispute")
-  expect dispute.text_at("facts.support.finding") == shown.finding
+  match deduction.cites {
+    :invoice(_) => expect dispute.text_at("facts.support.finding") == shown.finding
+    :period(_) => @compare_billback(office, deduction, dispute)
+  }
+
   expect dispute.int_at("facts.support.units") == shown.units
   expect cents_at(dispute, "facts.support.owed") == shown.cents
   expect cents_at(dispute, "amount") == open
@@ -533,8 +635,11 @@ fn Model.compare_dispute(self, office: Office, deduction: Deduction) {
   expect dispute.contains(`"letter"`) == (open > 0)
   if open == 0 { return }
   letter = dispute.text_at("letter")
-  expect letter.starts_with("To: Retailer {deduction.invoice.shipment.retailer}\n")
+  expect letter.starts_with("To: Retailer {deduction.cites.retailer()}\n")
   expect letter.contains(shown.words) and letter.contains("Please repay {Money.units(open)}.")
+
+  naming = letter.lines().filter(line => line.contains(" under ") and not line.contains("credited"))
+  expect naming.join("\n") == @names_earlier(deduction).join("\n")
 }
 
 // The harm: money is shown as filed, when every letter that was sent said that we accept it.
@@ -554,8 +659,12 @@ fn Model.compare_work(self, office: Office, filter: Str, expected: [Deduction]) 
       item = "items.{at}"
       expect page.int_at("{item}.deduction_id") == deduction.id
       expect page.text_at("{item}.reference") == deduction.reference
-      expect page.text_at("{item}.invoice_number") == deduction.invoice.number
-      expect page.text_at("{item}.retailer") == "Retailer {deduction.invoice.shipment.retailer}"
+      match deduction.cites {
+        :invoice(invoice) => expect page.text_at("{item}.invoice_number") == invoice.number
+        :period(_) => expect not page.json_at(item).contains("invoice_number")
+      }
+
+      expect page.text_at("{item}.retailer") == "Retailer {deduction.cites.retailer()}"
       expect cents_at(page, "{item}.open") == @parts(deduction).open
       expect page.text_at("{item}.dispute_by") == date(deduction.deadline)
       expect page.int_at("{item}.days_left") == deduction.deadline - @today
@@ -578,7 +687,7 @@ fn Model.compare_work_list(self, office: Office, turn: Int) {
   stage = Stage.all.get(turn % 4)
   filter = "retailer_id={retailer.map(id => "{id}") else ""}&stage={stage?.name else ""}"
   @compare_work(office, filter, whole.filter(each => {
-    (retailer is none or retailer == each.invoice.shipment.retailer)
+    (retailer is none or retailer == each.cites.retailer())
       and (stage is none or stage == @stage(each))
   }))
 }
@@ -784,4 +893,49 @@ test "the server agrees with the model as invoices' numbers are used again" {
   set_time_limit(5m)
   var rng = random.new(1)
   _ = compare_over(List.filled_by(60, _ => draw_invoice_step(edit rng)))
+}
+
+// Most of these are after one allowance, on a few invoices whose evidence comes and goes.
+fn draw_billback_step(edit rng: Rng) -> Step {
+  (which, days) = (rng.below(13), rng.below(3))
+  retailer: Retailer = if rng.chance(0.85) { 1 } else { 2 }
+  day: ShippingDay = rng.between(9, 12)
+  is_coupon = rng.chance(0.15)
+  sum = Sum { about: if is_coupon { :coupon } else { :deal }, cents: 250 * rng.between(1, 16) }
+
+  match rng.below(24) {
+    0..=3 => :bill_back(Period { retailer, first_day: day, more_days: days }, Notice { sum })
+    4..=5 => :deduct(which, Notice { sum: Sum { ..sum, cents: rng.between(1, 2000) } })
+    6..=7 => :ship(Shipment { retailer, day })
+    8 => :receive(which, Delivery {
+      tea_short: rng.below(13),
+      jam_short: rng.below(13),
+      is_late: rng.chance(0.5),
+      is_small: rng.chance(0.3),
+    })
+    9..=11 => :agree(Deal {
+      retailer,
+      is_coupon,
+      first_day: rng.between(9, 10),
+      more_days: 2,
+      tea: rng.between(15, 30),
+      jam: if rng.chance(0.5) { rng.below(31) } else { none },
+    })
+    12 => :credit(which, sum)
+    13..=15 => :settle(which, Payment {
+      cents: if rng.chance(0.7) { rng.between(1, 1500) } else { none },
+      is_write_off: rng.chance(0.3),
+      include_accepted: rng.chance(0.6),
+      days_ago: days,
+    })
+    16 => :file(which, days)
+    17..=19 => :void(:deduction, which)
+    else => :void(Kind.all[rng.below(Kind.all.size)], which)
+  }
+}
+
+test "the server agrees with the model as billbacks and deductions take the same allowances" {
+  set_time_limit(5m)
+  var rng = random.new(u64(each(1..=6)))
+  _ = compare_over(List.filled_by(100, _ => draw_billback_step(edit rng)))
 }
