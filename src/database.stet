@@ -403,6 +403,10 @@ pub Migrations is db.Schema {
     ),
     db_rules.always("parts_match_evidence_left", "invoice", parts_match_evidence_left),
     db_rules.drop("parts_match_evidence"),
+    // Together, these three allow just one division of each billback.
+    db_rules.always("shares_match_periods", "invoice", shares_match_periods),
+    db_rules.always("share_matches_evidence", "share", share_matches_evidence),
+    db_rules.always("parts_match_shares", "deduction", parts_match_shares),
   ]
 }
 
@@ -556,4 +560,84 @@ const parts_match_evidence_left: Literal = """
     where exists (select 1 from standing)
     group by ground.reason, ground.subject
     having sum(ground.amount) < max(ground.at_least) or sum(ground.amount) > min(ground.at_most))
+  """
+
+// An invoice has a share for each billback that covers it, and no other.
+const shares_match_periods: Literal = """
+  not exists (
+    select 1
+    from (
+      select id as billback_id, promotion_code, invoice.shipped_on from deduction
+      where retailer_id = invoice.retailer_id and voided_at is null and invoice.voided_at is null
+        and invoice.shipped_on between shipped_from and shipped_to
+      union all
+      select billback_id, promotion_code, shipped_on from share where invoice_id = invoice.id) paired
+    group by paired.billback_id, paired.promotion_code, paired.shipped_on having count(*) <> 2)
+  """
+
+// A share has available what its invoice is owed, less credits, all that earlier deductions have
+// kept, and all that earlier billbacks have used. It's shaped as `parts_match_evidence` is, for the
+// same reasons.
+const share_matches_evidence: Literal = """
+  exists (
+    with line as (
+      select counted.sku, least(max(counted.invoiced), sum(counted.signed_for)) as arrived
+      from (
+        select sku, units as invoiced, null as signed_for
+        from invoice_line where invoice_id = share.invoice_id
+        union all
+        select receipt_line.sku, null, receipt_line.units
+        from receipt join receipt_line on receipt_line.receipt_id = receipt.id
+        where receipt.invoice_id = share.invoice_id and receipt.voided_at is null) counted
+      group by counted.sku having max(counted.invoiced) is not null
+
+    ), earned as (
+      select coalesce(sum(line.arrived), 0) as units,
+        coalesce(sum(line.arrived * deal.allowance_per_unit), 0) as owed
+      from line cross join lateral (
+        select promotion_line.allowance_per_unit
+        from invoice
+          join promotion on promotion.retailer_id = invoice.retailer_id
+          join promotion_line on promotion_line.promotion_id = promotion.id
+        where invoice.id = share.invoice_id and promotion.code = share.promotion_code
+          and promotion.voided_at is null
+          and invoice.shipped_on between promotion.starts_on and promotion.ends_on
+          and promotion_line.sku = line.sku
+        limit 1) deal
+
+    ), taken as (
+      select
+        (select coalesce(sum(amount), 0) from credit
+          where invoice_id = share.invoice_id and promotion_code = share.promotion_code
+            and voided_at is null) as credited,
+        (select coalesce(sum(amount - recovered), 0) from deduction
+          where invoice_id = share.invoice_id and promotion_code = share.promotion_code
+            and voided_at is null and id < share.billback_id)
+        + (select coalesce(sum(earlier.used), 0) from share earlier
+          where earlier.invoice_id = share.invoice_id
+            and earlier.promotion_code = share.promotion_code
+            and earlier.billback_id < share.billback_id) as withheld
+    )
+
+    select 1 from earned cross join taken
+    where share.units = earned.units and share.owed = earned.owed
+      and share.credited = least(taken.credited, earned.owed)
+      and share.available = greatest(earned.owed - taken.credited - taken.withheld, 0))
+  """
+
+// A billback is accepted for what its shares have available, and uses them in order until it has
+// what the retailer has kept.
+const parts_match_shares: Literal = """
+  invoice_id is not null or voided_at is not null or (
+    accepted = least(
+      amount - recovered - written_off,
+      (select coalesce(sum(available), 0) from share where billback_id = deduction.id))
+    and not exists (
+      select 1
+      from (
+        select available, used,
+          sum(available) over (order by shipped_on, invoice_id) - available as earlier
+        from share where billback_id = deduction.id) turn
+      where turn.used
+        <> least(turn.available, greatest(deduction.amount - deduction.recovered - turn.earlier, 0))))
   """

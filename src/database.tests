@@ -237,3 +237,79 @@ test "the database refuses an invoice's number that another retailer has, howeve
     expect not is_rejected("update invoice set number = 'INV-10' where number = 'INV-9'")
   })
 }
+
+// ## Billbacks
+
+// Invoice 1 is owed 18.00, of which 3.00 is credited and deduction 1 has 5.00. Billback 2 uses the
+// other 10.00, and 5.00 of invoice 2. Billback 3 uses 10.00 more of that, and deduction 4 has the
+// last 5.00.
+fn with_billbacks(scene: fn()) {
+  with_office(office => {
+    (first, second) = (office.ship("A", "2027-02-09"), office.ship("B"))
+    _ = office.add_retailer("ValueCo")
+    _ = created(office.agree("FEB"))
+    _ = created(office.receive(first, "POD-1", tea: 90))
+    _ = created(office.credit(first, "CM-1", february_deal, 3))
+    _ = created(office.deduct(first, "D-1", february_deal, 5))
+    _ = created(office.bill_back("BB-2", 15))
+    _ = created(office.bill_back("BB-3", 10))
+    _ = created(office.deduct(second, "D-4", february_deal, 20))
+    expect [1, 2, 3, 4].map(id => office.parts(id).0) == [5, 15, 10, 5]
+    scene()
+  })
+}
+
+test "the database refuses an allowance that a billback doubles, leaves open or takes out of turn" {
+  with_billbacks(() => {
+    by = "parts_match_shares"
+    expect is_rejected("update deduction set accepted = 14.99, open = 0.01 where id = 2", by)
+    expect is_rejected("update deduction set amount = 16, accepted = 16 where id = 3", by)
+    expect is_rejected(
+      "update share set used = 9 where billback_id = 2 and invoice_id = 1",
+      "share",
+    )
+    expect is_rejected("update share set used = 1 where billback_id = 3 and invoice_id = 1", by)
+    expect is_rejected("update deduction set accepted = 5.01, open = 14.99 where id = 4")
+    expect is_rejected("update deduction set accepted = 4.99, open = 15.01 where id = 4")
+    expect not is_rejected("update deduction set accepted = 15, open = 0 where id = 2")
+  })
+}
+
+test "the database refuses a billback's share that doesn't match its invoice's evidence" {
+  with_billbacks(() => {
+    by = "share_matches_evidence"
+    expect is_rejected("update share set available = available + 1 where invoice_id = 2", by)
+    expect is_rejected("update share set units = 100", by)
+    expect is_rejected("update share set owed = 20", by)
+    expect is_rejected("update share set credited = 0", by)
+
+    // These are what routes would do if they forgot to reassess.
+    expect is_rejected("update receipt_line set units = 89 where sku = 'TEA'", by)
+    expect is_rejected("update receipt set voided_at = now()", by)
+    expect is_rejected("update credit set voided_at = now()", by)
+    expect is_rejected("update deduction set voided_at = now() where id = 1", by)
+    expect not is_rejected("update deduction set voided_at = now() where id = 4")
+
+    // Now only billbacks have the second invoice's allowance.
+    expect is_rejected("update promotion set ends_on = '2027-02-09'", by)
+    expect not is_rejected("update promotion set ends_on = '2027-02-11'")
+  })
+}
+
+test "the database refuses a billback that doesn't have just the invoices of its period" {
+  with_billbacks(() => {
+    by = "shares_match_periods"
+    expect is_rejected("update deduction set shipped_to = '2027-02-09' where id = 2", by)
+    expect is_rejected("update deduction set shipped_from = '2027-02-10' where id = 2", by)
+    expect is_rejected("update deduction set retailer_id = 2 where id = 2", by)
+    expect is_rejected("update deduction set promotion_code = 'MAR' where id = 2", by)
+    expect is_rejected("update deduction set voided_at = now() where id = 2", by)
+    expect is_rejected("delete from share where billback_id = 3 and invoice_id = 1", by)
+    expect not is_rejected(
+      "update deduction set shipped_from = '2027-02-09', shipped_to = '2027-02-10' where id = 2"
+    )
+
+    expect not is_rejected(invoice_numbered("THEIRS"))
+    expect is_rejected("update invoice set retailer_id = 1", by)
+  })
+}
