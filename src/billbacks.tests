@@ -3,7 +3,8 @@ import keys
 import tasks
 import server/scenarios { Reply }
 import ./office {
-  Office, created, is_invalid, is_refused, money_at, receipt_body, test_keys, with_office,
+  Office, created, hire_office, is_invalid, is_refused, money_at, receipt_body, test_keys,
+  with_office, with_upgrade,
 }
 import ./values { Money }
 
@@ -391,5 +392,33 @@ test "a billback with no promotion and no invoices has a letter that says so" {
       "We have no record of agreeing that promotion.",
       "It covers 0 units on 0 invoices, for an allowance of 0.00.",
     ]
+  })
+}
+
+// ## Data from before billbacks
+
+const saved_quarter: Sql = """
+  insert into retailer (name, dispute_window_days, late_fee_percent) values ('BigMart', 30, 0);
+  insert into promotion (retailer_id, code, starts_on, ends_on, entered_by)
+  values (1, 'Q4', '2026-10-01', '2026-11-30', 1);
+  insert into promotion_line values (1, 'TEA', 0.20);
+  insert into invoice (retailer_id, number, shipped_on, late_fee_percent, entered_by)
+  select 1, 'INV-' || n, '2026-10-15', 0, 1 from generate_series(1, 2000) n;
+  insert into invoice_line select id, 'TEA', 100, 2.50 from invoice;
+  insert into deduction (invoice_id, reference, reason, promotion_code, amount, deducted_on,
+    dispute_by, accepted, recovered, written_off, open, entered_by)
+  values (1, 'OLD', 'promotion', 'Q4', 20, '2026-12-20', '2027-01-19', 20, 0, 0, 0, 1)
+  """
+
+test "a billback covers 2,000 invoices that were saved before, and leaves their deduction alone" {
+  set_time_limit(2m)
+  with_upgrade(steps_run: 30, saved: saved_quarter, () => {
+    office = hire_office()
+    id = created(bill_back(office, "BB", 50_000))
+    expect office.parts(id) == (39_980, 0, 0, 10_020) and office.parts(1) == (20, 0, 0, 0)
+
+    _ = receive(office, 2000, 90)
+    expect office.parts(id) == (39_978, 0, 0, 10_022)
+    expect letter(office, id).contains("You have already withheld 20.00 of that allowance.")
   })
 }

@@ -41,9 +41,13 @@ def at_once(count, job):
         return list(pool.map(job, range(count)))
 
 
-def ship(number, skus, units, price):
+def add_retailer(name):
+    return ok("sales", "/retailers", {"name": name, "dispute_window_days": 30})["id"]
+
+
+def ship(number, skus, units, price, retailer=1):
     lines = [{"sku": sku, "units": units, "unit_price": price} for sku in skus]
-    body = {"retailer_id": 1, "number": number, "shipped_on": SHIPPED, "deliver_by": DUE}
+    body = {"retailer_id": retailer, "number": number, "shipped_on": SHIPPED, "deliver_by": DUE}
     return ok("shipping", "/invoices", {**body, "lines": lines})["id"]
 
 
@@ -53,15 +57,21 @@ def receive(invoice, reference, skus, units):
     ok("shipping", f"/invoices/{invoice}/receipts", body)
 
 
-def agree(code, skus, allowance):
+def agree(code, skus, allowance, retailer=1):
     lines = [{"sku": sku, "allowance_per_unit": allowance} for sku in skus]
-    body = {"retailer_id": 1, "code": code, "starts_on": SHIPPED, "ends_on": SHIPPED}
+    body = {"retailer_id": retailer, "code": code, "starts_on": SHIPPED, "ends_on": SHIPPED}
     return ok("sales", "/promotions", {**body, "lines": lines})["id"]
 
 
 def deduct(invoice, reference, ground, amount, server=0):
     body = {"invoice_id": invoice, "reference": reference, "ground": ground, "amount": amount}
     return ok("analyst", "/deductions", {**body, "deducted_on": ARRIVED}, server)
+
+
+def bill_back(retailer, reference, code, amount, server=0):
+    body = {"retailer_id": retailer, "reference": reference, "promotion_code": code, "amount": amount}
+    days = {"shipped_from": SHIPPED, "shipped_to": SHIPPED, "deducted_on": ARRIVED}
+    return ok("analyst", "/billbacks", {**body, **days}, server)
 
 
 def parts(deduction):
