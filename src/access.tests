@@ -48,7 +48,10 @@ fn set_up_trade(name: Str) -> Customer {
     _ = created(office.write_off(id, "W-2", 1, include_accepted: false))
   }
 
-  _ = created(office.bill_back(name, 30, dispute_by: "2027-04-01"))
+  // Other deductions have no list of invoices. Without this example, the search takes minutes a run
+  // to look for one that has.
+  billback = created(office.bill_back(name, 30, dispute_by: "2027-04-01"))
+  expect office.analyst.get("/deductions/{billback}/invoices").status() == 200
 
   // These have nothing that would stop them from being voided.
   _ = office.analyst.post("/deductions/{created(office.deduct(invoice, "D-2", late, 1))}/void", "")
