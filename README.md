@@ -55,6 +55,7 @@ Requests and replies are JSON, and a `?` marks an optional field.
 | shipping | `POST /invoices/:id/receipts` | reference, delivered_on, signed_by, lines of sku and units |
 | analyst | `POST /invoices/:id/credits` | reference, ground, amount, issued_on |
 | analyst | `POST /deductions` | invoice_id, reference, ground, amount, deducted_on, dispute_by? |
+| analyst | `POST /billbacks` | retailer_id, promotion_code, reference, amount, deducted_on, shipped_from, shipped_to, dispute_by? |
 | analyst | `POST /deductions/:id/filings` | filed_on, note? |
 | analyst | `POST /deductions/:id/repayments` | reference, amount, settled_on, note?, include_accepted? (false) |
 | analyst | `POST /deductions/:id/write-offs` | reference, amount, settled_on, note? |
@@ -80,7 +81,8 @@ of up to 100, and `after`, which is the last page's `next`.
 | `GET` | Shows |
 |-|-|
 | `/work-list?retailer_id=&stage=` | Open money, earliest deadline first. A stage is to_file, filed or missed_deadline |
-| `/deductions?invoice_id=&reference=&include_void=true`, `/deductions/:id` | Deductions, each with its four `parts` |
+| `/deductions?invoice_id=&retailer_id=&promotion_code=&reference=&include_void=true`, `/deductions/:id` | Deductions and billbacks, each with its four `parts` |
+| `/deductions/:id/invoices` | A billback's invoices, with each one's qualifying `units`, and what was `owed`, `available` and `used` |
 | `/deductions/:id/dispute` | The open amount, the evidence, and a letter if anything is open |
 | `/deductions/:id/settlements`, `/deductions/:id/filings` | What has been done about it |
 | `/invoices?retailer_id=&number=`, `/invoices/:id`, `/invoices/:id/receipts`, `/invoices/:id/credits`, `/receipts/:id` | Shipments and their evidence |
@@ -90,12 +92,30 @@ A refusal has an `error`. Most 400s also name the `field`, and most 409s have a 
 more_than_open, more_than_held, nothing_open or missed_deadline. `GET /healthz` needs no token, and
 doesn't test the database.
 
+## Billbacks
+A billback is a promotion's allowance that a retailer took as one amount, for all that was shipped in
+a period. Once it's entered, it's a deduction like any other, under `/deductions/:id`, with a retailer
+and a period in place of an invoice. It uses what credits and earlier deductions have left on the
+period's invoices, earliest shipped first.
+
+Earliest first is only our guess at what the retailer meant. So a billback for part of an allowance can
+use up an early invoice, and leave a later deduction on that invoice open, while other invoices have
+allowance to spare. That deduction's dispute names the billback. The remedy is to void the billback and
+enter it again, with the same `dispute_by`. It then comes after the deduction, and moves on to the
+invoices that are left. Void its repayments and write-offs first, and afterward enter them and any
+filing again, with their original dates.
+
 ## What's proved, and what isn't
 **Proved,** of the calculations in src/division.stet and src/support.stet, and the test of a
 settlement's amount in src/settlements.stet, for any entries they're given:
 - A deduction's accepted, recovered, written off and open amounts add up to exactly its amount.
 - The deductions on one ground together are never accepted for more than is owed on it, less its
   credits. None has money open while any of that is left for it.
+- What an invoice has available for a billback is what it's owed, less its credits and what earlier
+  deductions have kept, and never less than nothing.
+- A billback's four amounts add up too. It uses what's available on its invoices, in the order given,
+  until it has what the retailer kept. It's never accepted for more than it uses, and has no money open
+  while any is left for it.
 - A settlement's amount passes if it's no more than is open. More passes only for a repayment with
   `include_accepted`, and then just if it's no more than is open and accepted together.
 - A shortage is worth the invoiced price of the units that the receipts leave out, and nothing if
@@ -109,6 +129,8 @@ settlement's amount in src/settlements.stet, for any entries they're given:
 
 The proofs stop at those calculations, and cover the calls that return. They don't show that a route
 gives them the right entries, adds up the receipts rightly, saves the answer, or puts it in a letter.
+Nor do they show which invoices a billback covers, their order, or that a change to one billback
+reaches the deductions after it. The database checks those.
 
 **Checked by the database at each commit,** whichever route or program made the change. A change
 that breaks one of these is rolled back:
@@ -116,6 +138,8 @@ that breaks one of these is rolled back:
 - On all three grounds, each deduction that isn't void is accepted for exactly what the saved
   evidence supports, after credits and earlier deductions. So nothing is accepted twice or outside a
   promotion's dates, and no supported money is open. The database works this out for itself.
+- That goes for billbacks too. Each covers just its retailer's invoices that were shipped in its period
+  and aren't void, and uses them in order. What it uses counts against every later deduction.
 - No one update of a deduction adds more repayments and write-offs than it had open, unless it adds
   just the newest repayment, and that has `include_accepted`. A program that first moved accepted
   money to open, in the same transaction, would get past this. No route does.
@@ -127,10 +151,13 @@ that breaks one of these is rolled back:
 **Only tested:**
 - Against a plain model, with two retailers and changing terms, promotions and dates: that valid
   entries are accepted and divided rightly, the finding, units and amount in a dispute and its letter,
-  deadlines, filings, the work list's order, stages, filters and pages, and the refusals of settlements,
-  credits and invoice numbers.
+  a billback's list of invoices, the earlier deductions that a letter names, deadlines, filings, the
+  work list's order, stages, filters and pages, and the refusals of settlements, credits and invoice
+  numbers.
 - By examples: the rest of a letter, roles on every route, data that an older version saved, retries
   after crashes, and races, including those between two real servers.
+- By a script: that a billback over 2,000 invoices, a receipt under it, its dispute and a page of its
+  invoices each take under 10 seconds.
 - On generated text: that a name is one line, and the same however it's spaced.
 - By a script that takes about seven minutes, and that the gate doesn't run: promotions over very
   many receipts and invoices, while others are working. Run it after changing how evidence is loaded
