@@ -86,6 +86,7 @@ None.
   invoice or a promotion has up to 1,000 lines, with units, prices and allowances of up to 1,000,000.
 - While a promotion that thousands of invoices cite is entered or voided, other writes may wait for up
   to 15 s. One that takes longer (over about 10,000 invoices), or that follows another within a
-  minute, may get 503 while others are writing, and has to be sent again at a quiet time.
+  minute, may get 503 while others are writing, and has to be sent again at a quiet time. The same goes
+  for entering, repaying or voiding a billback over that many invoices. Each has two minutes in all.
 - The first admin signs in with ADMIN_TOKEN, which no route can revoke. Change the setting instead,
   and revoke account 1's token too if one was issued.

@@ -159,8 +159,8 @@ that breaks one of these is rolled back:
 - By a script: that a billback over 2,000 invoices, a receipt under it, its dispute and a page of its
   invoices each take under 10 seconds.
 - On generated text: that a name is one line, and the same however it's spaced.
-- By a script that takes about seven minutes, and that the gate doesn't run: promotions over very
-  many receipts and invoices, while others are working. Run it after changing how evidence is loaded
-  or checked:
+- By a script that takes about a quarter of an hour, and that the gate doesn't run: promotions over very
+  many receipts and invoices, while others are working, and billbacks over 20,000 invoices. Run it after
+  changing how evidence is loaded or checked:
 
       stet build && DATA=$(mktemp -d) PROGRAM=tmp/main PORT=8090 kit/bin/with-database slow/large_books.py

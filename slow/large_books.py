@@ -1,6 +1,6 @@
 #!/usr/bin/env python3
-"""Enters and voids promotions over more evidence than the gate has time for. README.md says how to
-run it."""
+"""Enters and voids promotions and billbacks over more evidence than the gate has time for. README.md
+says how to run it."""
 import pathlib
 import sys
 import threading
@@ -8,7 +8,7 @@ import time
 from concurrent.futures import ThreadPoolExecutor
 
 sys.path.insert(0, str(pathlib.Path(__file__).resolve().parent.parent / "test"))
-from servers import TODAY, agree, at_once, deduct, ok, parts, receive, run, ship
+from servers import TODAY, add_retailer, agree, at_once, bill_back, deduct, ok, parts, receive, run, ship
 
 SKUS = [f"{n:064}" for n in range(1000)]
 
@@ -87,4 +87,26 @@ def wide_promotion_while_others_work():
     while_others_work(enter_and_void, [deduct_elsewhere, repay])
 
 
-run([promotion_on_large_invoices, promotion_beside_many_large_ones, wide_promotion_while_others_work])
+def undoing_a_large_billback():
+    """Each of these moves every invoice's allowance from one billback to the other."""
+    shop, skus, count = add_retailer("Billed back"), SKUS[:10], 20_000
+    agree("QUARTER", skus, 0.2, shop)
+    at_once(count, lambda n: ship(f"QUARTER-{n}", skus, 100, 2.5, shop))
+    owed = count * 200
+    first, second = (bill_back(shop, reference, "QUARTER", owed) for reference in "AB")
+
+    body = {"reference": "R", "amount": owed, "settled_on": str(TODAY), "include_accepted": True}
+    repayment = ok("analyst", f"/deductions/{first['id']}/repayments", body)
+    assert parts(second)["accepted"] == owed
+    ok("analyst", f"/settlements/{repayment['id']}/void", {})
+    assert parts(second)["accepted"] == 0
+    ok("analyst", f"/deductions/{first['id']}/void", {})
+    assert parts(second)["accepted"] == owed
+
+
+run([
+    promotion_on_large_invoices,
+    promotion_beside_many_large_ones,
+    wide_promotion_while_others_work,
+    undoing_a_large_billback,
+])

@@ -20,7 +20,11 @@ pub fn add_routes(edit router: http.Router<Text>) {
   router.change("POST /deductions", add_deduction)
   router.read("GET /deductions", list_deductions)
   router.query("GET /deductions/:id", show_deduction)
-  router.change("POST /deductions/:id/void", void_deduction)
+
+  // Voiding a billback reassesses every invoice that it used.
+  router.with(http.Options { time_limit: 2m }, patient => {
+    patient.change("POST /deductions/:id/void", void_deduction)
+  })
 }
 
 // A billback has a retailer and a period, and any other has an invoice.

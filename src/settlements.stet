@@ -13,10 +13,14 @@ import ./entries { Audit, Paging, require_that }
 import ./values { Amount, Code, Day, Note }
 
 pub fn add_routes(edit router: http.Router<Text>) {
-  router.change("POST /deductions/:deduction_id/repayments", add_repayment)
   router.change("POST /deductions/:deduction_id/write-offs", add_write_off)
   router.query("GET /deductions/:deduction_id/settlements", list_settlements)
-  router.change("POST /settlements/:id/void", void_settlement)
+
+  // A repayment can change what a billback uses of every invoice in its period.
+  router.with(http.Options { time_limit: 2m }, patient => {
+    patient.change("POST /deductions/:deduction_id/repayments", add_repayment)
+    patient.change("POST /settlements/:id/void", void_settlement)
+  })
 }
 
 type Kind = repayment | write_off
