@@ -407,6 +407,15 @@ pub Migrations is db.Schema {
     db_rules.always("shares_match_periods", "invoice", shares_match_periods),
     db_rules.always("share_matches_evidence", "share", share_matches_evidence),
     db_rules.always("parts_match_shares", "deduction", parts_match_shares),
+    // `shares_match_periods` looks up invoices by a deduction's retailer, even if it has none. That
+    // includes void ones, so with only a partial index, each new deduction read them all.
+    db.step(
+      "index_invoice_by_retailer",
+      """
+        create index invoice_by_retailer on invoice (retailer_id, shipped_on);
+        drop index invoice_by_day
+        """,
+    ).ignorable(),
   ]
 }
 

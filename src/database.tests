@@ -1,5 +1,6 @@
 import keys
 import sql
+import server/row
 import server/scenarios
 import server/test_db
 import ./office { created, february_deal, jam_short, late, tea_short, test_keys, with_office }
@@ -312,4 +313,31 @@ test "the database refuses a billback that doesn't have just the invoices of its
     expect not is_rejected(invoice_numbered("THEIRS"))
     expect is_rejected("update invoice set retailer_id = 1", by)
   })
+}
+
+test "checking a deduction on one invoice doesn't read the others" {
+  with_office(office => {
+    for n in 0..100 { _ = office.ship("INV-{n}") }
+
+    with db.Db = test_db.of_scene() {
+      db.transaction(tx => {
+        before = invoices_read(edit tx)
+        _ = tx.execute("""
+          insert into deduction (invoice_id, reference, reason, amount, deducted_on, dispute_by,
+            accepted, recovered, written_off, open, entered_by)
+          values (1, 'D-1', 'late_delivery', 5, '2027-02-20', '2027-03-20', 0, 0, 0, 5, 1)
+          """)
+        _ = tx.execute("set constraints all immediate")
+        expect 0 < invoices_read(edit tx) - before < 20
+      })
+    }
+  })
+}
+
+fn invoices_read(edit tx: db.Tx) -> Int {
+  row.required(
+    tx.one<Int>(
+      "select seq_tup_read + idx_tup_fetch from pg_stat_xact_user_tables where relname = 'invoice'"
+    )
+  )
 }
