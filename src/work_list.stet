@@ -33,9 +33,15 @@ pub data Work is Json, Row {
 // of whatever has been repaid or written off since. The rise in those parts falls short of that
 // once an earlier settlement is voided, so the later ones are added up too. One that's dated before
 // the filing may be that earlier settlement, entered again.
-fn open_work(today: Date) -> sql.Rows<Work> {
+//
+// Postgres can't tell how many rows a `coalesce` matches. With a filter or a join on one, it reads
+// every invoice to show a page of one retailer's work.
+fn open_work(today: Date, retailer_id: Int? = none) -> sql.Rows<Work> {
   """
-    select deduction.id as deduction_id, retailer.id as retailer_id, retailer.name as retailer,
+    select deduction.id as deduction_id,
+      coalesce(invoice.retailer_id, deduction.retailer_id) as retailer_id,
+      (select name from {access.retailers()}
+        where retailer.id = coalesce(invoice.retailer_id, deduction.retailer_id)) as retailer,
       invoice.number as invoice_number, reference, reason, sku, promotion_code, open, dispute_by,
       dispute_by - {today}::date as days_left,
       case
@@ -52,10 +58,10 @@ fn open_work(today: Date) -> sql.Rows<Work> {
         when dispute_by < {today}::date then 'missed_deadline'
         else 'to_file'
       end as stage
-    from {access.deductions()}
-      left join {access.invoices()} on invoice.id = invoice_id
-      join {access.retailers()} on retailer.id = coalesce(invoice.retailer_id, deduction.retailer_id)
+    from {access.deductions()} left join {access.invoices()} on invoice.id = invoice_id
     where open > 0 and deduction.voided_at is null
+      and ({retailer_id}::bigint is null
+        or {retailer_id} in (invoice.retailer_id, deduction.retailer_id))
     """
 }
 
@@ -68,8 +74,7 @@ data Filter is http.Query { retailer_id: Int?, stage: Stage? }
 
 // Neither sort key ever changes, so paging misses nothing while others are working.
 fn list_work(_: SignedIn<Text>, edit tx: Tx, filter: Filter, paging: Paging) -> Page<Work> {
-  var rows = open_work(entries.today(edit tx))
-  if filter.retailer_id is some(id) { rows = rows.where("retailer_id = {id}") }
+  var rows = open_work(entries.today(edit tx), filter.retailer_id)
   if filter.stage is some(stage) { rows = rows.where("stage = {stage}") }
   tx.page<Work>(rows, "dispute_by, deduction_id", paging.page())
 }
