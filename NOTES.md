@@ -1,7 +1,10 @@
 # Notes
 
 ## Open questions for the owner
-None.
+- Should a cheque that's already on one of a memo's lines ever be taken for that memo again? The ticket
+  doesn't refuse it, but a cheque that was sent twice would pass over the lines that it had paid and
+  pay the next ones, which breaks rule 5. So it's 409 `duplicate`, whatever its amount. The cost is that
+  once part of a cheque is on a line, the rest of it for that memo has to be entered singly.
 
 ## Rules that must always hold
 1. Every deduction divides exactly into accepted, recovered, written off and open amounts, and none
@@ -20,6 +23,8 @@ None.
    can do another role's job, and that includes an admin's. But an admin hands out every token, so
    they could use another account's, and the entries would then name that account.
 8. A billback is a deduction, so all of these rules hold for it too.
+9. The repayments that are recorded for a memo's cheque add up to exactly the amount that was sent.
+   A request that's refused records nothing.
 
 ## Other rules
 - A deduction cites one ground, and one invoice unless it's a billback. So a debit memo with several
@@ -48,6 +53,12 @@ None.
   the retailer has had, so a later deduction can't be accepted for it.
 - Support that a repayment frees goes to the later deductions on its ground, until it's voided.
 - If a retailer repays what was written off, void the write-off first. A repayment needs no filing.
+- A memo's lines are a retailer's deductions and billbacks under one reference that aren't void. A cheque
+  for it goes to them in the order that they were entered, and each takes up to its open money.
+- A cheque is refused for a memo while any of its lines has a repayment with that reference that isn't
+  void, however that was entered. The same cheque may pay other memos.
+- A cheque's date is tested only against the lines that would get money. A repeat is refused first, then
+  a bad date, and then an amount that's more than is open.
 - A write-off with `"include_accepted": true` is refused, and one with false is like any other.
 - An invoice's receipts are added together, so until the rest of a split delivery is entered, it counts
   as short. A receipt lists every product on its invoice, and extra units offset nothing.
