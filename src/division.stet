@@ -65,10 +65,32 @@ pub fn left_after(owed: Total, credited: Total, earlier: [Withheld]) -> Total {
   max(owed - credited - earlier.sum(each => Money(each.kept())), 0)
 }
 
+// Takes what it can from each in turn, until it has what's wanted. It never adds them up, since
+// many large invoices have more than a Money can hold.
+pub fn take_in_order(wanted: Total, available: [Total]) -> List<Total> {
+  claim result.size == available.size
+  claim every at in 0..available.size {
+    result[at] == min(available[at], max(wanted - available[..at].sum(each => Money(each)), 0))
+  }
+
+  claim result.sum(each => Money(each)) == min(wanted, available.sum(each => Money(each)))
+
+  var rest = wanted, taken = List<Total>()
+  for at, left in available {
+    invariant taken.size == at and rest == max(wanted - available[..at].sum(each => Money(each)), 0)
+    invariant taken.sum(each => Money(each)) + rest == wanted
+
+    here = min(left, rest)
+    taken.push(here)
+    rest -= here
+  }
+
+  taken
+}
+
 pub data Spread { parts: Parts, used: List<Total> }
 
 // `available` has what is left on each of a billback's invoices, in the order that it uses them.
-// The code never adds them up, since many large invoices have more than a Money can hold.
 pub fn spread(billback: Withheld, available: [Total]) -> Spread {
   spec kept = billback.amount - billback.recovered
   claim is_divided(billback, result.parts, available.sum(each => Money(each)))
@@ -83,15 +105,6 @@ pub fn spread(billback: Withheld, available: [Total]) -> Spread {
   // The other harm: a later deduction is denied support that the retailer hasn't had.
   claim result.used.sum(each => Money(each)) <= kept
 
-  var wanted: Total = billback.kept(), used = List<Total>()
-  for at, left in available {
-    invariant used.size == at and wanted == max(kept - available[..at].sum(each => Money(each)), 0)
-    invariant used.sum(each => Money(each)) + wanted == kept
-
-    here = min(left, wanted)
-    used.push(here)
-    wanted -= here
-  }
-
-  Spread { parts: billback.divide(billback.kept() - wanted), used }
+  used = take_in_order(billback.kept(), available)
+  Spread { parts: billback.divide(used.sum(each => Money(each))), used }
 }

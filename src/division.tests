@@ -29,6 +29,12 @@ test "a billback gets what credits and earlier deductions leave, and never less 
   expect left_after(20, 25, []) == 0 and left_after(20, 0, [Withheld { amount: 30 }]) == 0
 }
 
+test "each gives what it has in turn, until there's enough or nothing is left" {
+  expect take_in_order(100, [75, 0, 40, 32]) == [75, 0, 25, 0]
+  expect take_in_order(200, [75, 0, 40, 32]) == [75, 0, 40, 32]
+  expect take_in_order(100, []).is_empty()
+}
+
 test "a billback uses its invoices in order, until it has what the retailer kept" {
   billback = spread(Withheld { amount: 40, recovered: 10, written_off: 25 }, [0, 20, 20, 20])
   expect billback.used == [0, 20, 10, 0]
