@@ -9,8 +9,8 @@ import ./office {
 with scenarios
 with Keys, keys.KeyChecks = test_keys()
 
-const analyst_writes: Str =
-  "/deductions/* /billbacks /invoices/:invoice_id/credits /credits/* /settlements/* /filings/*"
+const analyst_writes: Str = "/deductions/* /billbacks /memo-repayments /settlements/* /filings/* "
+  + "/invoices/:invoice_id/credits /credits/*"
 
 const sales_writes: Str = "/retailers/* /promotions/*"
 
@@ -47,6 +47,8 @@ fn set_up_trade(name: Str) -> Customer {
     _ = created(office.write_off(id, "W-1", 1))
     _ = created(office.write_off(id, "W-2", 1, include_accepted: false))
   }
+
+  expect office.repay_memo("D-1", name, 25, note: "a cheque").status() == 201
 
   // Other deductions have no list of invoices. Without this example, the search takes minutes a run
   // to look for one that has.

@@ -51,6 +51,13 @@ pub fn find(edit tx: Tx, id: Int) -> Deduction {
   error.found(tx.find<Deduction>(access.deductions(), id))
 }
 
+pub fn of_retailer(rows: sql.Rows<Deductions>, id: Int) -> sql.Rows<Deductions> {
+  rows.where("""
+    {id} = coalesce(deduction.retailer_id,
+      (select invoice.retailer_id from {access.invoices()} where invoice.id = deduction.invoice_id))
+    """)
+}
+
 // Nothing happens to a deduction before it's taken.
 pub fn Deduction.check_day(self, edit tx: Tx, field: Str, day: Day) {
   require_that(day >= @deducted_on, field, "can't be before the deduction was taken")
@@ -64,6 +71,14 @@ pub fn Deduction.reassess(self, edit tx: Tx) {
     none if @audit.voided_at is none => assessment.reassess_billbacks(edit tx, Set.of([@id.value]))
     none => assessment.remove_billback(edit tx, @id.value, @ground.stand_in().promotion_code)
   }
+}
+
+// Call this after changing the settlements of many that aren't void. It loads each invoice's
+// evidence once, however many of them cite it.
+pub fn reassess_all(edit tx: Tx, settled: [Deduction]) {
+  assessment.reassess(edit tx, Set.of(settled.filter_map(each => each.invoice_id)).keys())
+  billbacks = settled.filter(each => each.invoice_id is none)
+  assessment.reassess_billbacks(edit tx, Set.of(billbacks.map(each => each.id.value)))
 }
 
 // A notice may have a deadline of its own.
@@ -122,12 +137,7 @@ fn list_deductions(_: SignedIn<Text>, filter: Filter, paging: Paging) -> Page<De
   if filter.invoice_id is some(id) { rows = rows.where("invoice_id = {id}") }
   if filter.reference is some(reference) { rows = rows.where("reference = {reference}") }
   if filter.promotion_code is some(code) { rows = rows.where("promotion_code = {code}") }
-  if filter.retailer_id is some(id) {
-    rows = rows.where("""
-      {id} = coalesce(deduction.retailer_id,
-        (select invoice.retailer_id from {access.invoices()} where invoice.id = deduction.invoice_id))
-      """)
-  }
+  if filter.retailer_id is some(id) { rows = of_retailer(rows, id) }
 
   db.page<Deduction>(rows, "id", paging.page())
 }

@@ -18,6 +18,7 @@ import ./deductions
 import ./disputes
 import ./filings
 import ./invoices
+import ./memos
 import ./promotions
 import ./receipts
 import ./retailers
@@ -34,6 +35,7 @@ fn add_routes(edit router: http.Router<Text>) {
   billbacks.add_routes(edit router)
   credits.add_routes(edit router)
   settlements.add_routes(edit router)
+  memos.add_routes(edit router)
   disputes.add_routes(edit router)
   work_list.add_routes(edit router)
   filings.add_routes(edit router)

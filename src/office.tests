@@ -220,6 +220,25 @@ pub fn Office.repay(
   @analyst.post("/deductions/{id}/repayments", body)
 }
 
+pub fn Office.repay_memo(
+  self,
+  memo: Str,
+  reference: Str,
+  amount: Money,
+  on: Str = "2027-03-01",
+  note: Str? = none,
+  retailer: Int = 1,
+) -> Reply {
+  var body = json.object()
+    .put("retailer_id", retailer)
+    .put("memo", memo)
+    .put("reference", reference)
+    .put("amount", amount)
+    .put("settled_on", on)
+  if note is some(text) { body = body.put("note", text) }
+  @analyst.post("/memo-repayments", body.finish())
+}
+
 pub fn Office.write_off(
   self,
   id: Int,

@@ -23,10 +23,10 @@ pub fn add_routes(edit router: http.Router<Text>) {
   })
 }
 
-type Kind = repayment | write_off
-Kind is Row
+pub type Kind = repayment | write_off
+pub Kind is Row
 
-data Settlement is Json, Row {
+pub data Settlement is Json, Row {
   id: Id<Settlements>,
   deduction_id: Int,
   kind: Kind,
@@ -38,7 +38,7 @@ data Settlement is Json, Row {
 }
 
 // The reference is the retailer's remittance, or the journal entry of a write-off.
-data NewSettlement is Json {
+pub data NewSettlement is Json {
   reference: Code,
   amount: Amount,
   settled_on: Day,
@@ -77,6 +77,21 @@ fn settle(
   deduction.check_day(edit tx, "settled_on", new.settled_on)
 
   // This comes before the test of the amount, so that a repeat is told that it's a repeat.
+  settlement = record(analyst, edit tx, deduction_id, kind, new)
+
+  check_amount(kind, new, deduction.parts)
+  deduction.reassess(edit tx)
+  settlement
+}
+
+// The caller has to test the date and the amount, and then reassess the deduction.
+pub fn record(
+  analyst: Analyst,
+  edit tx: Tx,
+  deduction_id: Int,
+  kind: Kind,
+  new: NewSettlement,
+) -> Settlement {
   added = tx.execute_one<Settlement>("""
     insert into {access.settlements_for(analyst)}
       (deduction_id, kind, reference, amount, settled_on, note, include_accepted, entered_by)
@@ -84,11 +99,7 @@ fn settle(
       {new.include_accepted}, {analyst.id})
     on conflict do nothing returning *
     """)
-  settlement = added else fail error.conflict("That is already entered.", code: "duplicate")
-
-  check_amount(kind, new, deduction.parts)
-  deduction.reassess(edit tx)
-  settlement
+  added else fail error.conflict("That is already entered.", code: "duplicate")
 }
 
 fn check_amount(kind: Kind, new: NewSettlement, parts: Parts) {

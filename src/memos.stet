@@ -1,0 +1,80 @@
+// Analysts enter one cheque for a whole debit memo, which is a retailer's deductions under one
+// reference. Each line that gets some of it has an ordinary repayment.
+import error
+import json { Json }
+import server/db { Tx }
+import server/http { Created }
+import server/verbs { Verbs }
+import ./access { Analyst }
+import ./deductions { Deduction }
+import ./division
+import ./settlements { NewSettlement, Settlement }
+import ./values { Amount, Code, Day, Money, Note, Total }
+
+pub fn add_routes(edit router: http.Router<Text>) {
+  // A memo may have any number of lines, and some may be billbacks over many invoices.
+  router.with(http.Options { time_limit: 2m }, patient => {
+    patient.change("POST /memo-repayments", repay_memo)
+  })
+}
+
+data Cheque is Json {
+  retailer_id: Int,
+  memo: Code,
+  reference: Code,
+  amount: Amount,
+  settled_on: Day,
+  note: Note?,
+}
+
+data Repaid is Json { repayments: List<Settlement> }
+
+fn repay_memo(analyst: Analyst, edit tx: Tx, cheque: Cheque) -> Created<Repaid> {
+  Cheque { reference, settled_on, note, .. } = cheque
+  lines = lines_of(edit tx, cheque.retailer_id, cheque.memo)
+  if lines.is_empty() { fail error.not_found() }
+
+  // Repaying open money frees no support, so no line's payment changes what's open on another.
+  open = lines.map(line => line.parts.open)
+  var payments = List<(Deduction, Amount)>()
+  for at, amount in division.take_in_order(cheque.amount, open) {
+    if amount > 0 { payments.push((lines[at], amount)) }
+  }
+
+  paid = payments.map(((line, _)) => line)
+  if paid.max_by(line => line.deducted_on) is some(latest) {
+    latest.check_day(edit tx, "settled_on", settled_on)
+  }
+
+  check_amount(cheque.amount, open)
+
+  repayments = payments.map(((line, amount)) => {
+    new = NewSettlement { reference, amount, settled_on, note }
+    settlements.record(analyst, edit tx, line.id.value, :repayment, new)
+  })
+
+  deductions.reassess_all(edit tx, paid)
+  Created(Repaid { repayments })
+}
+
+// They're in the order that they were entered.
+fn lines_of(edit tx: Tx, retailer_id: Int, memo: Code) -> List<Deduction> {
+  rows = deductions.of_retailer(access.deductions(), retailer_id)
+  tx.all<Deduction>(
+    "select * from {rows} where reference = {memo} and voided_at is null order by id"
+  )
+}
+
+fn check_amount(amount: Amount, open: [Total]) {
+  claim succeeds == (amount <= open.sum(each => Money(each)))
+
+  // The harm: a cheque passes, and some of its money is on no line.
+  claim if succeeds {
+    division.take_in_order(amount, open).sum(each => Money(each)) == amount
+  }
+
+  total = open.sum(each => Money(each))
+  if amount > total {
+    fail error.conflict("Only {total} is open.", code: "more_than_open")
+  }
+}

@@ -1,0 +1,208 @@
+import json
+import keys
+import tasks
+import server/scenarios { Reply }
+import ./office {
+  Office, created, is_invalid, is_refused, late, money_at, receipt_body, tea_short, test_keys,
+  with_office,
+}
+import ./values { Money }
+
+with scenarios
+with Keys, keys.KeyChecks = test_keys()
+
+const taken_on: Str = "2026-12-20"
+const paid_on: Str = "2027-01-04"
+const under_q4: Str = `{"reason":"promotion","promotion_code":"Q4"}`
+
+// 100 of TEA at 2.50.
+fn ship(office: Office, number: Str, retailer: Int = 1) -> Int {
+  body = json.object()
+    .put("retailer_id", retailer)
+    .put("number", number)
+    .put("shipped_on", "2026-10-15")
+    .raw("lines", `[{"sku":"TEA","units":100,"unit_price":2.50}]`)
+  created(office.shipping.post("/invoices", body.finish()))
+}
+
+const invoice_a = 1
+const invoice_b = 2
+
+// Q4 allows 0.20 on each unit. Ten units of A were short, and B has no receipt.
+fn with_invoices(scene: fn(Office)) {
+  with_office(office => {
+    _ = created(office.agree("Q4", from: "2026-10-01", to: "2026-11-30"))
+    for number in ["A", "B"] { _ = ship(office, number) }
+    receipt = receipt_body("POD", "2026-10-17", `[{"sku":"TEA","units":90}]`)
+    _ = created(office.shipping.post("/invoices/{invoice_a}/receipts", receipt))
+    scene(office)
+  })
+}
+
+// Returns the lines of M-1, which have 75.00, nothing, 40.00 and 32.00 open.
+fn enter_memo(office: Office) -> [Int; 4] {
+  [
+    created(office.deduct(invoice_a, "M-1", tea_short, 100, on: taken_on)),
+    created(office.deduct(invoice_b, "M-1", under_q4, 20, on: taken_on)),
+    created(office.deduct(invoice_b, "M-1", tea_short, 40, on: taken_on)),
+    created(office.bill_back("M-1", 50, "Q4", "2026-10-01", "2026-11-30", on: taken_on)),
+  ]
+}
+
+fn with_memo(scene: fn(Office, [Int; 4])) {
+  with_invoices(office => scene(office, enter_memo(office)))
+}
+
+fn pay(office: Office, amount: Money, cheque: Str = "CHK-1", memo: Str = "M-1") -> Reply {
+  office.repay_memo(memo, cheque, amount, on: paid_on)
+}
+
+// Each repayment's line and amount.
+fn repaid(reply: Reply) -> List<(Int, Money)> {
+  expect reply.status() == 201
+  List.filled_by(reply.int_at("repayments.size"), at => {
+    (reply.int_at("repayments.{at}.deduction_id"), money_at(reply, "repayments.{at}.amount"))
+  })
+}
+
+fn count_settlements(office: Office, lines: [Int]) -> Int {
+  lines.map(line => office.sales.get("/deductions/{line}/settlements").int_at("items.size")).sum()
+}
+
+fn work_list(office: Office) -> List<Int> {
+  page = office.sales.get("/work-list")
+  List.filled_by(page.int_at("items.size"), at => page.int_at("items.{at}.deduction_id"))
+}
+
+fn void(office: Office, path: Str) {
+  expect office.analyst.post("{path}/void", "").status() == 204
+}
+
+test "a cheque for all that's open on a memo is an ordinary repayment on each open line" {
+  with_memo((office, lines) => {
+    [l1, l2, l3, l4] = lines
+    reply = office.repay_memo("M-1", " chk-1 ", 147, on: paid_on, note: "January run")
+    expect repaid(reply) == [(l1, 75), (l3, 40), (l4, 32)]
+    for at, line in [l1, l3, l4] {
+      listed = office.sales.get("/deductions/{line}/settlements")
+      expect listed.json_at("items") == "[{reply.json_at("repayments.{at}")}]"
+      expect ["kind", "reference", "settled_on", "note"].map(
+        name => listed.text_at("items.0.{name}")
+      ) == ["repayment", "CHK-1", "2027-01-04", "January run"]
+    }
+
+    expect lines.map(line => office.parts(line))
+      == [(25, 75, 0, 0), (20, 0, 0, 0), (0, 40, 0, 0), (18, 32, 0, 0)]
+    expect count_settlements(office, [l2]) == 0 and work_list(office).is_empty()
+  })
+}
+
+test "a second cheque carries on where the first was used up" {
+  with_memo((office, lines) => {
+    [l1, _, l3, l4] = lines
+    expect repaid(pay(office, 100, memo: " m-1 ")) == [(l1, 75), (l3, 25)]
+    expect repaid(pay(office, 20, "CHK-2")) == [(l3, 15), (l4, 5)]
+    expect work_list(office) == [l4] and office.parts(l4) == (18, 5, 0, 27)
+  })
+}
+
+test "a cheque that's refused records nothing" {
+  with_memo((office, lines) => {
+    too_much = pay(office, 147.01)
+    expect is_refused(too_much, 409, "more_than_open")
+    expect too_much.text_at("error").contains(" 147.00 ")
+
+    for day in ["2026-12-19", "2027-03-03"] {
+      expect is_invalid(office.repay_memo("M-1", "CHK-1", 147, on: day), "settled_on")
+    }
+
+    expect is_invalid(pay(office, 0), "amount")
+    expect pay(office, 147, memo: "M-9").status() == 404
+    expect office.repay_memo("M-1", "CHK-1", 147, retailer: 9).status() == 404
+    expect pay(Office { ..office, analyst: office.sales }, 147).status() == 403
+
+    with_accepted = `{"retailer_id":1,"memo":"M-1","reference":"CHK-1","amount":150,`
+      + `"settled_on":"2027-01-04","include_accepted":true}`
+    expect office.analyst.post("/memo-repayments", with_accepted).status() == 400
+    expect count_settlements(office, lines) == 0
+  })
+}
+
+test "a cheque passes over void lines and money that was written off" {
+  with_memo((office, lines) => {
+    [l1, _, l3, l4] = lines
+    _ = created(office.write_off(l1, "W-1", 70))
+    void(office, "/deductions/{l3}")
+    expect repaid(pay(office, 37)) == [(l1, 5), (l4, 32)]
+    expect office.parts(l1) == (25, 5, 70, 0)
+  })
+}
+
+test "a memo with nothing open takes no cheque, and one whose lines are all void isn't found" {
+  with_invoices(office => {
+    line = created(office.deduct(invoice_a, "M-1", tea_short, 25, on: taken_on))
+    refusal = pay(office, 0.01)
+    expect is_refused(refusal, 409, "more_than_open")
+      and refusal.text_at("error").contains(" 0.00 ")
+
+    void(office, "/deductions/{line}")
+    expect pay(office, 0.01).status() == 404
+  })
+}
+
+test "a cheque leaves other retailers and other memos alone, and may pay another memo too" {
+  with_invoices(office => {
+    elsewhere = ship(office, "C", office.add_retailer("ValueCo"))
+    theirs = created(office.deduct(elsewhere, "M-1", tea_short, 10, on: taken_on))
+    other = created(office.deduct(invoice_a, "M-2", late, 10, on: taken_on))
+    [l1, _, l3, l4] = enter_memo(office)
+
+    expect repaid(pay(office, 147)) == [(l1, 75), (l3, 40), (l4, 32)]
+    expect office.parts(theirs) == (0, 0, 0, 10) and office.parts(other) == (0, 0, 0, 10)
+
+    expect repaid(pay(office, 10, memo: "M-2")) == [(other, 10)]
+    expect office.parts(other) == (0, 10, 0, 0)
+  })
+}
+
+test "a line's repayment counts against its filing, is in its letter, and is voided by itself" {
+  with_memo((office, lines) => {
+    [l1, _, l3, _] = lines
+    _ = created(office.file(l3, on: "2026-12-22"))
+    reply = pay(office, 100)
+
+    filed = office.sales.get("/work-list?stage=filed")
+    expect filed.int_at("items.0.deduction_id") == l3 and money_at(filed, "items.0.open") == 15
+    letter = office.sales.get("/deductions/{l3}/dispute").text_at("letter")
+    expect letter.contains("You have repaid 25.00.") and letter.contains("Please repay 15.00.")
+
+    void(office, "/settlements/{reply.int_at("repayments.0.id")}")
+    expect office.parts(l1) == (25, 0, 0, 75) and office.parts(l3) == (0, 25, 0, 15)
+  })
+}
+
+test "a cheque's date has to suit just the lines that get money" {
+  with_invoices(office => {
+    _ = created(office.deduct(invoice_b, "M-1", under_q4, 20, on: "2027-01-09"))
+    first = created(office.deduct(invoice_a, "M-1", late, 10, on: paid_on))
+    second = created(office.deduct(invoice_b, "M-1", late, 10, on: "2027-01-05"))
+    third = created(office.deduct(invoice_b, "M-1", tea_short, 10, on: taken_on))
+
+    for amount in [Money(10.01), 30] { expect is_invalid(pay(office, amount), "settled_on") }
+    expect count_settlements(office, [first, second, third]) == 0
+    expect repaid(pay(office, 10)) == [(first, 10)]
+    expect repaid(office.repay_memo("M-1", "CHK-2", 20, on: "2027-01-05"))
+      == [(second, 10), (third, 10)]
+  })
+}
+
+test "cheques that are sent at once never take more than is open on the memo" {
+  with_memo((office, lines) => {
+    replies = tasks.map_index(2, i => pay(office, 100, "CHK-{i + 1}"))
+    expect replies.count(reply => reply.status() == 201) == 1
+    expect replies.count(
+      reply => reply.status() == 409 and is_refused(reply, 409, "more_than_open")
+    ) == 1
+    expect lines.map(line => office.parts(line).3) == [0, 0, 15, 32]
+  })
+}
