@@ -33,6 +33,7 @@ fn repay_memo(analyst: Analyst, edit tx: Tx, cheque: Cheque) -> Created<Repaid> 
   Cheque { reference, settled_on, note, .. } = cheque
   lines = lines_of(edit tx, cheque.retailer_id, cheque.memo)
   if lines.is_empty() { fail error.not_found() }
+  refuse_repeat(edit tx, lines, reference)
 
   // Repaying open money frees no support, so no line's payment changes what's open on another.
   open = lines.map(line => line.parts.open)
@@ -63,6 +64,21 @@ fn lines_of(edit tx: Tx, retailer_id: Int, memo: Code) -> List<Deduction> {
   tx.all<Deduction>(
     "select * from {rows} where reference = {memo} and voided_at is null order by id"
   )
+}
+
+// A line's own test for a repeat isn't enough. A cheque that's sent again would pass over the lines
+// that it has paid, and be counted again on the next ones.
+fn refuse_repeat(edit tx: Tx, lines: [Deduction], reference: Code) {
+  ids = lines.map(line => line.id.value)
+  repaid = tx.one<Int>("""
+    select deduction_id from {access.settlements()}
+    where deduction_id = any({ids}) and kind = 'repayment' and reference = {reference}
+      and voided_at is null
+    order by deduction_id limit 1
+    """)
+  if repaid is some(id) {
+    fail error.conflict("That is already entered, on deduction {id}.", code: "duplicate")
+  }
 }
 
 fn check_amount(amount: Amount, open: [Total]) {

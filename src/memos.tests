@@ -206,3 +206,64 @@ test "cheques that are sent at once never take more than is open on the memo" {
     expect lines.map(line => office.parts(line).3) == [0, 0, 15, 32]
   })
 }
+
+// ## The same cheque again
+
+test "a cheque that's sent again is refused, even if it would now go to other lines" {
+  with_memo((office, lines) => {
+    [l1, _, l3, _] = lines
+    _ = created(office.repay(l1, "R-1", 45))
+    expect repaid(pay(office, 30)) == [(l1, 30)]
+
+    for amount in [Money(30), 1, 72.01] {
+      expect is_refused(pay(office, amount, " chk-1 "), 409, "duplicate")
+    }
+
+    expect count_settlements(office, lines) == 2
+
+    // The retailer may still say that more of it is for a certain line.
+    _ = created(office.repay(l3, "CHK-1", 10))
+  })
+}
+
+test "a cheque that was entered on one line can't be entered for its memo too" {
+  with_memo((office, lines) => {
+    _ = created(office.repay(lines[each(0, 3)], "CHK-1", 32))
+    expect is_refused(pay(office, 32), 409, "duplicate")
+    expect count_settlements(office, lines) == 1
+  })
+}
+
+test "a cheque can be entered again once all of its repayments on the memo are void" {
+  with_memo((office, lines) => {
+    [l1, _, l3, _] = lines
+    _ = created(office.write_off(l1, "CHK-1", 5))
+    mistake = pay(office, 100)
+    for at in 0..2 {
+      expect is_refused(pay(office, 10), 409, "duplicate")
+      void(office, "/settlements/{mistake.int_at("repayments.{at}.id")}")
+    }
+
+    expect repaid(pay(office, 80)) == [(l1, 70), (l3, 10)]
+  })
+}
+
+test "a cheque is counted once when several analysts send it at once" {
+  with_memo((office, lines) => {
+    _ = created(office.repay(lines[0], "R-1", 45))
+    statuses = tasks.map_index(3, _ => pay(office, 30).status())
+    expect statuses.sorted() == [201, 409, 409]
+    expect lines.map(line => office.parts(line).3) == [0, 0, 40, 32]
+  })
+}
+
+test "a cheque is recorded whole and once, whatever fails before it's sent again" {
+  set_time_limit(120s)
+  with_memo((office, lines) => {
+    [l1, _, l3, l4] = lines
+    retrying = Office { ..office, analyst: office.analyst.with_header("idempotency-key", "k") }
+    _ = simulate(() => pay(retrying, 120))
+    expect repaid(pay(retrying, 120)) == [(l1, 75), (l3, 40), (l4, 5)]
+    expect lines.map(line => office.parts(line).1) == [75, 0, 40, 5]
+  })
+}
