@@ -43,16 +43,19 @@ type Cents = Int where 1 <= it <= 4000
 type Few = Int where 0 <= it <= 12
 type Allowance = Int where 0 <= it <= 30
 type BasisPoints = Int where 0 <= it <= 1000
+type Memo = Int where 1 <= it <= 2
+type ChequeDay = Int where 20 <= it <= 29
 
 data Terms { retailer: Retailer, window: Window, fee: BasisPoints }
 data Shipment { retailer: Retailer, day: ShippingDay, has_no_due_date: Bool = false }
 data Delivery { tea_short: Few, jam_short: Few, is_late: Bool, is_small: Bool }
 data Sum { about: About, cents: Cents }
-data Notice { sum: Sum, days_late: Days = 0, deadline: Deadline? = none }
+data Notice { sum: Sum, days_late: Days = 0, deadline: Deadline? = none, memo: Memo? = none }
 data Period { retailer: Retailer, first_day: ShippingDay, more_days: Days }
 
 // One with no `cents` is for all that it may take.
 data Payment { cents: Cents?, is_write_off: Bool, include_accepted: Bool, days_ago: Days }
+data Cheque { retailer: Retailer, memo: Memo, number: Few, cents: Cents?, day: ChequeDay }
 
 data Deal {
   retailer: Retailer,
@@ -75,6 +78,7 @@ type Step =
   | deduct(Which, Notice)
   | bill_back(Period, Notice)
   | settle(Which, Payment)
+  | repay_memo(Cheque)
   | file(Which, Days)
   | void(Kind, Which)
   | next_day
@@ -96,8 +100,16 @@ data Invoice { id: Int, number: Text, shipment: Shipment, fee: BasisPoints }
 data Receipt { id: Int, invoice: Int, delivery: Delivery }
 data Promotion { id: Int, deal: Deal }
 data Credit { id: Int, invoice: Int, sum: Sum }
-data Deduction { id: Int, reference: Text, cites: Cited, sum: Sum, deadline: Int }
-data Settlement { id: Int, deduction: Int, cents: Int, is_write_off: Bool, day: Int }
+data Deduction { id: Int, reference: Text, cites: Cited, sum: Sum, day: Int, deadline: Int }
+
+data Settlement {
+  id: Int,
+  deduction: Int,
+  reference: Text,
+  cents: Int,
+  is_write_off: Bool,
+  day: Int,
+}
 
 type Cited = invoice(Invoice) | period(Period)
 
@@ -137,6 +149,7 @@ data Model {
   deductions: List<Deduction> = [],
   settlements: List<Settlement> = [],
   filings: List<Filing> = [],
+  cheques_seen: Set<Text> = Set(),  // What has become of the cheques for memos.
 }
 
 fn Model.terms_of(self, retailer: Retailer) -> Terms {
@@ -400,8 +413,9 @@ fn Model.credit(edit self, office: Office, reference: Str, invoice: Invoice, sum
   }
 }
 
-fn Model.deduct(edit self, office: Office, reference: Str, cites: Cited, notice: Notice) {
-  Notice { sum, days_late, deadline } = notice
+fn Model.deduct(edit self, office: Office, unused: Str, cites: Cited, notice: Notice) {
+  Notice { sum, days_late, deadline, memo } = notice
+  reference = memo.map(number => "M-{number}") else "{unused}"
   (day, amount) = (20 + days_late, Money.units(sum.cents))
   dispute_by = deadline.map(last => date(last))
   reply = match cites {
@@ -414,12 +428,20 @@ fn Model.deduct(edit self, office: Office, reference: Str, cites: Cited, notice:
     }
   }
 
+  if @deductions.any(
+    each => (each.reference, each.cites, each.sum.about) == (reference, cites, sum.about)
+  ) {
+    expect is_refused(reply, 409, "duplicate")
+    return
+  }
+
   usual = day + @terms_of(cites.retailer()).window
   @deductions.push(Deduction {
     id: created(reply),
     reference,
     cites,
     sum,
+    day,
     deadline: deadline else usual,
   })
 }
@@ -448,9 +470,76 @@ fn Model.settle(edit self, office: Office, reference: Str, deduction: Deduction,
     expect message.contains("include_accepted") == has_remedy
     if has_remedy { expect message.contains(" {Money.units(before.accepted)} ") }
   } else {
-    @settlements.push(Settlement { id: created(reply), deduction: id, cents, is_write_off, day })
+    @settlements.push(Settlement {
+      id: created(reply),
+      deduction: id,
+      reference,
+      cents,
+      is_write_off,
+      day,
+    })
+
     expect @parts(deduction).accepted == before.accepted - max(cents - before.open, 0)
   }
+}
+
+// Returns what became of the cheque.
+fn Model.repay_memo(edit self, office: Office, cheque: Cheque) -> Text {
+  Cheque { retailer, day, .. } = cheque
+  (memo, reference) = ("M-{cheque.memo}", "CHK-{cheque.number}")
+  lines = @deductions.filter(each => each.reference == memo and each.cites.retailer() == retailer)
+  open = lines.sum(each => @parts(each).open)
+  cents: Int = cheque.cents else max(open, 1)
+  reply = office.repay_memo(memo, reference, Money.units(cents), date(day), retailer: retailer)
+
+  // As an analyst would by hand, it looks at what's open on each line after paying the one before.
+  var after = copy self, left = cents, is_too_early = false
+  for line in lines {
+    here = min(left, after.parts(line).open)
+    if here == 0 { continue }
+    if day < line.day { is_too_early = true }
+    after.settlements.push(Settlement {
+      id: 0,
+      deduction: line.id,
+      reference,
+      cents: here,
+      is_write_off: false,
+      day,
+    })
+
+    left -= here
+  }
+
+  if lines.is_empty() {
+    expect reply.status() == 404
+    return "no lines"
+  }
+
+  if lines.any(line => @repayments(line.id).any(each => each.reference == reference)) {
+    expect is_refused(reply, 409, "duplicate")
+    return "a repeat"
+  }
+
+  if is_too_early {
+    expect is_invalid(reply, "settled_on")
+    return "too early"
+  }
+
+  if left > 0 {
+    expect is_refused(reply, 409, "more_than_open")
+    expect reply.text_at("error").contains(" {Money.units(open)} ")
+    return "too much"
+  }
+
+  added = after.settlements[@settlements.size..]
+  expect reply.status() == 201 and reply.int_at("repayments.size") == added.size
+  for at, repayment in added {
+    expect reply.int_at("repayments.{at}.deduction_id") == repayment.deduction
+    expect cents_at(reply, "repayments.{at}.amount") == repayment.cents
+    @settlements.push(Settlement { ..repayment, id: reply.int_at("repayments.{at}.id") })
+  }
+
+  if added.size == 1 { "one line" } else { "several lines" }
 }
 
 fn Model.file(edit self, office: Office, deduction: Deduction, day: Int) {
@@ -548,6 +637,7 @@ fn Model.step(edit self, office: Office, reference: Str, step: Step) {
     }
     :settle(which, payment) =>
       @settle(office, reference, chosen(@deductions, which) else return, payment)
+    :repay_memo(cheque) => @cheques_seen.add(@repay_memo(office, cheque))
     :file(which, days_ago) =>
       @file(office, chosen(@deductions, which) else return, @today - days_ago)
     :void(kind, which) => @void(office, kind, which)
@@ -709,7 +799,7 @@ fn opening() -> List<Step> {
   steps
 }
 
-// Returns the findings and stages that were compared.
+// Returns the findings, stages and outcomes of cheques that were compared.
 fn compare_over(steps: [Step]) -> Set<Text> {
   var seen = Set<Text>()
   with_office(office => {
@@ -732,6 +822,7 @@ fn compare_over(steps: [Step]) -> Set<Text> {
     }
 
     for deduction in model.deductions { model.compare_dispute(office, deduction) }
+    seen.add_all(model.cheques_seen)
   })
 
   seen
@@ -938,4 +1029,39 @@ test "the server agrees with the model as billbacks and deductions take the same
   set_time_limit(5m)
   var rng = random.new(u64(each(1..=6)))
   _ = compare_over(List.filled_by(100, _ => draw_billback_step(edit rng)))
+}
+
+// Two memos' lines share grounds and allowances, with each other and with other deductions.
+fn draw_memo_step(edit rng: Rng) -> Step {
+  memo: Memo = if rng.chance(0.7) { 1 } else { 2 }
+  if rng.chance(0.25) {
+    return :repay_memo(Cheque {
+      retailer: if rng.chance(0.85) { 1 } else { 2 },
+      memo,
+      number: rng.below(13),
+      cents: if rng.chance(0.85) { rng.between(1, 4000) } else { none },
+      day: if rng.chance(0.3) { rng.between(20, 22) } else { 29 },
+    })
+  }
+
+  days_late: Days = rng.below(3)
+  step = if rng.chance(0.6) { draw_billback_step(edit rng) } else { draw_step(edit rng) }
+  match step {
+    :deduct(which, notice) => :deduct(which, Notice { ..notice, days_late, memo })
+    :bill_back(period, notice) => :bill_back(period, Notice { ..notice, days_late, memo })
+    else => step
+  }
+}
+
+test "the server agrees with the model as cheques repay whole memos" {
+  set_time_limit(5m)
+  var seen = Set<Text>()
+  for seed in 1..=6 {
+    var rng = random.new(u64(seed))
+    seen.add_all(compare_over(List.filled_by(100, _ => draw_memo_step(edit rng))))
+  }
+
+  for outcome in ["no lines", "a repeat", "too early", "too much", "one line", "several lines"] {
+    expect seen.has(outcome)
+  }
 }
