@@ -1,18 +1,8 @@
 #!/usr/bin/env python3
 """Runs billbacks through two copies of the built server: a wide one, races, and the largest sums."""
 import os
-import time
 
-from servers import add_retailer, agree, at_once, bill_back, deduct, ok, parts, receive, run, ship
-
-
-def promptly(name, job):
-    started = time.monotonic()
-    result = job()
-    taken = time.monotonic() - started
-    print(f"  {name}: {taken:.2f} s")
-    assert taken < 10, name
-    return result
+from servers import add_retailer, agree, at_once, bill_back, deduct, ok, parts, promptly, receive, run, ship
 
 
 def billback_on_many_invoices():

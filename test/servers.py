@@ -41,6 +41,15 @@ def at_once(count, job):
         return list(pool.map(job, range(count)))
 
 
+def promptly(name, job):
+    started = time.monotonic()
+    result = job()
+    taken = time.monotonic() - started
+    print(f"  {name}: {taken:.2f} s")
+    assert taken < 10, name
+    return result
+
+
 def add_retailer(name):
     return ok("sales", "/retailers", {"name": name, "dispute_window_days": 30})["id"]
 
