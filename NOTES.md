@@ -98,6 +98,7 @@
 - While a promotion that thousands of invoices cite is entered or voided, other writes may wait for up
   to 15 s. One that takes longer (over about 10,000 invoices), or that follows another within a
   minute, may get 503 while others are writing, and has to be sent again at a quiet time. The same goes
-  for entering, repaying or voiding a billback over that many invoices. Each has two minutes in all.
+  for entering, repaying or voiding a billback over that many invoices, and for a cheque for that many
+  lines of a memo. Each has two minutes in all.
 - The first admin signs in with ADMIN_TOKEN, which no route can revoke. Change the setting instead,
   and revoke account 1's token too if one was issued.

@@ -58,6 +58,7 @@ Requests and replies are JSON, and a `?` marks an optional field.
 | analyst | `POST /billbacks` | retailer_id, promotion_code, reference, amount, deducted_on, shipped_from, shipped_to, dispute_by? |
 | analyst | `POST /deductions/:id/filings` | filed_on, note? |
 | analyst | `POST /deductions/:id/repayments` | reference, amount, settled_on, note?, include_accepted? (false) |
+| analyst | `POST /memo-repayments` | retailer_id, memo, reference, amount, settled_on, note? |
 | analyst | `POST /deductions/:id/write-offs` | reference, amount, settled_on, note? |
 
 A ground is `{"reason": "shortage", "sku": "TEA"}`, `{"reason": "promotion", "promotion_code": "FEB"}`
@@ -69,7 +70,7 @@ A repayment or a write-off takes open money. If the retailer also repays money t
 To correct a mistake, the role that entered it voids it and enters it again: `POST /KIND/:id/void`,
 where KIND is promotions, invoices, receipts, credits, deductions, filings or settlements (which are
 repayments and write-offs). A write that's repeated with the same `Idempotency-Key` header gets its
-first reply, unless it hands out a token.
+first reply, unless that hands out a token or is over 1 MiB.
 
 Correcting a settlement, or writing off only money that reopened, can make filed money show as
 to_file or missed_deadline. The analyst then records the filing again, with its original date. A
@@ -105,9 +106,26 @@ enter it again, with the same `dispute_by`. It then comes after the deduction, a
 invoices that are left. Void its repayments and write-offs first, and afterward enter them and any
 filing again, with their original dates.
 
+## Repaying a whole memo
+A debit memo's lines are one retailer's deductions and billbacks under one reference, apart from void
+ones. If a cheque cites only the memo, send it to `POST /memo-repayments`, with the lines' reference as
+`memo` and the cheque's as `reference`. It goes to the lines in the order that they were entered, and
+each takes up to its open money. The reply's `repayments` has one for each line that got any. They're
+ordinary repayments, so each is listed, shown in letters and voided by itself.
+
+That order is only our guess at what the retailer meant. When the retailer says which lines it's paying,
+repay them singly. Do that too if it repays accepted money, since there's no `include_accepted` here.
+
+A cheque is refused, and nothing is recorded, if:
+- the memo has no lines (404)
+- any of its lines already has a repayment with the cheque's reference (409 `duplicate`). To correct a
+  cheque, void all of its repayments on the memo and send it again, or enter the missing part singly.
+- a line that would get money would refuse its `settled_on` (400)
+- it's for more than is open on the whole memo (409 `more_than_open`, with that total)
+
 ## What's proved, and what isn't
-**Proved,** of the calculations in src/division.stet and src/support.stet, and the test of a
-settlement's amount in src/settlements.stet, for any entries they're given:
+**Proved,** of the calculations in src/division.stet and src/support.stet, and the tests of an
+amount in src/settlements.stet and src/memos.stet, for any entries they're given:
 - A deduction's accepted, recovered, written off and open amounts add up to exactly its amount.
 - The deductions on one ground together are never accepted for more than is owed on it, less its
   credits. None has money open while any of that is left for it.
@@ -118,6 +136,9 @@ settlement's amount in src/settlements.stet, for any entries they're given:
   while any is left for it.
 - A settlement's amount passes if it's no more than is open. More passes only for a repayment with
   `include_accepted`, and then just if it's no more than is open and accepted together.
+- The amount of a memo's cheque passes just if it's no more than is open on the lines together.
+  It's then divided into amounts that add up to exactly the cheque. Each line, in the order given, gets
+  what it has open or what's left of the cheque, whichever is less.
 - A shortage is worth the invoiced price of the units that the receipts leave out, and nothing if
   there's no receipt.
 - A promotion is worth its allowance on each promoted unit that was shipped and isn't shown missing,
@@ -130,7 +151,8 @@ settlement's amount in src/settlements.stet, for any entries they're given:
 The proofs stop at those calculations, and cover the calls that return. They don't show that a route
 gives them the right entries, adds up the receipts rightly, saves the answer, or puts it in a letter.
 Nor do they show which invoices a billback covers, their order, or that a change to one billback
-reaches the deductions after it. The database checks those.
+reaches the deductions after it. The database checks those. Finding a memo's lines, their order, and
+recording the amounts as repayments are only tested.
 
 **Checked by the database at each commit,** whichever route or program made the change. A change
 that breaks one of these is rolled back:
@@ -153,11 +175,12 @@ that breaks one of these is rolled back:
   entries are accepted and divided rightly, the finding, units and amount in a dispute and its letter,
   a billback's list of invoices, the earlier deductions that a letter names, deadlines, filings, the
   work list's order, stages, filters and pages, and the refusals of settlements, credits and invoice
-  numbers.
+  numbers. Also which lines of a memo a cheque repays and by how much, and that one that's refused,
+  as a repeat or for any other reason, changes no deduction.
 - By examples: the rest of a letter, roles on every route, data that an older version saved, retries
   after crashes, and races, including those between two real servers.
 - By a script: that a billback over 2,000 invoices, a receipt under it, its dispute and a page of its
-  invoices each take under 10 seconds.
+  invoices each take under 10 seconds, and so does a cheque for a memo of 200 lines.
 - On generated text: that a name is one line, and the same however it's spaced.
 - By a script that takes about a quarter of an hour, and that the gate doesn't run: promotions over very
   many receipts and invoices, while others are working, and billbacks over 20,000 invoices. Run it after
