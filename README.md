@@ -124,35 +124,40 @@ A cheque is refused, and nothing is recorded, if:
 - it's for more than is open on the whole memo (409 `more_than_open`, with that total)
 
 ## What's proved, and what isn't
-**Proved,** of the calculations in src/division.stet and src/support.stet, and the tests of an
-amount in src/settlements.stet and src/memos.stet, for any entries they're given:
-- A deduction's accepted, recovered, written off and open amounts add up to exactly its amount.
-- The deductions on one ground together are never accepted for more than is owed on it, less its
-  credits. None has money open while any of that is left for it.
-- What an invoice has available for a billback is what it's owed, less its credits and what earlier
-  deductions have kept, and never less than nothing.
-- A billback's four amounts add up too. It uses what's available on its invoices, in the order given,
-  until it has what the retailer kept. It's never accepted for more than it uses, and has no money open
-  while any is left for it.
-- A settlement's amount passes if it's no more than is open. More passes only for a repayment with
-  `include_accepted`, and then just if it's no more than is open and accepted together.
-- The amount of a memo's cheque passes just if it's no more than is open on the lines together.
-  It's then divided into amounts that add up to exactly the cheque. Each line, in the order given, gets
-  what it has open or what's left of the cheque, whichever is less.
+**Proved,** of the calculations in src/division.stet, src/support.stet, src/settlements.stet and
+src/memos.stet, for any entries they're given. What a retailer has *kept* of a deduction is its amount
+less repayments, so that includes money that was written off.
+- A deduction's accepted, recovered, written off and open amounts add up to exactly its amount. So do
+  a billback's.
+- The deductions on one ground of an invoice are together never accepted for more than is owed on it,
+  less its credits.
+- What's left for a deduction, or for a billback on one invoice, is what's owed there, less credits and
+  what earlier deductions have kept. It's never less than nothing. Neither has money open unless it's
+  accepted for all that was left for it.
+- A billback uses what's left on each of its invoices in turn, until it has used what the retailer
+  kept. It's never accepted for more than it uses.
+- A repayment or a write-off may be for any amount up to what's open. Only a repayment with
+  `include_accepted` may be for more, up to what's open and accepted together.
+- A memo's cheque may be for any amount up to what's open on its lines together, and no more. Each line
+  in turn gets what it has open or the rest of the cheque, whichever is less. Those amounts add up to
+  exactly the cheque.
 - A shortage is worth the invoiced price of the units that the receipts leave out, and nothing if
   there's no receipt.
 - A promotion is worth its allowance on each promoted unit that was shipped and isn't shown missing,
   and nothing if the invoice was shipped outside its dates.
-- A late fee is exactly the agreed percentage of the invoiced units that were signed for after they
-  were due, rounded down to the cent once for the invoice. With no due date, there's no fee.
-- On each ground, the finding and the count of missing, qualifying or late units are the ones that
-  those entries show. No unit counts as missing and also as late or qualifying.
+- A late fee is the agreed percentage of the invoiced price of the units that were signed for after
+  they were due, rounded down to the cent once for the invoice. With no due date, there's no fee.
+- On each ground, the finding (such as "delivered in full") and the count of missing, qualifying or late
+  units match the evidence. No unit counts as missing and also as late or qualifying.
 
-The proofs stop at those calculations, and cover the calls that return. They don't show that a route
-gives them the right entries, adds up the receipts rightly, saves the answer, or puts it in a letter.
-Nor do they show which invoices a billback covers, their order, or that a change to one billback
-reaches the deductions after it. The database checks those. Finding a memo's lines, their order, and
-recording the amounts as repayments are only tested.
+The proofs stop at those calculations. They show that an answer is right, but not that there always is
+one: a request may still fail or run out of time. These parts aren't proved:
+- That each route loads the right entries, adds up the receipts, does the calculation and saves its
+  answer. The database checks the amounts that are saved.
+- Which invoices a billback covers, their order, and that billbacks and deductions together use an
+  invoice's allowance only once. The database checks those too.
+- Finding a memo's lines, their order, recording a cheque's amounts as repayments, refusing a cheque
+  that's sent twice, and what a letter says. Those are only tested.
 
 **Checked by the database at each commit,** whichever route or program made the change. A change
 that breaks one of these is rolled back:
