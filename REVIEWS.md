@@ -75,3 +75,67 @@ Each of these was tried. They follow from rules that look deliberate, but could 
   billbacks for different promotions over 2,000 invoices, nothing that was timed took over 2 s.
 
 Data that an older version saved wasn't tried.
+
+## 2027-01-07, a second review, at d584fa7
+No new bug was found. The code hasn't changed since the review above, so its bug still stands. This one
+looked at upgrades, restores, large books, letters and corrections.
+
+### For the owner to decide
+Each of these was tried. They follow from rules that look deliberate, but could cost a user money. The
+numbers go on from the list above. Invoices have 100 TEA at 2.50, and the window is 30 days.
+
+10. **Correcting a deduction can lose a dispute that was filed in time.** Ten units are short. D1 of
+    25.00, taken on 2026-11-01, is accepted. D2 takes it again on 12-20, and is filed for. Void D1 and
+    enter it again, to mend its reference. D2 is now accepted, and D1's 25.00 is `missed_deadline`, so
+    filing for it today gets 409. Its letter says that the money was "already withheld" under D2, which
+    was taken seven weeks later. Just entering D2 before D1 divides them the same way. Support goes by
+    order of entry, and README.md's advice on correcting a mistake doesn't warn of that.
+11. **A promotion's code can't be used again the next year.** XMAS ran in December 2025, and 20.00 was
+    accepted under it. Entering XMAS for December 2026 gets 409 `duplicate`, so this year's valid 20.00 is
+    disputed with last year's dates. Voiding the old one to make room reopens last year's 20.00, as
+    `missed_deadline`. Sales and analysts have to agree on a code of their own, such as XMAS-26.
+12. **A mistyped `deliver_by` concedes a late fee.** An invoice shipped on 2027-01-02 was taken with a
+    `deliver_by` of 2026-01-09, which is last year's. It was signed for on 01-04, and a late fee of 7.50
+    was accepted in full, so it never reached the work list. Goods can be shipped after they're due, but
+    nothing questions a date that's a year before.
+13. **Changing a retailer's window can drop its late fee.** A `PUT /retailers/:id` with just the name and
+    window sets the fee to 0, as README.md's table says. An invoice that's entered then keeps 0% after
+    the fee is put back. Its valid fee of 7.50 was disputed, and the letter said "At the agreed 0.00%".
+14. **One receipt under two spellings hides a shortage.** A receipt for 90 was entered as POD-1 and as
+    POD1, so 180 of 100 units were signed for. The accepted 25.00 reopened, and the letter said "Every
+    invoiced unit of that product was signed for."
+15. **A misspelt filter is ignored.** `GET /work-list?retailer=2` lists every retailer's work, and
+    `GET /deductions?memo=M-1` or `?reference=` lists every deduction. A misspelt field in a body gets 400.
+16. **Number 2 also happens with a write-off.** Write off 30.00 of an open 100.00, and file for 70.00 on
+    12-28. Enter a repayment of 70.00 dated 12-27, and void the write-off. The 30.00 is `filed`, and
+    filing for it gets 409 `duplicate`, though the only letter says "We are not pursuing 30.00."
+
+Smaller things:
+- A write that was refused is run again if it's repeated with the same Idempotency-Key. A repayment got
+  409, and then 201 once more was open. README.md says that a repeat "gets its first reply".
+- A copy from before billbacks that's still running gets 500 for the work list, and for an invoice or a
+  receipt under a billback, once a newer copy has entered one. It saved nothing wrong. README.md says
+  that copies may share a database, and doesn't say to stop the old ones.
+- A signer's name that the first version saved with a line break still adds a line to a letter.
+
+### What else was tried, and held
+- Eight upgrades of random books that the first version (03e3de0) saved, four of them by way of b703437,
+  with 500 more random steps on each later version. No amount, letter or entry changed. Eight deductions
+  changed stage, seven from `filed` to `to_file` and one the other way. The three that were traced
+  follow from write-offs now counting against a filing.
+- A dump and restore. Everything read the same, and the database's rules still held.
+- Twelve writers on two servers, for 14,400 random steps on 25 invoice numbers, a third of them while
+  database connections were being cut. None got 500. At the end of each run, every deduction's parts,
+  the amount in its letter and the work list matched a separate calculation. With no cuts, under 1% got
+  503 for conflicts. Up to 16 writers on separate invoices under one billback got none.
+- 29 direct changes in SQL that would each make a division wrong. The database refused them all.
+- Books of 200,000 invoices, each with a receipt and a deduction. Lists and single entries took under
+  2 s, and a small billback took 3 s once its retailer had 900 others. A billback over 30,000 invoices
+  took 40 s. One over 100,000 got 503 after the two minutes that NOTES.md allows.
+- A billback over 1,000 invoices of 1,000 products took 10 s, and entering its promotion again took
+  19 s. A receipt under 1,000 deductions on one invoice took 1 s, and so did one under 100 billbacks for
+  different promotions.
+- README.md's example, a letter on each ground, the largest invoice as indented JSON, odd ids and names,
+  and an Idempotency-Key that's reused by another account, for another request or for a reply over 1 MiB.
+
+Upgrading large books wasn't tried.
