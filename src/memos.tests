@@ -267,3 +267,80 @@ test "a cheque is recorded whole and once, whatever fails before it's sent again
     expect lines.map(line => office.parts(line).1) == [75, 0, 40, 5]
   })
 }
+
+// ## The same cheque on one line
+
+// Returns the lines of a memo, each of 50.00 on an invoice of its own.
+fn enter_fifties(office: Office, memo: Str) -> List<Int> {
+  List.filled_by(3, at => {
+    created(office.deduct(ship(office, "{memo}-{at}"), memo, tea_short, 50, on: taken_on))
+  })
+}
+
+fn is_over_cheque(reply: Reply, amount: Str) -> Bool {
+  is_refused(reply, 409, "duplicate") and reply.text_at("error").contains(amount)
+}
+
+test "a cheque that a memo has used up can't be entered again on one of its lines" {
+  with_office(office => {
+    lines = enter_fifties(office, "M")
+    expect repaid(pay(office, 50, memo: "M")) == [(lines[0], 50)]
+
+    for line in lines {
+      expect is_over_cheque(office.repay(line, "CHK-1", 50, paid_on), "50.00")
+      for include_accepted in [none, some(true)] {
+        reply = office.repay(line, " chk-1 ", 0.01, paid_on, include_accepted)
+        expect is_over_cheque(reply, "50.00")
+      }
+    }
+
+    expect office.parts(lines[1]) == (0, 0, 0, 50)
+    _ = created(office.repay(lines[1], "CHK-2", 10, paid_on))
+    _ = created(office.write_off(lines[1], "CHK-1", 10, paid_on))
+    _ = created(office.repay(enter_fifties(office, "N")[0], "CHK-1", 50, paid_on))
+
+    elsewhere = ship(office, "THEIRS", office.add_retailer("ValueCo"))
+    theirs = created(office.deduct(elsewhere, "M", tea_short, 50, on: taken_on))
+    _ = created(office.repay(theirs, "CHK-1", 50, paid_on))
+  })
+}
+
+test "part of a cheque can be moved to one other line, even if two analysts try at once" {
+  with_office(office => {
+    lines = enter_fifties(office, "M")
+    cheque = pay(office, 80, memo: "M")
+    expect repaid(cheque) == [(lines[0], 50), (lines[1], 30)]
+    void(office, "/settlements/{cheque.int_at("repayments.1.id")}")
+    expect is_over_cheque(office.repay(lines[2], "CHK-1", 30.01, paid_on), "80.00")
+
+    replies = tasks.map_index(2, i => office.repay(lines[i + 1], "CHK-1", 30, paid_on))
+    expect replies.map(reply => reply.status()).sorted() == [201, 409]
+    expect lines.sum(line => office.parts(line).1) == 80
+
+    for reply in replies {
+      if reply.status() == 201 {
+        void(office, "/settlements/{created(reply)}")
+      } else {
+        expect is_over_cheque(reply, "80.00")
+      }
+    }
+
+    // With none of its own repayments left, the cheque has no total.
+    void(office, "/settlements/{cheque.int_at("repayments.0.id")}")
+    for line in lines { _ = created(office.repay(line, "CHK-1", 50, paid_on)) }
+  })
+}
+
+test "a cheque is counted once when it's sent for a memo and for a line at once" {
+  head_start = each(0us, 100us, 1ms, 3ms)
+  with_office(office => {
+    lines = enter_fifties(office, "M")
+    statuses = tasks.map_index(2, i => {
+      if i == 0 { return pay(office, 50, memo: "M").status() }
+      _ = tasks.sleep(head_start)
+      office.repay(lines[1], "CHK-1", 50, paid_on).status()
+    })
+
+    expect statuses.sorted() == [201, 409] and lines.sum(line => office.parts(line).1) == 50
+  })
+}
