@@ -53,8 +53,15 @@ data Sum { about: About, cents: Cents }
 data Notice { sum: Sum, days_late: Days = 0, deadline: Deadline? = none, memo: Memo? = none }
 data Period { retailer: Retailer, first_day: ShippingDay, more_days: Days }
 
-// One with no `cents` is for all that it may take.
-data Payment { cents: Cents?, is_write_off: Bool, include_accepted: Bool, days_ago: Days }
+// One with no `cents` is for all that it may take. One with no `cheque` has a new reference.
+data Payment {
+  cents: Cents?,
+  is_write_off: Bool,
+  include_accepted: Bool,
+  days_ago: Days,
+  cheque: Few? = none,
+}
+
 data Cheque { retailer: Retailer, memo: Memo, number: Few, cents: Cents?, day: ChequeDay }
 
 data Deal {
@@ -111,6 +118,9 @@ data Settlement {
   day: Int,
 }
 
+// A cheque that was taken for a memo, and the repayments that it recorded.
+data Sent { cheque: Cheque, cents: Int, repayments: List<Int> }
+
 type Cited = invoice(Invoice) | period(Period)
 
 fn Cited.retailer(self) -> Retailer {
@@ -149,6 +159,7 @@ data Model {
   deductions: List<Deduction> = [],
   settlements: List<Settlement> = [],
   filings: List<Filing> = [],
+  sent: List<Sent> = [],            // These include the cheques whose repayments are void.
   cheques_seen: Set<Text> = Set(),  // What has become of the cheques for memos.
 }
 
@@ -275,6 +286,23 @@ fn Model.repayments(self, id: Int) -> List<Settlement> {
 }
 
 fn total(settlements: [Settlement]) -> Int { settlements.sum(each => each.cents) }
+
+fn Cheque.reference(self) -> Text { "CHK-{@number}" }
+
+fn Model.lines(self, cheque: Cheque) -> List<Deduction> {
+  @deductions.filter(each => {
+    each.reference == "M-{cheque.memo}" and each.cites.retailer() == cheque.retailer
+  })
+}
+
+// The harm: more shows as recovered by a memo's cheque than the retailer sent.
+fn Model.overdrawn(self) -> Sent? {
+  @sent.first_where(sent => {
+    repayments = @lines(sent.cheque).flat_map(line => @repayments(line.id))
+    repayments.any(each => sent.repayments.has(each.id))
+      and total(repayments.filter(each => each.reference == sent.cheque.reference())) > sent.cents
+  })
+}
 
 // What a deduction found on one invoice when its turn came, and what it took.
 data Turn { deduction: Deduction, invoice: Invoice, available: Int, used: Int }
@@ -446,8 +474,9 @@ fn Model.deduct(edit self, office: Office, unused: Str, cites: Cited, notice: No
   })
 }
 
-fn Model.settle(edit self, office: Office, reference: Str, deduction: Deduction, payment: Payment) {
+fn Model.settle(edit self, office: Office, unused: Str, deduction: Deduction, payment: Payment) {
   Payment { is_write_off, include_accepted, .. } = payment
+  reference = payment.cheque.map(number => "CHK-{number}") else "{unused}"
   (id, before) = (deduction.id, @parts(deduction))
   held = deduction.sum.cents - total(@settled(id))
   cents: Int = payment.cents else max(if include_accepted { held } else { before.open }, 1)
@@ -459,8 +488,16 @@ fn Model.settle(edit self, office: Office, reference: Str, deduction: Deduction,
     office.repay(id, reference, Money.units(cents), date(day), flag)
   }
 
+  new = Settlement { id: 0, deduction: id, reference, cents, is_write_off, day }
   if include_accepted and is_write_off {
     expect is_invalid(reply, "include_accepted")
+  } else if (Model { ..self, settlements: @settlements + [new] }).overdrawn() is some(sent) {
+    expect is_refused(reply, 409, "duplicate")
+    expect reply.text_at("error").contains(" {Money.units(sent.cents)}")
+    @cheques_seen.add("overdrawn singly")
+  } else if @settled(id)
+      .any(each => each.reference == reference and each.is_write_off == is_write_off) {
+    expect is_refused(reply, 409, "duplicate")
   } else if include_accepted and cents > held {
     expect is_refused(reply, 409, "more_than_held")
   } else if not include_accepted and cents > before.open {
@@ -470,15 +507,7 @@ fn Model.settle(edit self, office: Office, reference: Str, deduction: Deduction,
     expect message.contains("include_accepted") == has_remedy
     if has_remedy { expect message.contains(" {Money.units(before.accepted)} ") }
   } else {
-    @settlements.push(Settlement {
-      id: created(reply),
-      deduction: id,
-      reference,
-      cents,
-      is_write_off,
-      day,
-    })
-
+    @settlements.push(Settlement { ..new, id: created(reply) })
     expect @parts(deduction).accepted == before.accepted - max(cents - before.open, 0)
   }
 }
@@ -486,8 +515,8 @@ fn Model.settle(edit self, office: Office, reference: Str, deduction: Deduction,
 // Returns what became of the cheque.
 fn Model.repay_memo(edit self, office: Office, cheque: Cheque) -> Text {
   Cheque { retailer, day, .. } = cheque
-  (memo, reference) = ("M-{cheque.memo}", "CHK-{cheque.number}")
-  lines = @deductions.filter(each => each.reference == memo and each.cites.retailer() == retailer)
+  (memo, reference) = ("M-{cheque.memo}", cheque.reference())
+  lines = @lines(cheque)
   open = lines.sum(each => @parts(each).open)
   cents: Int = cheque.cents else max(open, 1)
   reply = office.repay_memo(memo, reference, Money.units(cents), date(day), retailer: retailer)
@@ -538,6 +567,12 @@ fn Model.repay_memo(edit self, office: Office, cheque: Cheque) -> Text {
     expect cents_at(reply, "repayments.{at}.amount") == repayment.cents
     @settlements.push(Settlement { ..repayment, id: reply.int_at("repayments.{at}.id") })
   }
+
+  @sent.push(Sent {
+    cheque,
+    cents,
+    repayments: @settlements.last_items(added.size).map(each => each.id),
+  })
 
   if added.size == 1 { "one line" } else { "several lines" }
 }
@@ -809,6 +844,7 @@ fn compare_over(steps: [Step]) -> Set<Text> {
 
     for at, step in steps {
       model.step(office, "REF-{at}", step)
+      expect model.overdrawn() is none
       model.compare_parts(office)
       model.compare_work_list(office, at)
       for deduction in model.work_list() { seen.add(model.stage(deduction).name) }
@@ -1064,4 +1100,43 @@ test "the server agrees with the model as cheques repay whole memos" {
   for outcome in ["no lines", "a repeat", "too early", "too much", "one line", "several lines"] {
     expect seen.has(outcome)
   }
+}
+
+// A few cheques are sent for memos, voided in parts and entered singly. Their sums are round, so
+// that a part often fits exactly.
+fn draw_cheque_step(edit rng: Rng) -> Step {
+  (number, which) = (rng.below(2), rng.below(13))
+  match rng.below(12) {
+    0..=2 => :repay_memo(Cheque {
+      retailer: if rng.chance(0.8) { 1 } else { 2 },
+      memo: if rng.chance(0.8) { 1 } else { 2 },
+      number,
+      cents: 100 * rng.between(1, 9),
+      day: 29,
+    })
+    3..=6 => :settle(rng.between(5, 10), Payment {
+      cents: 100 * rng.between(1, 3),
+      is_write_off: rng.chance(0.15),
+      include_accepted: rng.chance(0.2),
+      days_ago: 0,
+      cheque: number,
+    })
+    else => :void(:settlement, which)
+  }
+}
+
+test "the server agrees with the model as cheques are entered for memos and on their lines" {
+  set_time_limit(5m)
+  line = Notice { sum: Sum { about: :oil, cents: 300 }, memo: 1 }
+  lines: List<Step> = [
+    :deduct(0, line),
+    :deduct(2, line),
+    :bill_back(Period { retailer: 1, first_day: 10, more_days: 1 }, line),
+    :deduct(0, Notice { ..line, sum: Sum { about: :jam, cents: 900 } }),
+    :deduct(0, Notice { ..line, memo: 2 }),
+    :deduct(1, line),
+  ]
+  var rng = random.new(u64(each(1..=3)))
+  expect compare_over(lines + List.filled_by(120, _ => draw_cheque_step(edit rng)))
+    .has("overdrawn singly")
 }
