@@ -1,11 +1,5 @@
 # Notes
 
-## Open questions for the owner
-- Should a cheque that's already on one of a memo's lines ever be taken for that memo again? The ticket
-  doesn't refuse it, but a cheque that was sent twice would pass over the lines that it had paid and
-  pay the next ones, which breaks rule 5. So it's 409 `duplicate`, whatever its amount. The cost is that
-  once part of a cheque is on a line, the rest of it for that memo has to be entered singly.
-
 ## Rules that must always hold
 1. Every deduction divides exactly into accepted, recovered, written off and open amounts, and none
    of them is negative.
@@ -16,15 +10,17 @@
    billback, they have to be shipped within its period too.
 4. Nothing is accepted without evidence, and nothing that the evidence supports is left open,
    whichever of the two was entered first.
-5. No repayment or write-off is counted twice. No repayment takes more than the retailer still holds,
-   or takes accepted money unless the analyst said so. No write-off takes more than is open.
+5. No repayment or write-off is counted twice, even when requests arrive at the same moment. No
+   repayment takes more than the retailer still holds, or takes accepted money unless the analyst said
+   so. No write-off takes more than is open.
 6. All open money is on the work list, with the earliest deadline first.
 7. Analysts enter deductions, sales staff enter deals and shipping staff enter receipts. No account
    can do another role's job, and that includes an admin's. But an admin hands out every token, so
    they could use another account's, and the entries would then name that account.
 8. A billback is a deduction, so all of these rules hold for it too.
 9. The repayments that are recorded for a memo's cheque add up to exactly the amount that was sent.
-   A request that's refused records nothing.
+   While any of them stands, the standing repayments with its reference on that memo's lines add up to
+   no more than that. A request that's refused records nothing.
 
 ## Other rules
 - A deduction cites one ground, and one invoice unless it's a billback. So a debit memo with several
@@ -57,6 +53,8 @@
   for it goes to them in the order that they were entered, and each takes up to its open money.
 - A cheque is refused for a memo while any of its lines has a repayment with that reference that isn't
   void, however that was entered. The same cheque may pay other memos.
+- A single repayment that would take a memo past its cheque is refused for that, even if it's also a
+  repeat on its line or more than is open. A cheque that an older version saved has no total to check.
 - A cheque's date is tested only against the lines that would get money. A repeat is refused first, then
   a bad date, and then an amount that's more than is open.
 - A write-off with `"include_accepted": true` is refused, and one with false is like any other.

@@ -118,10 +118,19 @@ repay them singly. Do that too if it repays accepted money, since there's no `in
 
 A cheque is refused, and nothing is recorded, if:
 - the memo has no lines (404)
-- any of its lines already has a repayment with the cheque's reference (409 `duplicate`). To correct a
-  cheque, void all of its repayments on the memo and send it again, or enter the missing part singly.
+- any of its lines already has a repayment with the cheque's reference (409 `duplicate`)
 - a line that would get money would refuse its `settled_on` (400)
 - it's for more than is open on the whole memo (409 `more_than_open`, with that total)
+
+To move part of a cheque to another line, void that part and enter it there singly, with the same
+reference. While any repayment that the cheque recorded stands, the repayments with its reference on
+the memo's lines can't add up to more than was sent. One that would gets 409 `duplicate`, with the
+cheque's amount. So to correct the amount itself, void all of the memo's repayments with that
+reference, and send the cheque again.
+
+A cheque that's entered only singly has no total to check, so nothing stops it from being entered in
+full on several lines. The same goes for one that an older version saved, and for one whose own
+repayments are all void.
 
 ## What's proved, and what isn't
 **Proved,** of the calculations in src/division.stet, src/support.stet, src/settlements.stet and
@@ -170,6 +179,8 @@ that breaks one of these is rolled back:
 - No one update of a deduction adds more repayments and write-offs than it had open, unless it adds
   just the newest repayment, and that has `include_accepted`. A program that first moved accepted
   money to open, in the same transaction, would get past this. No route does.
+- No single repayment is added that takes a memo past the amount of its cheque, while any repayment
+  that the cheque recorded stands.
 - No credit is added for a promotion unless its retailer has one with that code that isn't void.
 - No reference is entered twice where NOTES.md says that it's unique, and nothing is voided while a
   receipt, credit, deduction, repayment or write-off of its stands. Invoices that an older version
@@ -181,7 +192,7 @@ that breaks one of these is rolled back:
   a billback's list of invoices, the earlier deductions that a letter names, deadlines, filings, the
   work list's order, stages, filters and pages, and the refusals of settlements, credits and invoice
   numbers. Also which lines of a memo a cheque repays and by how much, and that one that's refused,
-  as a repeat or for any other reason, changes no deduction.
+  as a repeat or for any other reason, changes no deduction, and that single repayments stay within it.
 - By examples: the rest of a letter, roles on every route, data that an older version saved, retries
   after crashes, and races, including those between two real servers.
 - By a script: that a billback over 2,000 invoices, a receipt under it, its dispute and a page of its

@@ -416,8 +416,37 @@ pub Migrations is db.Schema {
         drop index invoice_by_day
         """,
     ).ignorable(),
+    // Each repayment that a memo's cheque records has the amount that was sent. Those that were
+    // saved before have none, like any that's entered singly.
+    db.step(
+      "add_settlement_cheque_amount",
+      """
+        alter table settlement add column cheque_amount numeric(18, 2);
+        create index settlement_by_reference on settlement (reference) where voided_at is null
+        """,
+    ).ignorable(),
+    db_rules.on_insert("repayment_within_cheque", "settlement", repayment_within_cheque)
+      .ignorable(),
   ]
 }
+
+// A repayment that's entered singly doesn't take its memo past the amount of a cheque that stands.
+// A cheque's own repayments are left out, since each would add up all the others.
+const repayment_within_cheque: Literal = """
+  new.kind <> 'repayment' or new.cheque_amount is not null or not exists (
+    select 1
+    from deduction own
+      left join invoice own_invoice on own_invoice.id = own.invoice_id
+      join deduction line on line.reference = own.reference
+      left join invoice on invoice.id = line.invoice_id
+      join settlement on settlement.deduction_id = line.id
+    where own.id = new.deduction_id
+      and coalesce(line.retailer_id, invoice.retailer_id)
+        = coalesce(own.retailer_id, own_invoice.retailer_id)
+      and settlement.reference = new.reference and settlement.kind = 'repayment'
+      and settlement.voided_at is null
+    having sum(settlement.amount) > min(settlement.cheque_amount))
+  """
 
 // On each ground of an invoice, no more is accepted than is owed and not yet credited, and nothing
 // is open while any of that is left for it. That allows just one division of each deduction. It's

@@ -214,6 +214,31 @@ test "the database lets accepted money go only to a repayment that says so" {
   })
 }
 
+fn repay_singly(line: Int, amount: Money) -> sql.Statement {
+  """
+    with added as (
+      insert into settlement (deduction_id, kind, reference, amount, settled_on, entered_by)
+      values ({line}, 'repayment', 'CHK-1', {amount}, '2027-03-01', 1))
+    update deduction set recovered = {amount}, open = open - {amount} where id = {line}
+    """
+}
+
+test "the database refuses a repayment that takes its memo past a cheque's amount" {
+  with_office(office => {
+    invoice = office.ship()
+    _ = created(office.deduct(invoice, "M", late, 50))
+    line = created(office.bill_back("M", 50))
+    other_memo = created(office.deduct(invoice, "N", late, 50))
+    theirs = created(office.bill_back("M", 50, retailer: office.add_retailer("ValueCo")))
+    mistake = office.repay_memo("M", "CHK-1", 80).int_at("repayments.1.id")
+    expect office.analyst.post("/settlements/{mistake}/void", "").status() == 204
+
+    expect is_rejected(repay_singly(line, 30.01), by: "repayment_within_cheque")
+    for id in [other_memo, theirs] { expect not is_rejected(repay_singly(id, 50)) }
+    expect not is_rejected(repay_singly(line, 30))
+  })
+}
+
 fn invoice_numbered(number: Str) -> sql.Statement {
   """
     insert into invoice (retailer_id, number, shipped_on, late_fee_percent, entered_by)

@@ -58,6 +58,18 @@ pub fn of_retailer(rows: sql.Rows<Deductions>, id: Int) -> sql.Rows<Deductions> 
     """)
 }
 
+// A debit memo's lines are a retailer's deductions under one reference.
+pub fn on_memo(retailer_id: Int, memo: Code) -> sql.Rows<Deductions> {
+  of_retailer(access.deductions(), retailer_id).where("reference = {memo} and voided_at is null")
+}
+
+pub fn Deduction.retailer(self, edit tx: Tx) -> Int {
+  match @invoice_id {
+    some(invoice_id) => invoices.find(edit tx, invoice_id).retailer_id
+    none => @retailer_id else panic("a billback has a retailer")
+  }
+}
+
 // Nothing happens to a deduction before it's taken.
 pub fn Deduction.check_day(self, edit tx: Tx, field: Str, day: Day) {
   require_that(day >= @deducted_on, field, "can't be before the deduction was taken")

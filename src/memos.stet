@@ -51,7 +51,7 @@ fn repay_memo(analyst: Analyst, edit tx: Tx, cheque: Cheque) -> Created<Repaid> 
 
   repayments = payments.map(((line, amount)) => {
     new = NewSettlement { reference, amount, settled_on, note }
-    settlements.record(analyst, edit tx, line.id.value, :repayment, new)
+    settlements.record(analyst, edit tx, line.id.value, :repayment, new, cheque.amount)
   })
 
   deductions.reassess_all(edit tx, paid)
@@ -60,10 +60,7 @@ fn repay_memo(analyst: Analyst, edit tx: Tx, cheque: Cheque) -> Created<Repaid> 
 
 // They're in the order that they were entered.
 fn lines_of(edit tx: Tx, retailer_id: Int, memo: Code) -> List<Deduction> {
-  rows = deductions.of_retailer(access.deductions(), retailer_id)
-  tx.all<Deduction>(
-    "select * from {rows} where reference = {memo} and voided_at is null order by id"
-  )
+  tx.all<Deduction>("select * from {deductions.on_memo(retailer_id, memo)} order by id")
 }
 
 // A line's own test for a repeat isn't enough. A cheque that's sent again would pass over the lines

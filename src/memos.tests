@@ -1,10 +1,11 @@
 import json
 import keys
+import sql
 import tasks
 import server/scenarios { Reply }
 import ./office {
   Office, created, is_invalid, is_refused, late, money_at, receipt_body, tea_short, test_keys,
-  with_office,
+  hire_office, with_office, with_upgrade,
 }
 import ./values { Money }
 
@@ -220,9 +221,7 @@ test "a cheque that's sent again is refused, even if it would now go to other li
     }
 
     expect count_settlements(office, lines) == 2
-
-    // The retailer may still say that more of it is for a certain line.
-    _ = created(office.repay(l3, "CHK-1", 10))
+    expect is_over_cheque(office.repay(l3, "CHK-1", 10), "30.00")
   })
 }
 
@@ -342,5 +341,28 @@ test "a cheque is counted once when it's sent for a memo and for a line at once"
     })
 
     expect statuses.sorted() == [201, 409] and lines.sum(line => office.parts(line).1) == 50
+  })
+}
+
+// CHK-1 paid the first of a memo's two lines.
+const saved_cheque: Sql = """
+  insert into retailer (name, dispute_window_days, late_fee_percent) values ('BigMart', 30, 0);
+  insert into invoice (retailer_id, number, shipped_on, late_fee_percent, entered_by)
+  values (1, 'A', '2026-10-15', 0, 1), (1, 'B', '2026-10-15', 0, 1);
+  insert into invoice_line select id, 'TEA', 100, 2.50 from invoice;
+  with added as (
+    insert into deduction (invoice_id, reference, reason, amount, deducted_on, dispute_by,
+      accepted, recovered, written_off, open, entered_by)
+    values (1, 'M', 'late_delivery', 50, '2026-12-20', '2027-01-19', 0, 50, 0, 0, 1),
+      (2, 'M', 'late_delivery', 50, '2026-12-20', '2027-01-19', 0, 0, 0, 50, 1))
+  insert into settlement (deduction_id, kind, reference, amount, settled_on, entered_by)
+  values (1, 'repayment', 'CHK-1', 50, '2027-01-04', 1)
+  """
+
+test "a cheque that was saved without its amount is like one that was entered singly" {
+  with_upgrade(steps_run: 38, saved: saved_cheque, () => {
+    office = hire_office()
+    expect is_refused(pay(office, 10, memo: "M"), 409, "duplicate")
+    _ = created(office.repay(2, "CHK-1", 10))
   })
 }

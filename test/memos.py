@@ -54,6 +54,21 @@ def cheques_race():
         assert sum(parts(line)["open"] for line in lines) == 147 - amount
 
 
+def parts_of_a_cheque_race():
+    """The part that was voided fits on just one of the other lines."""
+    for n in range(10):
+        memo = f"MOVED-{n}"
+        invoice = ship(memo, ["TEA"], 100, 2.5)
+        lines = [deduct(invoice, memo, shortage(sku), 50) for sku in "ABCDE"]
+        mistake = ok("analyst", "/memo-repayments", cheque(memo, "CHK-1", 80))["repayments"][1]
+        ok("analyst", f"/settlements/{mistake['id']}/void", {})
+
+        body = {"reference": "CHK-1", "amount": 30, "settled_on": str(TODAY)}
+        replies = at_once(4, lambda i: call("analyst", f"/deductions/{lines[i + 1]['id']}/repayments", body, i))
+        assert sorted(status for status, _ in replies) == [201, 409, 409, 409], replies
+        assert sum(parts(line)["recovered"] for line in lines) == 80
+
+
 def largest_amounts():
     invoice = ship("LARGEST", ["TEA"], 100, 2.5)
     lines = [deduct(invoice, "LARGEST", shortage(sku), 10**9)["id"] for sku in "ABC"]
@@ -61,4 +76,4 @@ def largest_amounts():
     assert repay(cheque("LARGEST", "CHK-2", 10**9)) == [(lines[0], 10**9 - 1), (lines[1], 1)]
 
 
-run([memo_on_many_invoices, memo_on_one_invoice, cheques_race, largest_amounts])
+run([memo_on_many_invoices, memo_on_one_invoice, cheques_race, parts_of_a_cheque_race, largest_amounts])
