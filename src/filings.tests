@@ -1,6 +1,6 @@
 import keys
 import tasks
-import server/scenarios
+import server/scenarios { move_clock }
 import server/test_db
 import ./office {
   Office, admin, with_upgrade, created, is_invalid, is_refused, test_keys, with_office, tea_short,
@@ -149,6 +149,49 @@ test "a repayment that's entered while a filing is recorded counts against that 
     // A filing that got in first asked for the 70, and none asked for the 30.
     expect office.analyst.post("/settlements/{mistaken}/void", "").status() == 204
     expect stage(office) == "to_file"
+  })
+}
+
+// It's 2027-01-07, and a shortage of 100.00 is open until 2027-01-19.
+fn with_open_shortage(scene: fn(Office, Int)) {
+  with_office(office => {
+    move_clock(-24h * 53)
+    invoice = office.ship(shipped_on: "2026-10-15")
+    scene(office, created(office.deduct(invoice, "D-1", tea_short, 100, on: "2026-12-20")))
+  })
+}
+
+fn void(office: Office, settlement: Int) {
+  expect office.analyst.post("/settlements/{settlement}/void", "").status() == 204
+}
+
+test "money that reopens has to be filed for, even if a repayment crossed the letter in the post" {
+  (is_write_off, is_voided_first) = (each(false, true), each(false, true))
+  with_open_shortage((office, id) => {
+    first = created(
+      if is_write_off {
+        office.write_off(id, "R1", 30, on: "2026-12-21")
+      } else {
+        office.repay(id, "R1", 30, on: "2026-12-21")
+      }
+    )
+    _ = created(office.file(id, on: "2026-12-28"))
+
+    if is_voided_first { void(office, first) }
+    _ = created(office.repay(id, "R2", 70, on: "2026-12-27"))
+    if not is_voided_first { void(office, first) }
+
+    expect office.parts(id) == (0, 70, 0, 30) and stage(office) == "to_file"
+    expect office.file(id, on: "2027-01-04").json_at("amount") == "30.00"
+    expect stage(office) == "filed"
+  })
+}
+
+test "what's left of a filing stays filed when a repayment crosses it in the post" {
+  with_open_shortage((office, id) => {
+    _ = created(office.file(id, on: "2026-12-28"))
+    _ = created(office.repay(id, "R1", 30, on: "2026-12-27"))
+    expect office.parts(id) == (0, 30, 0, 70) and stage(office) == "filed"
   })
 }
 
