@@ -767,10 +767,14 @@ fn Model.compare_dispute(self, office: Office, deduction: Deduction) {
   expect naming.join("\n") == @names_earlier(deduction).join("\n")
 }
 
-// The harm: money is shown as filed, when every letter that was sent said that we accept it.
+// The harm: money is shown as filed, when every letter that was sent said that it was accepted,
+// repaid or written off. So all that some letter didn't ask for has to be accounted for still.
 fn Model.has_asked_for_all(self, deduction: Deduction) -> Bool {
   accepted = @parts(deduction).accepted
-  @filings.any(each => each.deduction == deduction.id and each.accepted <= accepted)
+  @filings.any(filing => {
+    undone = total(filing.settled_before.filter(each => not @settlements.has(each)))
+    filing.deduction == deduction.id and filing.accepted + undone <= accepted
+  })
 }
 
 // Reads a few at a time, so that a page often ends among those with one deadline.
