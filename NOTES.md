@@ -13,7 +13,8 @@
 5. No repayment or write-off is counted twice, even when requests arrive at the same moment. No
    repayment takes more than the retailer still holds, or takes accepted money unless the analyst said
    so. No write-off takes more than is open.
-6. All open money is on the work list, with the earliest deadline first.
+6. All open money is on the work list, with the earliest deadline first. None of it shows as filed
+   unless a filing asked for it.
 7. Analysts enter deductions, sales staff enter deals and shipping staff enter receipts. No account
    can do another role's job, and that includes an admin's. But an admin hands out every token, so
    they could use another account's, and the entries would then name that account.
@@ -68,9 +69,8 @@
   counts once that code is entered.
 - A deduction's deadline is its `dispute_by`, or else its date plus the retailer's window, and includes
   that day. A filing can't be dated later, but may be recorded later. The money stays on the work list.
-- If more is open than a filing asked for, less what has been repaid or written off since, the
-  deduction has to be filed again. Voiding an earlier repayment or write-off and entering it again,
-  dated before the filing, doesn't count as one since.
+- If more is open than a filing asked for, less each standing repayment or write-off that was recorded
+  after it, the deduction has to be filed again. Their dates play no part.
 - A settlement after a filing settles what that filing asked for. So the work list may ask for a
   needless filing, or show a missed deadline, but doesn't hide unfiled money.
 - A filing keeps the amount and the letter of the day that it's recorded. If that's late, it may

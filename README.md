@@ -72,9 +72,11 @@ where KIND is promotions, invoices, receipts, credits, deductions, filings or se
 repayments and write-offs). A write that's repeated with the same `Idempotency-Key` header gets its
 first reply, unless that hands out a token or is over 1 MiB.
 
-Correcting a settlement, or writing off only money that reopened, can make filed money show as
-to_file or missed_deadline. The analyst then records the filing again, with its original date. A
-filing that's recorded late covers all that's open when it's recorded, so check that amount first.
+Every repayment or write-off that's recorded after a filing counts against it, whatever its date,
+since nothing tells a correction from a new payment. So correcting a settlement, or writing off only
+money that reopened, can make filed money show as to_file or missed_deadline. The analyst then records
+the filing again, with its original date. A filing that's recorded late covers all that's open when
+it's recorded, so check that amount first.
 
 Anyone who's signed in may read these, and an admin may also `GET /accounts`. A list takes `limit`,
 of up to 100, and `after`, which is the last page's `next`.

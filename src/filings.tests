@@ -69,17 +69,6 @@ test "money that a void repayment reopens has to be filed for, even if the first
   })
 }
 
-test "correcting a repayment from before a filing leaves it filed" {
-  with_office(office => {
-    id = created(office.deduct(office.ship(), "D-1", late, 100))
-    mistyped = created(office.repay(id, "R-1", 30, on: "2027-02-22"))
-    _ = created(office.file(id, on: "2027-02-24"))
-    expect office.analyst.post("/settlements/{mistyped}/void", "").status() == 204
-    _ = created(office.repay(id, "R-2", 30, on: "2027-02-22"))
-    expect stage(office) == "filed"
-  })
-}
-
 test "a filing that's recorded late covers what is open then" {
   with_office(office => {
     id = created(office.deduct(office.ship(), "D-1", late, 100))
@@ -183,6 +172,19 @@ test "money that reopens has to be filed for, even if a repayment crossed the le
 
     expect office.parts(id) == (0, 70, 0, 30) and stage(office) == "to_file"
     expect office.file(id, on: "2027-01-04").json_at("amount") == "30.00"
+    expect stage(office) == "filed"
+  })
+}
+
+test "a repayment that's corrected after a filing counts against it, until that's recorded again" {
+  with_open_shortage((office, id) => {
+    first = created(office.repay(id, "R1", 30, on: "2026-12-21"))
+    _ = created(office.file(id, on: "2026-12-28"))
+    void(office, first)
+    _ = created(office.repay(id, "R1", 30, on: "2026-12-21"))
+    expect office.parts(id) == (0, 30, 0, 70) and stage(office) == "to_file"
+
+    _ = created(office.file(id, on: "2026-12-28"))
     expect stage(office) == "filed"
   })
 }

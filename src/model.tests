@@ -109,14 +109,7 @@ data Promotion { id: Int, deal: Deal }
 data Credit { id: Int, invoice: Int, sum: Sum }
 data Deduction { id: Int, reference: Text, cites: Cited, sum: Sum, day: Int, deadline: Int }
 
-data Settlement {
-  id: Int,
-  deduction: Int,
-  reference: Text,
-  cents: Int,
-  is_write_off: Bool,
-  day: Int,
-}
+data Settlement { id: Int, deduction: Int, reference: Text, cents: Int, is_write_off: Bool }
 
 // A cheque that was taken for a memo, and the repayments that it recorded.
 data Sent { cheque: Cheque, cents: Int, repayments: List<Int> }
@@ -141,7 +134,6 @@ fn Cited.covers(self, invoice: Invoice) -> Bool {
 data Filing {
   id: Int,
   deduction: Int,
-  day: Int,
   asked_for: Int,
   accepted: Int,
   settled_before: List<Settlement>,
@@ -345,14 +337,10 @@ fn Model.parts(self, deduction: Deduction) -> Parts {
   Parts { accepted, recovered, written_off, open: rest - accepted }
 }
 
-// What is still pursued of what a filing asked for. A settlement that's dated before the filing
-// first makes up for any earlier one that has been voided since.
+// What is still pursued of what a filing asked for.
 fn Model.pursued(self, filing: Filing) -> Int {
-  settled = @settled(filing.deduction)
-  voided = total(filing.settled_before.filter(each => not settled.has(each)))
-  since = settled.filter(each => not filing.settled_before.has(each))
-  backdated = total(since.filter(each => each.day < filing.day))
-  filing.asked_for - total(since) + min(backdated, voided)
+  since = @settled(filing.deduction).filter(each => not filing.settled_before.has(each))
+  filing.asked_for - total(since)
 }
 
 type Stage = to_file | filed | missed_deadline
@@ -488,7 +476,7 @@ fn Model.settle(edit self, office: Office, unused: Str, deduction: Deduction, pa
     office.repay(id, reference, Money.units(cents), date(day), flag)
   }
 
-  new = Settlement { id: 0, deduction: id, reference, cents, is_write_off, day }
+  new = Settlement { id: 0, deduction: id, reference, cents, is_write_off }
   if include_accepted and is_write_off {
     expect is_invalid(reply, "include_accepted")
   } else if (Model { ..self, settlements: @settlements + [new] }).overdrawn() is some(sent) {
@@ -533,7 +521,6 @@ fn Model.repay_memo(edit self, office: Office, cheque: Cheque) -> Text {
       reference,
       cents: here,
       is_write_off: false,
-      day,
     })
 
     left -= here
@@ -592,7 +579,6 @@ fn Model.file(edit self, office: Office, deduction: Deduction, day: Int) {
     @filings.push(Filing {
       id: created(reply),
       deduction: id,
-      day,
       asked_for: open,
       accepted: @parts(deduction).accepted,
       settled_before: @settled(id),

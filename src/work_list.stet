@@ -30,9 +30,9 @@ pub data Work is Json, Row {
 }
 
 // Every deduction that has money open. It's filed if a filing asked for all of that money, on top
-// of whatever has been repaid or written off since. The rise in those parts falls short of that
-// once an earlier settlement is voided, so the later ones are added up too. One that's dated before
-// the filing may be that earlier settlement, entered again.
+// of each settlement that was recorded after it, whatever its date: nothing tells a correction from
+// a new payment. For the oldest filings, which those are was worked out from the clock, so they
+// count for no less than the rise in the settled parts.
 //
 // Postgres can't tell how many rows a `coalesce` matches. With a filter or a join on one, it reads
 // every invoice to show a page of one retailer's work.
@@ -53,7 +53,7 @@ fn open_work(today: Date, retailer_id: Int? = none) -> sql.Rows<Work> {
                 - filing.recovered_before - filing.written_off_before,
               (select coalesce(sum(settlement.amount), 0) from {access.settlements()}
                 where settlement.deduction_id = deduction.id and settlement.voided_at is null
-                  and settlement.id > filing.last_settlement_id and settled_on >= filing.filed_on)))
+                  and settlement.id > filing.last_settlement_id)))
           then 'filed'
         when dispute_by < {today}::date then 'missed_deadline'
         else 'to_file'
