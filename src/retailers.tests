@@ -1,6 +1,8 @@
 import keys
 import server/scenarios
-import ./office { admin, with_upgrade, created, is_refused, late, test_keys, with_office }
+import ./office {
+  admin, with_upgrade, created, is_invalid, is_refused, late, receipt_body, test_keys, with_office,
+}
 
 with scenarios
 with Keys, keys.KeyChecks = test_keys()
@@ -22,6 +24,33 @@ test "new terms apply to the invoices and deductions that are entered afterward"
     expect office.parts(first).0 == 13.50 and office.parts(second).0 == 45
     expect office.analyst.get("/deductions/{first}").text_at("dispute_by") == "2027-03-22"
     expect office.analyst.get("/deductions/{second}").text_at("dispute_by") == "2027-03-02"
+  })
+}
+
+test "new terms that leave out the late fee keep it" {
+  with_office(office => {
+    changed = office.sales.put("/retailers/1", `{"name":"BigMart","dispute_window_days":45}`)
+    expect changed.status() == 200 and changed.json_at("late_fee_percent") == "3.00"
+
+    body = `{"retailer_id":1,"number":"A","shipped_on":"2026-10-15","deliver_by":"2026-10-16",`
+      + `"lines":[{"sku":"TEA","units":100,"unit_price":2.50}]}`
+    invoice = created(office.shipping.post("/invoices", body))
+    receipt = receipt_body("POD", "2026-10-17", `[{"sku":"TEA","units":100}]`)
+    _ = created(office.shipping.post("/invoices/{invoice}/receipts", receipt))
+    fee = created(office.deduct(invoice, "D-1", late, 7.50, on: "2026-12-20"))
+    expect office.parts(fee) == (7.50, 0, 0, 0)
+  })
+}
+
+test "a late fee is 0 if that's sent, or if a new retailer has none" {
+  with_office(office => {
+    terms = `{"name":"BigMart","dispute_window_days":45,"late_fee_percent":0}`
+    expect office.sales.put("/retailers/1", terms).json_at("late_fee_percent") == "0.00"
+    unclear = office.sales.put("/retailers/1", terms.replace(":0", ":null"))
+    expect is_invalid(unclear, "late_fee_percent")
+
+    added = office.sales.post("/retailers", `{"name":"ValueCo","dispute_window_days":60}`)
+    expect added.json_at("late_fee_percent") == "0.00"
   })
 }
 
