@@ -46,7 +46,7 @@ type BasisPoints = Int where 0 <= it <= 1000
 type Memo = Int where 1 <= it <= 2
 type ChequeDay = Int where 20 <= it <= 29
 
-data Terms { retailer: Retailer, window: Window, fee: BasisPoints }
+data Terms { retailer: Retailer, window: Window, fee: BasisPoints? }
 data Shipment { retailer: Retailer, day: ShippingDay, has_no_due_date: Bool = false }
 data Delivery { tea_short: Few, jam_short: Few, is_late: Bool, is_small: Bool }
 data Sum { about: About, cents: Cents }
@@ -365,13 +365,17 @@ fn chosen<T: Copy>(entries: [T], which: Which) -> T? {
   if entries.is_empty() { none } else { entries[which % entries.size] }
 }
 
+// The fee that was last agreed holds until another is.
 fn Model.change_terms(edit self, office: Office, terms: Terms) {
-  body = json.object()
-    .put("name", "Retailer {terms.retailer}")
-    .put("dispute_window_days", terms.window)
-    .put("late_fee_percent", Money.units(terms.fee))
-  expect office.sales.put("/retailers/{terms.retailer}", body.finish()).status() == 200
-  @terms[terms.retailer] = terms
+  var body =
+    json.object().put("name", "Retailer {terms.retailer}").put("dispute_window_days", terms.window)
+  if terms.fee is some(fee) { body = body.put("late_fee_percent", Money.units(fee)) }
+  reply = office.sales.put("/retailers/{terms.retailer}", body.finish())
+
+  agreed = Terms { ..terms, fee: terms.fee else @terms_of(terms.retailer).fee }
+  expect reply.status() == 200 and reply.int_at("dispute_window_days") == agreed.window
+  expect agreed.fee == cents_at(reply, "late_fee_percent")
+  @terms[terms.retailer] = agreed
 }
 
 fn Model.ship(edit self, office: Office, number: Str, shipment: Shipment) {
@@ -391,7 +395,7 @@ fn Model.ship(edit self, office: Office, number: Str, shipment: Shipment) {
     return
   }
 
-  fee = @terms_of(shipment.retailer).fee
+  fee = @terms_of(shipment.retailer).fee else panic("the opening agrees a fee")
   @invoices.push(Invoice { id: created(reply), number, shipment, fee })
   @numbers_used.push(number)
 }
@@ -1010,6 +1014,27 @@ test "the server agrees with the model as invoices' numbers are used again" {
   set_time_limit(5m)
   var rng = random.new(1)
   _ = compare_over(List.filled_by(60, _ => draw_invoice_step(edit rng)))
+}
+
+fn draw_terms_step(edit rng: Rng) -> Step {
+  retailer: Retailer = rng.between(1, 2)
+  which: Which = rng.below(13)
+  match rng.below(6) {
+    0..=2 => :change_terms(Terms {
+      retailer,
+      window: rng.between(7, 12),
+      fee: if rng.chance(0.5) { 250 * rng.below(3) } else { none },
+    })
+    3 => :ship(Shipment { retailer, day: 10 })
+    4 => :receive(which, Delivery { tea_short: 0, jam_short: 0, is_late: true, is_small: false })
+    else => :deduct(which, Notice { sum: Sum { about: :delay, cents: 2500 } })
+  }
+}
+
+test "the server agrees with the model as terms change, with or without a late fee" {
+  set_time_limit(5m)
+  var rng = random.new(1)
+  _ = compare_over(List.filled_by(60, _ => draw_terms_step(edit rng)))
 }
 
 // Most of these are after one allowance, on a few invoices whose evidence comes and goes.
