@@ -49,7 +49,7 @@ Requests and replies are JSON, and a `?` marks an optional field.
 |-|-|-|
 | admin | `POST /accounts` | name, role |
 | admin | `POST` or `DELETE /accounts/:id/token` | |
-| sales | `POST /retailers`, `PUT /retailers/:id` | name, dispute_window_days, late_fee_percent? (0) |
+| sales | `POST /retailers`, `PUT /retailers/:id` | name, dispute_window_days, late_fee_percent? |
 | sales | `POST /promotions` | retailer_id, code, starts_on, ends_on, lines of sku and allowance_per_unit |
 | shipping | `POST /invoices` | retailer_id, number, shipped_on, deliver_by?, lines of sku, units and unit_price |
 | shipping | `POST /invoices/:id/receipts` | reference, delivered_on, signed_by, lines of sku and units |
@@ -63,6 +63,9 @@ Requests and replies are JSON, and a `?` marks an optional field.
 
 A ground is `{"reason": "shortage", "sku": "TEA"}`, `{"reason": "promotion", "promotion_code": "FEB"}`
 or `{"reason": "late_delivery"}`. A filing records that you sent the dispute. The service sends nothing.
+
+A new retailer with no `late_fee_percent` gets 0. A PUT that leaves it out keeps the fee, so send 0 to
+end one.
 
 A repayment or a write-off takes open money. If the retailer also repays money that was accepted, send
 `"include_accepted": true`, and the repayment takes that once the open money is used up.

@@ -28,13 +28,16 @@ pub fn find(edit tx: Tx, id: Int) -> Retailer {
   error.found(tx.find<Retailer>(access.retailers(), id))
 }
 
-data Terms is Json { name: Name, dispute_window_days: WindowDays, late_fee_percent: FeeRate = 0 }
+data Terms { name: Name, dispute_window_days: WindowDays, late_fee_percent: FeeRate? }
+
+// A null is refused, since it could mean no fee or no change.
+Terms is Json { null_is_none = false }
 
 fn add_retailer(sales: Sales, edit tx: Tx, new: Terms) -> Created<Retailer> {
   Created(
     tx.execute_one<Retailer>("""
       insert into {access.retailers_for(sales)} (name, dispute_window_days, late_fee_percent)
-      values ({new.name}, {new.dispute_window_days}, {new.late_fee_percent})
+      values ({new.name}, {new.dispute_window_days}, {new.late_fee_percent else 0})
       on conflict do nothing returning *
       """)
       else fail error.conflict("A retailer already has that name.", code: "duplicate")
@@ -52,7 +55,7 @@ fn change_terms(sales: Sales, edit tx: Tx, id: Int, new: Terms) -> Retailer {
   error.found(tx.execute_one<Retailer>("""
     update {access.retailers_for(sales)}
     set name = {new.name}, dispute_window_days = {new.dispute_window_days},
-      late_fee_percent = {new.late_fee_percent}
+      late_fee_percent = coalesce({new.late_fee_percent}, late_fee_percent)
     where id = {id} returning *
     """))
 }
