@@ -2,8 +2,8 @@ import keys
 import tasks
 import server/scenarios { Reply }
 import ./office {
-  Office, created, hire_office, invoice_body, is_invalid, is_refused, tea_short, test_keys,
-  with_office, with_upgrade,
+  Office, created, hire_office, invoice_body, is_invalid, is_refused, late, receipt_body, tea_short,
+  test_keys, with_office, with_upgrade,
 }
 
 with scenarios
@@ -129,5 +129,48 @@ test "a number that twins have is free only once both are void" {
     for retailer in 1..=3 { expect is_held_by(enter(office, "INV-8", retailer), name) }
     expect office.shipping.post("/invoices/{second}/void", "").status() == 204
     _ = created(enter(office, "INV-8", 3))
+  })
+}
+
+// ## Due long before it was shipped
+
+fn ship_due(office: Office, number: Str, shipped_on: Str, deliver_by: Str) -> Reply {
+  body = json.object()
+    .put("retailer_id", 1)
+    .put("number", number)
+    .put("shipped_on", shipped_on)
+    .put("deliver_by", deliver_by)
+    .raw("lines", `[{"sku":"TEA","units":100,"unit_price":2.50}]`)
+  office.shipping.post("/invoices", body.finish())
+}
+
+test "an invoice that was due over 90 days before it was shipped is refused" {
+  with_office(office => {
+    for day in ["2026-01-09", "2026-10-03"] {
+      expect is_invalid(ship_due(office, "A", "2027-01-02", day), "deliver_by")
+    }
+
+    expect office.shipping.get("/invoices").int_at("items.size") == 0
+    _ = created(ship_due(office, "A", "2027-01-02", "2026-10-04"))
+  })
+}
+
+const saved_overdue: Sql = """
+  insert into retailer (name, dispute_window_days, late_fee_percent) values ('BigMart', 30, 3);
+  insert into invoice (retailer_id, number, shipped_on, deliver_by, late_fee_percent, entered_by)
+  values (1, 'OLD', '2027-01-02', '2026-01-09', 3, 1);
+  insert into invoice_line values (1, 'TEA', 100, 2.50)
+  """
+
+test "a saved invoice with last year's date goes on working, as if due the day before it shipped" {
+  with_upgrade(steps_run: 38, saved: saved_overdue, () => {
+    office = hire_office()
+    expect office.analyst.get("/invoices/1").text_at("deliver_by") == "2026-01-09"
+
+    receipt = receipt_body("POD", "2027-01-02", `[{"sku":"TEA","units":100}]`)
+    for invoice in [1, created(ship_due(office, "NEW", "2027-01-02", "2027-01-01"))] {
+      _ = created(office.shipping.post("/invoices/{invoice}/receipts", receipt))
+      expect office.parts(created(office.deduct(invoice, "D-1", late, 10))) == (7.50, 0, 0, 2.50)
+    }
   })
 }
