@@ -1,5 +1,6 @@
 import keys
 import tasks
+import time { Date }
 import server/scenarios { Reply }
 import ./office {
   Office, created, hire_office, invoice_body, is_invalid, is_refused, late, receipt_body, tea_short,
@@ -152,6 +153,26 @@ test "an invoice that was due over 90 days before it was shipped is refused" {
 
     expect office.shipping.get("/invoices").int_at("items.size") == 0
     _ = created(ship_due(office, "A", "2027-01-02", "2026-10-04"))
+  })
+}
+
+// These are drawn from the last two years, so that they span the ends of months and years.
+type DaysAgo = Int where 0 <= it <= 730
+type DaysOverdue = Int where -400 <= it <= 400
+
+fn days_ago(days: Int) -> Text {
+  "{Date.of(2027, 3, 1)?.plus_days(-days) else panic("that's a date")}"
+}
+
+test "any due date is taken, unless it's over 90 days before shipping" (
+  shipped: DaysAgo,
+  drawn: DaysOverdue,
+) {
+  with_office(office => {
+    for at, overdue in [drawn, 90, 91] {
+      reply = ship_due(office, "INV-{at}", days_ago(shipped), days_ago(shipped + overdue))
+      if overdue <= 90 { _ = created(reply) } else { expect is_invalid(reply, "deliver_by") }
+    }
   })
 }
 
