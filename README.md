@@ -67,6 +67,10 @@ or `{"reason": "late_delivery"}`. A filing records that you sent the dispute. Th
 A new retailer with no `late_fee_percent` gets 0. A PUT that leaves it out keeps the fee, so send 0 to
 end one.
 
+An invoice's `deliver_by` can't be more than 90 days before its `shipped_on`, since that's usually the
+wrong year. For an order that really is so overdue, use the day before it shipped: the fee is the
+same. Invoices that an older version saved keep their dates.
+
 A repayment or a write-off takes open money. If the retailer also repays money that was accepted, send
 `"include_accepted": true`, and the repayment takes that once the open money is used up.
 

@@ -2,6 +2,7 @@
 import error
 import json { Json }
 import sql { Row }
+import time
 import server/db { Page, Tx }
 import server/http { Created, SignedIn }
 import server/row
@@ -68,6 +69,13 @@ data LineRow is Row { invoice_id: Int, line: Line }
 fn add_invoice(shipping: Shipping, edit tx: Tx, new: NewInvoice) -> Created<Invoice> {
   retailer = retailers.find(edit tx, new.retailer_id)
   entries.refuse_future(edit tx, "shipped_on", new.shipped_on)
+
+  // A due date in the wrong year would concede a late fee, which nobody would then look at.
+  if new.deliver_by is some(due) {
+    is_recent = time.days_between(due, new.shipped_on) <= 90
+    require_that(is_recent, "deliver_by", "can't be more than 90 days before shipped_on")
+  }
+
   refuse_if_taken(edit tx, new.number)
 
   id = row.required(tx.execute_one<Int>("""
