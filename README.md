@@ -12,7 +12,8 @@ It needs Postgres 14 or later. Build it with `stet release`, and give it an empt
     DATABASE_URL=postgres://app:secret@localhost/disputes out/main
 
 It creates its tables, and listens on 127.0.0.1:8080 unless HOST or PORT says otherwise. Behind a
-domain name, list that in HOSTS. Several copies may share a database.
+domain name, list that in HOSTS. Several copies may share a database. Stop them all before you start
+a newer version, which may change how billbacks are saved.
 
 ## An example
 With the same ADMIN_TOKEN, in another shell:

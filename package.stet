@@ -7,5 +7,5 @@ limits src/main.stet
 
   // One file says which rows a statement can reach. Plain SQL can reach any.
   only src/access may use server/tables
-  only src/assessment may use src/access.deductions_to_reassess, src/access.shares_to_reassess
+  only src/assessment may use src/access.deductions_to_reassess, src/access.allowances_to_reassess, src/access.shares_to_reassess
   nobody may use db.unchecked

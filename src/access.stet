@@ -181,6 +181,14 @@ pub fn shares() -> Rows<Shares> { Shares.rows().read_only() }
 // them.
 pub fn shares_to_reassess() -> Writable<Shares, sql.Everyone> { Shares.rows() }
 
+pub type Allowances {}
+Allowances is tables.Shared { name = "allowance" }
+
+pub fn allowances() -> Rows<Allowances> { Allowances.rows().read_only() }
+
+// As with shares, only assessment.stet writes these.
+pub fn allowances_to_reassess() -> Writable<Allowances, sql.Everyone> { Allowances.rows() }
+
 pub type Credits {}
 Credits is tables.Shared { name = "credit" }
 

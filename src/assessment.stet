@@ -13,7 +13,7 @@ import ./division { Parts, Spread, Withheld }
 import ./evidence
 import ./grounds { Ground }
 import ./support { Support }
-import ./values { Amount, Code, Money, Total }
+import ./values { Amount, Code, Day, Money, Total }
 
 // A deduction on an invoice, that isn't void.
 pub data Standing is Row {
@@ -34,6 +34,23 @@ pub data Credited is Row {
   reference: Code,
   amount: Amount,
 }
+
+// What an invoice is owed under a promotion's code. It's saved while any billback covers it.
+pub data Allowance {
+  invoice_id: Int,
+  promotion_code: Code,
+  retailer_id: Int,
+  shipped_on: Day,
+  units: Int,
+  owed: Total,
+  credited: Total,  // No more than is owed.
+
+  // The deduction or billback that took the last of it. It's 0 if credits left nothing, and none
+  // while some is left. With this, the database can tell that no billback passed over any.
+  used_up_by: Int?,
+}
+
+pub Allowance is Row { keyed_by = ["invoice_id", "promotion_code"] }
 
 // What one invoice has for a billback that covers it. Neither is void.
 data Share {
@@ -65,17 +82,9 @@ fn Taker.after(self) -> (Int, Ground) {
   }
 }
 
-// All that bears on one ground of one invoice. Its takers are in the order they were entered.
-pub data Matter { support: Support, credits: List<Credited>, takers: List<Taker> }
-
-pub fn Matter.credited(self) -> Total { @credits.sum(credit => Money(credit.amount)) }
-
-pub fn Matter.deductions(self) -> List<Standing> {
-  @takers.filter_map(taker => if taker is :deduction(deduction) { some(deduction) } else { none })
-}
-
-// `only` is a promotion's code, if the other grounds aren't wanted.
-pub fn matters_of(edit tx: Tx, invoice_ids: [Int], only: Code? = none) -> List<Matter> {
+// `only` is a promotion's code, if the other grounds aren't wanted. They're in the order that they
+// were entered.
+fn takers_on(edit tx: Tx, invoice_ids: [Int], only: Code?) -> List<Taker> {
   standing = tx.all<Standing>("""
     select * from {access.deductions()}
     where invoice_id = any({invoice_ids}) and voided_at is null
@@ -86,7 +95,34 @@ pub fn matters_of(edit tx: Tx, invoice_ids: [Int], only: Code? = none) -> List<M
     where invoice_id = any({invoice_ids}) and ({only}::text is null or promotion_code = {only})
     """)
   takers = standing.map(each => Taker.deduction(each)) + shares.map(each => Taker.billback(each))
-  if takers.is_empty() { return [] }
+  takers.sorted_by(each => each.id())
+}
+
+// All that bears on one ground of one invoice. Its takers are in the order they were entered.
+pub data Matter {
+  support: Support,
+  credits: List<Credited>,
+  takers: List<Taker>,
+  allowance: Allowance?,
+}
+
+pub fn Matter.credited(self) -> Total { @credits.sum(credit => Money(credit.amount)) }
+
+pub fn Matter.deductions(self) -> List<Standing> {
+  @takers.filter_map(taker => if taker is :deduction(deduction) { some(deduction) } else { none })
+}
+
+// There's one for each ground that a deduction cites or a billback covers.
+pub fn matters_of(edit tx: Tx, invoice_ids: [Int], only: Code? = none) -> List<Matter> {
+  var takers = takers_on(edit tx, invoice_ids, only).group_by(each => each.after())
+  covered = tx.all<Allowance>("""
+    select * from {access.allowances()}
+    where invoice_id = any({invoice_ids}) and ({only}::text is null or promotion_code = {only})
+    """)
+  var allowances =
+    Map.of(covered, each => ((each.invoice_id, Ground.promotion(each.promotion_code)), each))
+  subjects = Set.of(takers.keys() + allowances.keys()).keys()
+  if subjects.is_empty() { return [] }
 
   credited = tx.all<Credited>("""
     select * from {access.credits()}
@@ -94,18 +130,16 @@ pub fn matters_of(edit tx: Tx, invoice_ids: [Int], only: Code? = none) -> List<M
     """)
   var credits = credited.group_by(each => (each.invoice_id, each.ground))
 
-  cited = Set.of(takers.filter_map(each => each.after().1.stand_in().promotion_code))
+  cited = Set.of(subjects.filter_map(((_, ground)) => ground.stand_in().promotion_code))
   known = evidence.load(edit tx, invoice_ids, cited.keys())
-  takers
-    .sorted_by(each => each.id())
-    .group_by(each => each.after())
-    .map(((invoice_id, ground), in_order) => {
-      Matter {
-        support: known.support_for(invoice_id, ground),
-        credits: credits.swap_remove((invoice_id, ground)) else [],
-        takers: in_order,
-      }
-    })
+  subjects.map(subject => {
+    Matter {
+      support: known.support_for(subject.0, subject.1),
+      credits: credits.swap_remove(subject) else [],
+      takers: takers.swap_remove(subject) else [],
+      allowance: allowances.swap_remove(subject),
+    }
+  })
 }
 
 pub fn reassess(edit tx: Tx, invoice_ids: [Int], only: Code? = none) {
@@ -150,6 +184,12 @@ fn divide_on(edit tx: Tx, invoice_ids: [Int], only: Code?) -> Set<Int> {
           }
         }
       }
+
+      before = matter.allowance else continue
+      used_up_by = division.count_to_use_up(owed, credited, amounts)
+        .map(count => matter.takers[..count].last()?.id() else 0)
+      after = Allowance { ..before, units, owed, credited: min(credited, owed), used_up_by }
+      tx.save(access.allowances_to_reassess(), before, after)
     }
   }
 
@@ -214,7 +254,8 @@ pub fn reassess_promotion(edit tx: Tx, retailer_id: Int, code: Code) {
       select invoice_id from {access.deductions()}
       where promotion_code = {code} and deduction.voided_at is null
       union all
-      select invoice_id from {access.shares()} where promotion_code = {code})
+      select invoice_id from {access.allowances()}
+      where allowance.retailer_id = {retailer_id} and promotion_code = {code})
     order by id
     """)
   reassess(edit tx, citing, code)
@@ -235,11 +276,26 @@ fn add_shares(edit tx: Tx, chosen: sql.Fragment<Share>) -> List<Int> {
     """)
 }
 
+// Adds an allowance for each pair of a billback and an invoice that's chosen, if the one covers the
+// other and there's none yet. Returns their invoices.
+fn add_allowances(edit tx: Tx, chosen: sql.Fragment<Allowance>) -> List<Int> {
+  tx.execute_all<Int>("""
+    insert into {access.allowances_to_reassess()} (invoice_id, promotion_code, retailer_id, shipped_on)
+    select invoice.id, promotion_code, invoice.retailer_id, shipped_on
+    from {access.deductions()} join {access.invoices()} on invoice.retailer_id = deduction.retailer_id
+    where {chosen} and shipped_on between shipped_from and shipped_to
+      and deduction.voided_at is null and invoice.voided_at is null
+    on conflict do nothing returning invoice_id
+    """)
+}
+
 pub fn add_billback(edit tx: Tx, id: Int, code: Code) {
+  _ = add_allowances(edit tx, "deduction.id = {id}")
   reassess(edit tx, add_shares(edit tx, "deduction.id = {id}"), code)
 }
 
 pub fn add_invoice(edit tx: Tx, id: Int) {
+  _ = add_allowances(edit tx, "invoice.id = {id}")
   if not add_shares(edit tx, "invoice.id = {id}").is_empty() { reassess(edit tx, [id]) }
 }
 
@@ -249,6 +305,15 @@ pub fn remove_billback(edit tx: Tx, id: Int, code: Code?) {
   removed = tx.execute_all<Removed>(
     "delete from {access.shares_to_reassess()} where billback_id = {id} returning *"
   )
+  tx.execute("""
+    delete from {access.allowances_to_reassess()}
+    where promotion_code = {code}
+      and retailer_id = (select deduction.retailer_id from {access.deductions()} where id = {id})
+      and not exists (
+        select 1 from {access.deductions()}
+        where deduction.retailer_id = allowance.retailer_id and deduction.promotion_code = {code}
+          and voided_at is null and allowance.shipped_on between shipped_from and shipped_to)
+    """)
   reassess(edit tx, removed.filter(each => each.used > 0).map(each => each.invoice_id), code)
 }
 
@@ -256,6 +321,7 @@ pub fn remove_invoice(edit tx: Tx, id: Int) {
   billbacks = tx.execute_all<Int>(
     "delete from {access.shares_to_reassess()} where invoice_id = {id} returning billback_id"
   )
+  tx.execute("delete from {access.allowances_to_reassess()} where invoice_id = {id}")
   if billbacks.is_empty() { return }
 
   // An invoice that still has deductions is refused at the commit. That has to be for having them,

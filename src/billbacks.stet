@@ -55,6 +55,39 @@ fn add_billback(analyst: Analyst, edit tx: Tx, new: NewBillback) -> Created<Dedu
   Created(deductions.find(edit tx, id))
 }
 
+// What an invoice had for a billback when its turn came, and what that used.
+pub data Turn is Row {
+  invoice_id: Int,
+  shipped_on: Day,
+  units: Int,
+  owed: Total,
+  credited: Total,
+  available: Total,
+  used: Total,
+}
+
+// There's one for each invoice that it covers. They aren't saved, since that would take a row for
+// every pair of a billback and an invoice.
+pub fn turns_of(billback: Deduction) -> sql.Rows<Turn> {
+  """
+    select invoice_id, shipped_on, units, owed, credited,
+      greatest(0, owed - credited
+        - (select coalesce(sum(amount - recovered), 0) from {access.deductions()}
+          where deduction.invoice_id = allowance.invoice_id and voided_at is null
+            and deduction.promotion_code = allowance.promotion_code and id < {billback.id})
+        - (select coalesce(sum(used), 0) from {access.shares()}
+          where share.invoice_id = allowance.invoice_id
+            and share.promotion_code = allowance.promotion_code and billback_id < {billback.id})
+      ) as available,
+      (select coalesce(sum(used), 0) from {access.shares()}
+        where share.invoice_id = allowance.invoice_id and billback_id = {billback.id}) as used
+    from {access.allowances()}
+    where retailer_id = {billback.retailer_id}
+      and promotion_code = {billback.ground.stand_in().promotion_code}
+      and shipped_on between {billback.shipped_from} and {billback.shipped_to}
+    """
+}
+
 data Covered is Json, Row {
   invoice_id: Int,
   number: Code,
@@ -72,9 +105,8 @@ fn list_invoices(_: SignedIn<Text>, edit tx: Tx, id: Int, paging: Paging) -> Pag
   billback.audit.refuse_if_void()
 
   rows: sql.Rows<Covered> = """
-    select invoice_id, number, share.shipped_on, units, owed, available, used
-    from {access.shares()} join {access.invoices()} on invoice.id = invoice_id
-    where billback_id = {id}
+    select invoice_id, number, turn.shipped_on, units, owed, available, used
+    from {turns_of(billback)} turn join {access.invoices()} on invoice.id = invoice_id
     """
   tx.page<Covered>(rows, "shipped_on, invoice_id", paging.page())
 }

@@ -422,3 +422,49 @@ test "a billback covers 2,000 invoices that were saved before, and leaves their 
     expect letter(office, id).contains("You have already withheld 20.00 of that allowance.")
   })
 }
+
+// ## Data from before allowances
+
+// A to D are each owed 20.00, and D's is all credited. Deduction 1 has 5.00 of A. Billback 2 uses
+// the rest of that and 10.00 of B, and billback 3 the rest of B and 5.00 of C.
+const saved_billbacks: Sql = """
+  insert into retailer (name, dispute_window_days, late_fee_percent) values ('BigMart', 30, 0);
+  insert into promotion (retailer_id, code, starts_on, ends_on, entered_by)
+  values (1, 'Q4', '2026-10-01', '2026-11-30', 1);
+  insert into promotion_line values (1, 'TEA', 0.20);
+  insert into invoice (retailer_id, number, shipped_on, late_fee_percent, entered_by)
+  select 1, unnest(array['A', 'B', 'C', 'D']), '2026-10-15', 0, 1;
+  insert into invoice_line select id, 'TEA', 100, 2.50 from invoice;
+  insert into credit (invoice_id, reference, reason, promotion_code, amount, issued_on, entered_by)
+  values (4, 'CM', 'promotion', 'Q4', 25, '2026-12-01', 1);
+  insert into deduction (invoice_id, reference, reason, promotion_code, amount, deducted_on,
+    dispute_by, accepted, recovered, written_off, open, entered_by)
+  values (1, 'D1', 'promotion', 'Q4', 5, '2026-12-20', '2027-01-19', 5, 0, 0, 0, 1);
+  with added as (
+    insert into deduction (retailer_id, shipped_from, shipped_to, reference, reason, promotion_code,
+      amount, deducted_on, dispute_by, accepted, recovered, written_off, open, entered_by)
+    select 1, '2026-10-01', '2026-11-30', 'BB-' || amount, 'promotion', 'Q4', amount, '2026-12-20',
+      '2027-01-19', amount, 0, 0, 0, 1
+    from unnest(array[25, 15]) amount)
+  insert into share
+  select billback, invoice, 'Q4', '2026-10-15', 100, 20, credited, available, used
+  from (values
+    (2, 1, 0, 15, 15), (2, 2, 0, 20, 10), (2, 3, 0, 20, 0), (2, 4, 20, 0, 0),
+    (3, 1, 0, 0, 0), (3, 2, 0, 10, 10), (3, 3, 0, 20, 5), (3, 4, 20, 0, 0)
+  ) saved (billback, invoice, credited, available, used)
+  """
+
+test "billbacks that were saved with a share of every invoice read the same, and go on working" {
+  with_upgrade(steps_run: 38, saved: saved_billbacks, () => {
+    office = hire_office()
+    expect covered(office, 2)
+      == [("A", 20, 15, 15), ("B", 20, 20, 10), ("C", 20, 20, 0), ("D", 20, 0, 0)]
+    expect covered(office, 3)
+      == [("A", 20, 0, 0), ("B", 20, 10, 10), ("C", 20, 20, 5), ("D", 20, 0, 0)]
+
+    _ = receive(office, 2, 0)
+    expect office.parts(2) == (25, 0, 0, 0) and office.parts(3) == (10, 0, 0, 5)
+    void(office, 2)
+    expect used(office, 3) == [("A", 15)]
+  })
+}

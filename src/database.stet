@@ -427,6 +427,44 @@ pub Migrations is db.Schema {
     ).ignorable(),
     db_rules.on_insert("repayment_within_cheque", "settlement", repayment_within_cheque)
       .ignorable(),
+    // An invoice has one allowance for each promotion code that billbacks cite on it, however many
+    // they are. An older build wouldn't keep these up, so it must not start.
+    db.step(
+      "create_allowance",
+      """
+        create table allowance (
+          invoice_id bigint not null references invoice,
+          promotion_code text not null,
+          retailer_id bigint not null,
+          shipped_on date not null,
+          units bigint not null default 0,
+          owed numeric(18, 2) not null default 0,
+          credited numeric(18, 2) not null default 0,
+          used_up_by bigint default 0,
+          primary key (invoice_id, promotion_code));
+        create index allowance_in_order
+          on allowance (retailer_id, promotion_code, shipped_on, invoice_id);
+        insert into allowance
+        select distinct invoice_id, promotion_code, retailer_id, share.shipped_on, units, owed, credited
+        from share join invoice on invoice.id = invoice_id;
+        update allowance set used_up_by = (
+          select min(id) from (
+            select id, sum(kept) over (order by id) as so_far
+            from (
+              select id, amount - recovered as kept from deduction
+              where invoice_id = allowance.invoice_id and promotion_code = allowance.promotion_code
+                and voided_at is null
+              union all
+              select billback_id, used from share
+              where invoice_id = allowance.invoice_id and promotion_code = allowance.promotion_code) taker
+          ) turn
+          where so_far >= owed - credited)
+        where owed > credited
+        """,
+    ).block_rollback(),
+    db_rules.always("allowances_match_periods", "invoice", allowances_match_periods),
+    db_rules.always("allowance_matches_evidence", "allowance", allowance_matches_evidence),
+    db_rules.always("allowance_used_once", "allowance", allowance_used_once),
   ]
 }
 
@@ -678,4 +716,76 @@ const parts_match_shares: Literal = """
         from share where billback_id = deduction.id) turn
       where turn.used
         <> least(turn.available, greatest(deduction.amount - deduction.recovered - turn.earlier, 0))))
+  """
+
+// An invoice has an allowance for the code of each billback that covers it, and no other.
+const allowances_match_periods: Literal = """
+  not exists (
+    select 1
+    from (
+      select distinct promotion_code, retailer_id, invoice.shipped_on from deduction
+      where retailer_id = invoice.retailer_id and voided_at is null and invoice.voided_at is null
+        and invoice.shipped_on between shipped_from and shipped_to
+      union all
+      select promotion_code, retailer_id, shipped_on from allowance
+      where invoice_id = invoice.id) paired
+    group by paired.promotion_code, paired.retailer_id, paired.shipped_on having count(*) <> 2)
+  """
+
+// An allowance has what its invoice is owed, and as much of that as was credited. It's shaped as
+// `parts_match_evidence` is, for the same reasons.
+const allowance_matches_evidence: Literal = """
+  exists (
+    with line as (
+      select counted.sku, least(max(counted.invoiced), sum(counted.signed_for)) as arrived
+      from (
+        select sku, units as invoiced, null as signed_for
+        from invoice_line where invoice_id = allowance.invoice_id
+        union all
+        select receipt_line.sku, null, receipt_line.units
+        from receipt join receipt_line on receipt_line.receipt_id = receipt.id
+        where receipt.invoice_id = allowance.invoice_id and receipt.voided_at is null) counted
+      group by counted.sku having max(counted.invoiced) is not null
+
+    ), earned as (
+      select coalesce(sum(line.arrived), 0) as units,
+        coalesce(sum(line.arrived * deal.allowance_per_unit), 0) as owed
+      from line cross join lateral (
+        select promotion_line.allowance_per_unit
+        from promotion join promotion_line on promotion_line.promotion_id = promotion.id
+        where promotion.retailer_id = allowance.retailer_id
+          and promotion.code = allowance.promotion_code and promotion.voided_at is null
+          and allowance.shipped_on between promotion.starts_on and promotion.ends_on
+          and promotion_line.sku = line.sku
+        limit 1) deal
+    )
+
+    select 1 from earned
+    where allowance.units = earned.units and allowance.owed = earned.owed
+      and allowance.credited = least(earned.owed, (
+        select coalesce(sum(amount), 0) from credit
+        where invoice_id = allowance.invoice_id and promotion_code = allowance.promotion_code
+          and voided_at is null)))
+  """
+
+// No billback uses more of an allowance than credits and all that came before it have left, and
+// `used_up_by` is whichever first left nothing. Credits come first, as number 0.
+const allowance_used_once: Literal = """
+  exists (
+    select 1
+    from (
+      select taker.id, taker.is_share, taker.kept, sum(taker.kept) over (order by taker.id) as so_far
+      from (
+        select 0 as id, false as is_share, allowance.credited as kept
+        union all
+        select id, false, amount - recovered from deduction
+        where invoice_id = allowance.invoice_id and promotion_code = allowance.promotion_code
+          and voided_at is null
+        union all
+        select billback_id, true, used from share
+        where invoice_id = allowance.invoice_id and promotion_code = allowance.promotion_code) taker
+    ) turn
+    having not bool_or(turn.is_share and turn.kept > 0 and turn.so_far > allowance.owed)
+      and allowance.used_up_by
+        is not distinct from min(turn.id) filter (where turn.so_far >= allowance.owed))
   """

@@ -314,11 +314,32 @@ test "the database refuses a billback's share that doesn't match its invoice's e
     expect is_rejected("update receipt set voided_at = now()", by)
     expect is_rejected("update credit set voided_at = now()", by)
     expect is_rejected("update deduction set voided_at = now() where id = 1", by)
-    expect not is_rejected("update deduction set voided_at = now() where id = 4")
+    expect not is_rejected("""
+      with freed as (update allowance set used_up_by = null where invoice_id = 2)
+      update deduction set voided_at = now() where id = 4
+      """)
 
     // Now only billbacks have the second invoice's allowance.
     expect is_rejected("update promotion set ends_on = '2027-02-09'", by)
     expect not is_rejected("update promotion set ends_on = '2027-02-11'")
+  })
+}
+
+test "the database refuses an allowance that doesn't match its invoice's evidence" {
+  with_billbacks(() => {
+    by = "allowance_matches_evidence"
+    expect is_rejected("update allowance set units = 100", by)
+    expect is_rejected("update allowance set owed = 17.99 where invoice_id = 1", "allowance")
+    expect is_rejected("update allowance set credited = 3.01 where invoice_id = 1", "allowance")
+
+    // The first invoice's was used up by billback 2, and the second's by deduction 4.
+    for (invoice, wrong) in [(1, some(1)), (1, some(3)), (1, none), (2, some(0)), (2, some(5))] {
+      statement: sql.Statement =
+        "update allowance set used_up_by = {wrong} where invoice_id = {invoice}"
+      expect is_rejected(statement, by: "allowance_used_once")
+    }
+
+    expect not is_rejected("update allowance set used_up_by = 2 * invoice_id")
   })
 }
 

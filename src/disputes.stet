@@ -6,6 +6,7 @@ import server/row
 import server/verbs { Verbs }
 import ./access
 import ./assessment
+import ./billbacks
 import ./deductions { Deduction }
 import ./invoices
 import ./letters { Allowance, BillbackFacts, CitedAmount, CitedPromotion, CitedReceipt, Facts }
@@ -47,7 +48,7 @@ fn facts_of(edit tx: Tx, deduction: Deduction, invoice_id: Int) -> Facts {
   earlier_deductions = matter.deductions()
     .filter(other => other.id < id and other.kept() > 0)
     .map(other => CitedAmount { id: other.id, reference: other.reference, amount: other.kept() })
-  billbacks = billbacks_before(edit tx, deduction)
+  earlier_billbacks = billbacks_before(edit tx, deduction)
   credits = matter.credits.map(credit => {
     CitedAmount { id: credit.id, reference: credit.reference, amount: credit.amount }
   })
@@ -65,7 +66,7 @@ fn facts_of(edit tx: Tx, deduction: Deduction, invoice_id: Int) -> Facts {
     support: matter.support,
     receipts,
     credits,
-    earlier_deductions: (earlier_deductions + billbacks).sorted_by(each => each.id),
+    earlier_deductions: (earlier_deductions + earlier_billbacks).sorted_by(each => each.id),
   }
 }
 
@@ -75,7 +76,7 @@ fn facts_of_billback(edit tx: Tx, billback: Deduction) -> BillbackFacts {
     select count(*) filter (where units > 0) as invoices, coalesce(sum(units), 0)::bigint as units,
       coalesce(sum(owed), 0.00)::text as owed, coalesce(sum(credited), 0) as credited,
       coalesce(sum(owed - credited - available), 0) as withheld
-    from {access.shares()} where billback_id = {billback.id}
+    from {billbacks.turns_of(billback)}
     """))
 
   BillbackFacts {
@@ -98,7 +99,7 @@ fn billbacks_before(edit tx: Tx, later: Deduction) -> List<CitedAmount> {
       and share.invoice_id in (
         select {later.invoice_id}::bigint
         union all
-        select own.invoice_id from {access.shares()} own where own.billback_id = {later.id})
+        select turn.invoice_id from {billbacks.turns_of(later)} turn)
     group by deduction.id, reference order by deduction.id
     """)
 }

@@ -65,6 +65,27 @@ pub fn left_after(owed: Total, credited: Total, earlier: [Withheld]) -> Total {
   max(owed - credited - earlier.sum(each => Money(each.kept())), 0)
 }
 
+// How many of the deductions it takes to leave nothing, or none if all of them leave something.
+pub fn count_to_use_up(owed: Total, credited: Total, deductions: [Withheld]) -> Size? {
+  claim (result is none) == (left_for(owed, credited, deductions) > 0)
+  claim if result is some(count) {
+    count <= deductions.size
+      and left_for(owed, credited, deductions[..count]) == 0
+      and (count == 0 or left_for(owed, credited, deductions[..count - 1]) > 0)
+  }
+
+  var left: Total = max(owed - credited, 0)
+  if left == 0 { return 0 }
+  for at, withheld in deductions {
+    invariant left > 0 and left == left_for(owed, credited, deductions[..at])
+
+    if withheld.kept() >= left { return at + 1 }
+    left -= withheld.kept()
+  }
+
+  none
+}
+
 // Takes what it can from each in turn, until it has what's wanted. It never adds them up, since
 // many large invoices have more than a Money can hold.
 pub fn take_in_order(wanted: Total, available: [Total]) -> List<Total> {

@@ -29,6 +29,12 @@ test "a billback gets what credits and earlier deductions leave, and never less 
   expect left_after(20, 25, []) == 0 and left_after(20, 0, [Withheld { amount: 30 }]) == 0
 }
 
+test "an allowance is used up by the first deduction that leaves none of it, or by credits" {
+  (same, repaid) = (Withheld { amount: 10 }, Withheld { amount: 10, recovered: 10 })
+  expect count_to_use_up(20, 0, [same, repaid, same, same]) == 3
+  expect count_to_use_up(20, 0, [same, repaid]) is none and count_to_use_up(20, 25, [same]) == 0
+}
+
 test "each gives what it has in turn, until there's enough or nothing is left" {
   expect take_in_order(100, [75, 0, 40, 32]) == [75, 0, 25, 0]
   expect take_in_order(200, [75, 0, 40, 32]) == [75, 0, 40, 32]
