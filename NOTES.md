@@ -98,5 +98,10 @@
   minute, may get 503 while others are writing, and has to be sent again at a quiet time. The same goes
   for entering, repaying or voiding a billback over that many invoices, and for a cheque for that many
   lines of a memo. Each has two minutes in all.
+- Billbacks for one promotion get slow as their number times their invoices' number grows. With 400
+  invoices under 400 billbacks, entering or voiding an invoice, a receipt, a credit or a billback has
+  to take under 10 s, and takes about 1 s. It takes 3 s with 1,000 of each, and reaches 10 s at about
+  2,000 of each, or 10,000 invoices under 400. Past about 3,000 of each, shipping's work and credits
+  may get 503, since they have 30 s.
 - The first admin signs in with ADMIN_TOKEN, which no route can revoke. Change the setting instead,
   and revoke account 1's token too if one was issued.

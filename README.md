@@ -153,6 +153,7 @@ less repayments, so that includes money that was written off.
 - What's left for a deduction, or for a billback on one invoice, is what's owed there, less credits and
   what earlier deductions have kept. It's never less than nothing. Neither has money open unless it's
   accepted for all that was left for it.
+- The deduction or billback that used up an invoice's allowance is the first after which nothing is left.
 - A billback uses what's left on each of its invoices in turn, until it has used what the retailer
   kept. It's never accepted for more than it uses.
 - A repayment or a write-off may be for any amount up to what's open. Only a repayment with
@@ -175,6 +176,8 @@ one: a request may still fail or run out of time. These parts aren't proved:
   answer. The database checks the amounts that are saved.
 - Which invoices a billback covers, their order, and that billbacks and deductions together use an
   invoice's allowance only once. The database checks those too.
+- What a billback's list of invoices and its letter show as available or already withheld. That's added
+  up from the checked amounts when it's read, and the sum is only tested.
 - Finding a memo's lines, their order, recording a cheque's amounts as repayments, refusing a cheque
   that's sent twice, and what a letter says. Those are only tested.
 
@@ -206,7 +209,8 @@ that breaks one of these is rolled back:
 - By examples: the rest of a letter, roles on every route, data that an older version saved, retries
   after crashes, and races, including those between two real servers.
 - By a script: that a billback over 2,000 invoices, a receipt under it, its dispute and a page of its
-  invoices each take under 10 seconds, and so does a cheque for a memo of 200 lines.
+  invoices each take under 10 seconds, and so does a cheque for a memo of 200 lines. So does each write
+  on 400 invoices under 400 billbacks, of even and uneven sizes. NOTES.md says when that gets slow.
 - On generated text: that a name is one line, and the same however it's spaced.
 - By a script that takes about a quarter of an hour, and that the gate doesn't run: promotions over very
   many receipts and invoices, while others are working, and billbacks over 20,000 invoices. Run it after

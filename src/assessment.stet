@@ -3,11 +3,11 @@
 // A deduction's parts are worked out afresh from everything that stands, and never adjusted. So
 // each change to what an invoice's deductions depend on has to end with a call to `reassess`.
 //
-// A billback has a saved share of each invoice that it covers. So new evidence for one invoice is
-// all that has to be loaded, however many others the billback covers.
+// Each invoice that billbacks cover has its allowance saved. So new evidence for one invoice is all
+// that has to be loaded, however many others they cover. Nothing is saved for every pair of a
+// billback and an invoice, since hundreds of each would make too many rows to rewrite and check.
 import sql { Row }
 import server/db { Tx }
-import server/row
 import ./access
 import ./division { Parts, Spread, Withheld }
 import ./evidence
@@ -52,18 +52,14 @@ pub data Allowance {
 
 pub Allowance is Row { keyed_by = ["invoice_id", "promotion_code"] }
 
-// What one invoice has for a billback that covers it. Neither is void.
-data Share {
-  billback_id: Int,
-  invoice_id: Int,
-  promotion_code: Code,
-  units: Int,
-  owed: Total,
-  credited: Total,  // No more than is owed.
-  available: Total,
-  used: Total,
+// Whether some is now left after a turn that used to leave none.
+fn Allowance.outlasts(self, before: Allowance) -> Bool {
+  was = before.used_up_by else return false
+  (@used_up_by else return true) > was
 }
 
+// What a billback uses of one allowance. There's none where it uses nothing.
+data Share { billback_id: Int, invoice_id: Int, promotion_code: Code, shipped_on: Day, used: Total }
 Share is Row { keyed_by = ["invoice_id", "billback_id"] }
 
 pub type Taker = deduction(Standing) | billback(Share)
@@ -72,6 +68,13 @@ pub fn Taker.id(self) -> Int {
   match self {
     :deduction(deduction) => deduction.id
     :billback(share) => share.billback_id
+  }
+}
+
+fn Taker.kept(self) -> Total {
+  match self {
+    :deduction(deduction) => deduction.kept()
+    :billback(share) => share.used
   }
 }
 
@@ -143,25 +146,20 @@ pub fn matters_of(edit tx: Tx, invoice_ids: [Int], only: Code? = none) -> List<M
 }
 
 pub fn reassess(edit tx: Tx, invoice_ids: [Int], only: Code? = none) {
-  reassess_billbacks(edit tx, divide_on(edit tx, invoice_ids, only))
+  spread_over(edit tx, divide_on(edit tx, invoice_ids, only))
 }
 
-// Spreading a billback can only disturb later ones, so each is spread once.
-pub fn reassess_billbacks(edit tx: Tx, ids: Set<Int>) {
-  var waiting = copy ids
-  while waiting.keys().min() is some(earliest) {
-    _ = waiting.swap_remove(earliest)
-    waiting.add_all(spread(edit tx, earliest))
-  }
+pub fn reassess_billbacks(edit tx: Tx, ids: [Int]) {
+  spread_over(edit tx, tx.all<Period>("select * from {billbacks()} where id = any({ids})"))
 }
 
 // This bounds what's in memory when a promotion is cited on thousands of invoices.
 const invoices_at_once = 50
 
-// Divides the deductions on these invoices, and saves what each invoice has for its billbacks.
-// Returns the billbacks for which that has changed, since they have to be spread again.
-fn divide_on(edit tx: Tx, invoice_ids: [Int], only: Code?) -> Set<Int> {
-  var disturbed = Set<Int>()
+// Divides the deductions on these invoices, and saves their allowances. Returns the days on which
+// billbacks have to be spread again.
+fn divide_on(edit tx: Tx, invoice_ids: [Int], only: Code?) -> List<Period> {
+  var disturbed = List<Period>()
   for some_ids in invoice_ids.chunks(invoices_at_once) {
     matters = matters_of(edit tx, some_ids, only)
     withheld =
@@ -173,15 +171,11 @@ fn divide_on(edit tx: Tx, invoice_ids: [Int], only: Code?) -> Set<Int> {
         :billback(share) => Withheld { amount: share.used }
       })
 
+      var is_overdrawn = false
       for at, parts in division.divide(owed, credited, amounts) {
         match matter.takers[at] {
           :deduction(before) => save_parts(edit tx, before.id, before.parts, parts)
-          :billback(before) => {
-            available = division.left_after(owed, credited, amounts[..at])
-            after = Share { ..before, units, owed, credited: min(credited, owed), available }
-            tx.save(access.shares_to_reassess(), before, after)
-            if available != before.available { disturbed.add(before.billback_id) }
-          }
+          :billback(_) => if parts.open > 0 { is_overdrawn = true }
         }
       }
 
@@ -190,38 +184,13 @@ fn divide_on(edit tx: Tx, invoice_ids: [Int], only: Code?) -> Set<Int> {
         .map(count => matter.takers[..count].last()?.id() else 0)
       after = Allowance { ..before, units, owed, credited: min(credited, owed), used_up_by }
       tx.save(access.allowances_to_reassess(), before, after)
+
+      // The shares are still right, unless one no longer fits or some billback could now have more.
+      if is_overdrawn or after.outlasts(before) { disturbed.push(after.day()) }
     }
   }
 
   disturbed
-}
-
-data Billback is Row { id: Int, promotion_code: Code?, parts: Parts }
-
-data Use { billback_id: Int, invoice_id: Int, available: Total, used: Total }
-Use is Row { keyed_by = ["invoice_id", "billback_id"] }
-
-// Divides a billback, and saves what it uses of each invoice. Returns the billbacks that this
-// disturbs.
-fn spread(edit tx: Tx, id: Int) -> Set<Int> {
-  billback = row.required(tx.find<Billback>(access.deductions(), id))
-  withheld = withheld_by(edit tx, [id]).get(id) else panic("it was loaded")
-  uses = tx.all<Use>("""
-    select billback_id, invoice_id, available, used from {access.shares()}
-    where billback_id = {id} order by shipped_on, invoice_id
-    """)
-
-  Spread { parts, used } = division.spread(withheld, uses.map(each => each.available))
-  save_parts(edit tx, id, billback.parts, parts)
-
-  var changed = List<Int>()
-  for at, before in uses {
-    if used[at] == before.used { continue }
-    tx.save(access.shares_to_reassess(), before, Use { ..before, used: used[at] })
-    changed.push(before.invoice_id)
-  }
-
-  divide_on(edit tx, changed, billback.promotion_code)
 }
 
 data PartsRow is Row { id: Int, parts: Parts }
@@ -261,20 +230,144 @@ pub fn reassess_promotion(edit tx: Tx, retailer_id: Int, code: Code) {
   reassess(edit tx, citing, code)
 }
 
-// ## Which invoices a billback covers
+// ## Spreading billbacks
 
-// Adds a share for each pair of a billback and an invoice that's chosen, if the one covers the
-// other. Returns their invoices.
-fn add_shares(edit tx: Tx, chosen: sql.Fragment<Share>) -> List<Int> {
-  tx.execute_all<Int>("""
-    insert into {access.shares_to_reassess()} (billback_id, invoice_id, promotion_code, shipped_on)
-    select deduction.id, invoice.id, promotion_code, shipped_on
-    from {access.deductions()} join {access.invoices()} on invoice.retailer_id = deduction.retailer_id
-    where {chosen} and shipped_on between shipped_from and shipped_to
-      and deduction.voided_at is null and invoice.voided_at is null
-    returning invoice_id
-    """)
+// Some days of a retailer's shipments, under one promotion's code.
+data Period is Row { retailer_id: Int, promotion_code: Code, shipped_from: Day, shipped_to: Day }
+
+fn Period.meets(self, other: Period) -> Bool {
+  @shipped_from <= other.shipped_to and other.shipped_from <= @shipped_to
 }
+
+fn Period.extend_to(edit self, other: Period) {
+  @shipped_from = min(@shipped_from, other.shipped_from)
+  @shipped_to = max(@shipped_to, other.shipped_to)
+}
+
+fn Allowance.day(self) -> Period {
+  Allowance { retailer_id, promotion_code, shipped_on, .. } = self
+  Period { retailer_id, promotion_code, shipped_from: shipped_on, shipped_to: shipped_on }
+}
+
+// Spreads each promotion's billbacks once, however many of its days were disturbed.
+fn spread_over(edit tx: Tx, disturbed: [Period]) {
+  var periods = Map<(Int, Code), Period>()
+  for period in disturbed {
+    periods.get_or_insert((period.retailer_id, period.promotion_code), period).extend_to(period)
+  }
+
+  for _, period in periods { spread(edit tx, period) }
+}
+
+data Billback is Row { id: Int, period: Period, parts: Parts }
+
+// Those that aren't void.
+fn billbacks() -> sql.Rows<Billback> {
+  """
+    select * from {access.deductions()}
+    where retailer_id is not null and promotion_code is not null and shipped_from is not null
+      and shipped_to is not null and voided_at is null
+    """
+}
+
+// Returns the billbacks that a change on those days can reach, in the order that they were entered,
+// and a period that holds all of theirs. Each can only disturb later ones, and only on its own
+// days.
+fn reached_from(edit tx: Tx, disturbed: Period) -> (List<Billback>, Period) {
+  var reached = List<Billback>(), period = copy disturbed
+  for billback in tx.all<Billback>("""
+    select * from {billbacks()}
+    where retailer_id = {disturbed.retailer_id} and promotion_code = {disturbed.promotion_code}
+    order by id
+    """) {
+    if not billback.period.meets(period) { continue }
+    period.extend_to(billback.period)
+    reached.push(billback)
+  }
+
+  (reached, period)
+}
+
+// An allowance, and those who have a part of it.
+data Pot { allowance: Allowance, takers: List<Taker> }
+
+fn Pot.left_for(self, billback_id: Int) -> Total {
+  earlier = @takers.filter_map(taker => {
+    if taker.id() < billback_id { some(Withheld { amount: taker.kept() }) } else { none }
+  })
+
+  division.left_after(@allowance.owed, @allowance.credited, earlier)
+}
+
+// They're in the order that billbacks use them.
+fn pots_in(edit tx: Tx, period: Period) -> List<Pot> {
+  allowances = tx.all<Allowance>("""
+    select * from {access.allowances()}
+    where retailer_id = {period.retailer_id} and promotion_code = {period.promotion_code}
+      and shipped_on between {period.shipped_from} and {period.shipped_to}
+    order by shipped_on, invoice_id
+    """)
+  var takers = takers_on(edit tx, allowances.map(each => each.invoice_id), period.promotion_code)
+    .group_by(each => each.after().0)
+  allowances.map(allowance => {
+    Pot { allowance, takers: takers.swap_remove(allowance.invoice_id) else [] }
+  })
+}
+
+// Divides the billbacks that are reached, and saves what they use. It's all worked out in memory
+// first, since one early invoice can move every billback along by one.
+fn spread(edit tx: Tx, disturbed: Period) {
+  (reached, period) = reached_from(edit tx, disturbed)
+  ids = Set.of(reached.map(each => each.id))
+
+  var pots = pots_in(edit tx, period), before = List<Share>(), after = List<Share>()
+  for edit pot in pots {
+    for taker in pot.takers {
+      if taker is :billback(share) and ids.has(share.billback_id) { before.push(share) }
+    }
+
+    pot.takers.retain(taker => not ids.has(taker.id()))
+  }
+
+  for billback in reached {
+    // A statement for each also keeps the request from computing for too long without a wait.
+    withheld = withheld_by(edit tx, [billback.id]).get(billback.id) else panic("it was loaded")
+    first = pots.partition_point(pot => pot.allowance.shipped_on < billback.period.shipped_from)
+    end = pots.partition_point(pot => pot.allowance.shipped_on <= billback.period.shipped_to)
+    Spread { parts, used } =
+      division.spread(withheld, pots[first..end].map(pot => pot.left_for(billback.id)))
+    save_parts(edit tx, billback.id, billback.parts, parts)
+
+    for at, edit pot in pots[first..end] {
+      if used[at] == 0 { continue }
+      Allowance { invoice_id, promotion_code, shipped_on, .. } = pot.allowance
+      share = Share {
+        billback_id: billback.id,
+        invoice_id,
+        promotion_code,
+        shipped_on,
+        used: used[at],
+      }
+
+      pot.takers.push(:billback(share))
+      after.push(share)
+    }
+  }
+
+  // Every billback that these invoices could disturb has just been spread.
+  _ = divide_on(edit tx, save_shares(edit tx, before, after), period.promotion_code)
+}
+
+// Returns the invoices whose shares have changed.
+fn save_shares(edit tx: Tx, before: [Share], after: [Share]) -> List<Int> {
+  (kept, wanted) = (Set.of(before), Set.of(after))
+  (dropped, added) = (kept.difference(wanted).keys(), wanted.difference(kept).keys())
+  for share in dropped { tx.delete(access.shares_to_reassess(), share) }
+  _ = tx.insert_all(access.shares_to_reassess(), added)
+  Set.of((dropped + added).map(each => each.invoice_id)).keys()
+}
+
+// ## Which invoices a billback covers
 
 // Adds an allowance for each pair of a billback and an invoice that's chosen, if the one covers the
 // other and there's none yet. Returns their invoices.
@@ -290,20 +383,18 @@ fn add_allowances(edit tx: Tx, chosen: sql.Fragment<Allowance>) -> List<Int> {
 }
 
 pub fn add_billback(edit tx: Tx, id: Int, code: Code) {
-  _ = add_allowances(edit tx, "deduction.id = {id}")
-  reassess(edit tx, add_shares(edit tx, "deduction.id = {id}"), code)
+  // No other billback covers the new allowances, so they can only disturb this one.
+  _ = divide_on(edit tx, add_allowances(edit tx, "deduction.id = {id}"), code)
+  reassess_billbacks(edit tx, [id])
 }
 
 pub fn add_invoice(edit tx: Tx, id: Int) {
-  _ = add_allowances(edit tx, "invoice.id = {id}")
-  if not add_shares(edit tx, "invoice.id = {id}").is_empty() { reassess(edit tx, [id]) }
+  if not add_allowances(edit tx, "invoice.id = {id}").is_empty() { reassess(edit tx, [id]) }
 }
 
-data Removed is Row { billback_id: Int, invoice_id: Int, used: Total }
-
 pub fn remove_billback(edit tx: Tx, id: Int, code: Code?) {
-  removed = tx.execute_all<Removed>(
-    "delete from {access.shares_to_reassess()} where billback_id = {id} returning *"
+  freed = tx.execute_all<Int>(
+    "delete from {access.shares_to_reassess()} where billback_id = {id} returning invoice_id"
   )
   tx.execute("""
     delete from {access.allowances_to_reassess()}
@@ -314,18 +405,18 @@ pub fn remove_billback(edit tx: Tx, id: Int, code: Code?) {
         where deduction.retailer_id = allowance.retailer_id and deduction.promotion_code = {code}
           and voided_at is null and allowance.shipped_on between shipped_from and shipped_to)
     """)
-  reassess(edit tx, removed.filter(each => each.used > 0).map(each => each.invoice_id), code)
+  reassess(edit tx, freed, code)
 }
 
 pub fn remove_invoice(edit tx: Tx, id: Int) {
-  billbacks = tx.execute_all<Int>(
+  tx.execute("delete from {access.allowances_to_reassess()} where invoice_id = {id}")
+  users = tx.execute_all<Int>(
     "delete from {access.shares_to_reassess()} where invoice_id = {id} returning billback_id"
   )
-  tx.execute("delete from {access.allowances_to_reassess()} where invoice_id = {id}")
-  if billbacks.is_empty() { return }
+  if users.is_empty() { return }
 
   // An invoice that still has deductions is refused at the commit. That has to be for having them,
   // and not for how they're divided.
   reassess(edit tx, [id])
-  reassess_billbacks(edit tx, Set.of(billbacks))
+  reassess_billbacks(edit tx, users)
 }

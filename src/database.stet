@@ -465,6 +465,31 @@ pub Migrations is db.Schema {
     db_rules.always("allowances_match_periods", "invoice", allowances_match_periods),
     db_rules.always("allowance_matches_evidence", "allowance", allowance_matches_evidence),
     db_rules.always("allowance_used_once", "allowance", allowance_used_once),
+    // A share is now saved only where a billback uses something. With the rules about allowances,
+    // the two new ones allow just one division of each billback, as these three did.
+    db_rules.drop("shares_match_periods"),
+    db_rules.drop("share_matches_evidence"),
+    db_rules.drop("parts_match_shares"),
+    db.step(
+      "drop_unused_shares",
+      """
+        alter table share
+          drop column units, drop column owed, drop column credited, drop column available,
+          alter column used drop default;
+        drop index share_by_promotion;
+        delete from share where used = 0
+        """,
+    ).block_rollback(),
+    db.step("share_is_used", "alter table share add constraint share_is_used check (used > 0)"),
+    db.step(
+      "index_billback_by_promotion",
+      """
+        create index billback_by_promotion on deduction (retailer_id, promotion_code)
+          where retailer_id is not null
+        """,
+    ),
+    db_rules.always("share_is_covered", "share", share_is_covered),
+    db_rules.always("shares_taken_in_order", "deduction", shares_taken_in_order),
   ]
 }
 
@@ -788,4 +813,39 @@ const allowance_used_once: Literal = """
     having not bool_or(turn.is_share and turn.kept > 0 and turn.so_far > allowance.owed)
       and allowance.used_up_by
         is not distinct from min(turn.id) filter (where turn.so_far >= allowance.owed))
+  """
+
+// A share is of an allowance that its billback covers.
+const share_is_covered: Literal = """
+  exists (
+    select 1 from deduction join allowance on allowance.retailer_id = deduction.retailer_id
+    where deduction.id = share.billback_id and deduction.voided_at is null
+      and allowance.invoice_id = share.invoice_id and allowance.promotion_code = share.promotion_code
+      and deduction.promotion_code = share.promotion_code and allowance.shipped_on = share.shipped_on
+      and share.shipped_on between deduction.shipped_from and deduction.shipped_to)
+  """
+
+// A billback is accepted for what it uses, which is no more than the retailer has kept. Once it
+// leaves any of an allowance, it has all of that, and uses no later invoice.
+//
+// Only a retailer and a code tie an allowance to its billbacks here. So however many allowances a
+// transaction changes, each billback is checked once for all of them.
+const shares_taken_in_order: Literal = """
+  invoice_id is not null or voided_at is not null or exists (
+    select 1
+    from (select coalesce(sum(used), 0) as used from share where billback_id = deduction.id) total
+      left join (
+        select shipped_on, invoice_id from allowance
+        where retailer_id = deduction.retailer_id and promotion_code = deduction.promotion_code
+          and shipped_on between deduction.shipped_from and deduction.shipped_to
+          and (used_up_by is null or used_up_by > deduction.id)
+        order by shipped_on, invoice_id limit 1) spared on true
+    where deduction.accepted
+        = least(deduction.amount - deduction.recovered - deduction.written_off, total.used)
+      and total.used <= deduction.amount - deduction.recovered
+      and (spared.invoice_id is null or (
+        total.used = deduction.amount - deduction.recovered
+        and not exists (
+          select 1 from share where billback_id = deduction.id
+            and (share.shipped_on, share.invoice_id) > (spared.shipped_on, spared.invoice_id)))))
   """

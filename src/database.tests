@@ -285,35 +285,95 @@ fn with_billbacks(scene: fn()) {
   })
 }
 
+fn share_of(billback: Int, invoice: Int, used: Int) -> sql.Statement {
+  """
+    insert into share (billback_id, invoice_id, promotion_code, shipped_on, used)
+    select {billback}, id, 'FEB', shipped_on, {used}::bigint from invoice where id = {invoice}
+    """
+}
+
 test "the database refuses an allowance that a billback doubles, leaves open or takes out of turn" {
   with_billbacks(() => {
-    by = "parts_match_shares"
+    by = "shares_taken_in_order"
     expect is_rejected("update deduction set accepted = 14.99, open = 0.01 where id = 2", by)
     expect is_rejected("update deduction set amount = 16, accepted = 16 where id = 3", by)
     expect is_rejected(
       "update share set used = 9 where billback_id = 2 and invoice_id = 1",
-      "share",
+      "allowance_used_once",
     )
-    expect is_rejected("update share set used = 1 where billback_id = 3 and invoice_id = 1", by)
+    expect is_rejected(share_of(3, 1, used: 1), "allowance_used_once")
+    expect is_rejected(share_of(3, 1, used: 0), "share_is_used")
     expect is_rejected("update deduction set accepted = 5.01, open = 14.99 where id = 4")
     expect is_rejected("update deduction set accepted = 4.99, open = 15.01 where id = 4")
     expect not is_rejected("update deduction set accepted = 15, open = 0 where id = 2")
   })
 }
 
-test "the database refuses a billback's share that doesn't match its invoice's evidence" {
+// Saves what billbacks 2 and 3 use of each invoice, with all else made to agree with that.
+fn is_division_taken(second: [Int; 2], third: [Int; 2]) -> Bool {
+  with db.Db = test_db.of_scene() {
+    db.transaction(tx => {
+      tx.execute("delete from share")
+      for at, left in [10, 20] {
+        if second[at] > 0 { tx.execute(share_of(2, at + 1, second[at])) }
+        if third[at] > 0 { tx.execute(share_of(3, at + 1, third[at])) }
+
+        last: Int? = if second[at] >= left {
+          2
+        } else if second[at] + third[at] >= left {
+          3
+        } else if at == 1 {
+          4
+        } else {
+          none
+        }
+
+        tx.execute("update allowance set used_up_by = {last} where invoice_id = {at + 1}")
+      }
+
+      for (id, most) in [
+        (2, second.sum()),
+        (3, third.sum()),
+        (4, max(20 - second[1] - third[1], 0)),
+      ] {
+        tx.execute("""
+          update deduction
+          set accepted = least(amount, {most}::bigint), open = amount - least(amount, {most}::bigint)
+          where id = {id}
+          """)
+      }
+    }) catch e {
+      expect "{e.detail()}".contains("it broke the rule")
+      return false
+    }
+  }
+
+  true
+}
+
+test "of all the ways to divide two invoices between two billbacks, the database takes one" {
   with_billbacks(() => {
-    by = "share_matches_evidence"
-    expect is_rejected("update share set available = available + 1 where invoice_id = 2", by)
-    expect is_rejected("update share set units = 100", by)
-    expect is_rejected("update share set owed = 20", by)
-    expect is_rejected("update share set credited = 0", by)
+    uses = [0, 5, 10, 15].flat_map(first => [0, 5, 10, 15].map(second => [first, second]))
+    for second in uses {
+      for third in uses {
+        expect is_division_taken(second, third) == (second == [10, 5] and third == [0, 10])
+      }
+    }
+  })
+}
+
+test "the database refuses an allowance that doesn't match its invoice's evidence" {
+  with_billbacks(() => {
+    by = "allowance_matches_evidence"
+    expect is_rejected("update allowance set units = 100", by)
+    expect is_rejected("update allowance set owed = 20", by)
+    expect is_rejected("update allowance set credited = 0", by)
 
     // These are what routes would do if they forgot to reassess.
     expect is_rejected("update receipt_line set units = 89 where sku = 'TEA'", by)
     expect is_rejected("update receipt set voided_at = now()", by)
     expect is_rejected("update credit set voided_at = now()", by)
-    expect is_rejected("update deduction set voided_at = now() where id = 1", by)
+    expect is_rejected("update deduction set voided_at = now() where id = 1", "allowance_used_once")
     expect not is_rejected("""
       with freed as (update allowance set used_up_by = null where invoice_id = 2)
       update deduction set voided_at = now() where id = 4
@@ -325,14 +385,8 @@ test "the database refuses a billback's share that doesn't match its invoice's e
   })
 }
 
-test "the database refuses an allowance that doesn't match its invoice's evidence" {
+test "the database refuses an allowance that's wrong about who used it up" {
   with_billbacks(() => {
-    by = "allowance_matches_evidence"
-    expect is_rejected("update allowance set units = 100", by)
-    expect is_rejected("update allowance set owed = 17.99 where invoice_id = 1", "allowance")
-    expect is_rejected("update allowance set credited = 3.01 where invoice_id = 1", "allowance")
-
-    // The first invoice's was used up by billback 2, and the second's by deduction 4.
     for (invoice, wrong) in [(1, some(1)), (1, some(3)), (1, none), (2, some(0)), (2, some(5))] {
       statement: sql.Statement =
         "update allowance set used_up_by = {wrong} where invoice_id = {invoice}"
@@ -345,19 +399,23 @@ test "the database refuses an allowance that doesn't match its invoice's evidenc
 
 test "the database refuses a billback that doesn't have just the invoices of its period" {
   with_billbacks(() => {
-    by = "shares_match_periods"
+    by = "share_is_covered"
     expect is_rejected("update deduction set shipped_to = '2027-02-09' where id = 2", by)
     expect is_rejected("update deduction set shipped_from = '2027-02-10' where id = 2", by)
     expect is_rejected("update deduction set retailer_id = 2 where id = 2", by)
-    expect is_rejected("update deduction set promotion_code = 'MAR' where id = 2", by)
     expect is_rejected("update deduction set voided_at = now() where id = 2", by)
-    expect is_rejected("delete from share where billback_id = 3 and invoice_id = 1", by)
+    expect is_rejected("update share set shipped_on = '2027-02-08' where invoice_id = 1", by)
     expect not is_rejected(
       "update deduction set shipped_from = '2027-02-09', shipped_to = '2027-02-10' where id = 2"
     )
 
+    periods = "allowances_match_periods"
+    expect is_rejected("update deduction set promotion_code = 'MAR' where id = 2", periods)
+    expect is_rejected("delete from allowance where invoice_id = 1", periods)
+    expect is_rejected("update allowance set shipped_on = '2027-02-08'", periods)
+    expect is_rejected("update allowance set retailer_id = 2", periods)
     expect not is_rejected(invoice_numbered("THEIRS"))
-    expect is_rejected("update invoice set retailer_id = 1", by)
+    expect is_rejected("update invoice set retailer_id = 1", periods)
   })
 }
 

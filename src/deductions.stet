@@ -80,7 +80,7 @@ pub fn Deduction.check_day(self, edit tx: Tx, field: Str, day: Day) {
 pub fn Deduction.reassess(self, edit tx: Tx) {
   match @invoice_id {
     some(invoice_id) => assessment.reassess(edit tx, [invoice_id])
-    none if @audit.voided_at is none => assessment.reassess_billbacks(edit tx, Set.of([@id.value]))
+    none if @audit.voided_at is none => assessment.reassess_billbacks(edit tx, [@id.value])
     none => assessment.remove_billback(edit tx, @id.value, @ground.stand_in().promotion_code)
   }
 }
@@ -90,7 +90,7 @@ pub fn Deduction.reassess(self, edit tx: Tx) {
 pub fn reassess_all(edit tx: Tx, settled: [Deduction]) {
   assessment.reassess(edit tx, Set.of(settled.filter_map(each => each.invoice_id)).keys())
   billbacks = settled.filter(each => each.invoice_id is none)
-  assessment.reassess_billbacks(edit tx, Set.of(billbacks.map(each => each.id.value)))
+  assessment.reassess_billbacks(edit tx, billbacks.map(each => each.id.value))
 }
 
 // A notice may have a deadline of its own.

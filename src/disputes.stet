@@ -95,7 +95,7 @@ fn billbacks_before(edit tx: Tx, later: Deduction) -> List<CitedAmount> {
   tx.all<CitedAmount>("""
     select deduction.id, reference, sum(used) as amount
     from {access.shares()} join {access.deductions()} on deduction.id = billback_id
-    where share.promotion_code = {code} and billback_id < {later.id} and used > 0
+    where share.promotion_code = {code} and billback_id < {later.id}
       and share.invoice_id in (
         select {later.invoice_id}::bigint
         union all
