@@ -153,7 +153,6 @@ less repayments, so that includes money that was written off.
 - What's left for a deduction, or for a billback on one invoice, is what's owed there, less credits and
   what earlier deductions have kept. It's never less than nothing. Neither has money open unless it's
   accepted for all that was left for it.
-- The deduction or billback that used up an invoice's allowance is the first after which nothing is left.
 - A billback uses what's left on each of its invoices in turn, until it has used what the retailer
   kept. It's never accepted for more than it uses.
 - A repayment or a write-off may be for any amount up to what's open. Only a repayment with

@@ -271,8 +271,7 @@ fn billbacks() -> sql.Rows<Billback> {
 }
 
 // Returns the billbacks that a change on those days can reach, in the order that they were entered,
-// and a period that holds all of theirs. Each can only disturb later ones, and only on its own
-// days.
+// and a period that holds all of theirs. Each can disturb only later ones, on its own days.
 fn reached_from(edit tx: Tx, disturbed: Period) -> (List<Billback>, Period) {
   var reached = List<Billback>(), period = copy disturbed
   for billback in tx.all<Billback>("""

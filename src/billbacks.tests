@@ -286,6 +286,34 @@ test "an allowance is accepted once when billbacks and a deduction are entered a
   })
 }
 
+test "an allowance is used once when a credit, billbacks and an earlier invoice come at once" {
+  turn = each(0..4)
+  with_quarter(office => {
+    _ = created(bill_back(office, "FIRST", 30))
+    _ = tasks.map_index(4, at => match (at + turn) % 4 {
+      0 => created(office.credit(invoice_b, "CM", under("Q4"), 5))
+      1 => ship(office, "E", "2026-10-02")
+      else => created(bill_back(office, "BB-{at}", 30))
+    })
+
+    listed = office.analyst.get("/deductions")
+    expect [0, 1, 2].map(at => money_at(listed, "items.{at}.parts.accepted")) == [30, 30, 15]
+  })
+}
+
+test "new evidence reaches a billback through others, though it doesn't cover that invoice" {
+  with_quarter(office => {
+    ids = [("10-01", "10-31"), ("10-31", "11-30"), ("11-01", "11-30")].map(((from, to)) => {
+      created(bill_back(office, "BB", 20, from: "2026-{from}", to: "2026-{to}"))
+    })
+
+    receipt = receive(office, invoice_b, 90)
+    expect used(office, ids[1]) == [("C", 18), ("D", 2)] and office.parts(ids[2]) == (18, 0, 0, 2)
+    expect office.shipping.post("/receipts/{receipt}/void", "").status() == 204
+    expect used(office, ids[1]) == [("C", 20)] and office.parts(ids[2]) == (20, 0, 0, 0)
+  })
+}
+
 test "a billback covers the invoices that are entered at the same moment" {
   with_quarter(office => {
     ids = tasks.map_index(5, at => {
