@@ -494,21 +494,19 @@ pub Migrations is db.Schema {
 }
 
 // A repayment that's entered singly doesn't take its memo past the amount of a cheque that stands.
-// A cheque's own repayments are left out, since each would add up all the others.
+// A cheque's own repayments are left out, since each would add up all the others. Lines are looked
+// up by key, since a join that's planned just after a long memo is paid can take seconds.
 const repayment_within_cheque: Literal = """
   new.kind <> 'repayment' or new.cheque_amount is not null or not exists (
-    select 1
-    from deduction own
-      left join invoice own_invoice on own_invoice.id = own.invoice_id
-      join deduction line on line.reference = own.reference
-      left join invoice on invoice.id = line.invoice_id
-      join settlement on settlement.deduction_id = line.id
-    where own.id = new.deduction_id
-      and coalesce(line.retailer_id, invoice.retailer_id)
-        = coalesce(own.retailer_id, own_invoice.retailer_id)
-      and settlement.reference = new.reference and settlement.kind = 'repayment'
-      and settlement.voided_at is null
-    having sum(settlement.amount) > min(settlement.cheque_amount))
+    select 1 from settlement
+    where reference = new.reference and kind = 'repayment' and voided_at is null
+      and (select row(line.reference, coalesce(line.retailer_id, invoice.retailer_id))
+        from deduction line left join invoice on invoice.id = line.invoice_id
+        where line.id = settlement.deduction_id)
+      = (select row(own.reference, coalesce(own.retailer_id, invoice.retailer_id))
+        from deduction own left join invoice on invoice.id = own.invoice_id
+        where own.id = new.deduction_id)
+    having sum(amount) > min(cheque_amount))
   """
 
 // On each ground of an invoice, no more is accepted than is owed and not yet credited, and nothing

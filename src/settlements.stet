@@ -87,13 +87,14 @@ fn settle(
 
 data ChequeUse is Row { sent: Amount, entered: Money }
 
-// A line's own test for a repeat can't see what a memo's cheque has paid on the other lines.
+// A line's own test for a repeat can't see what a memo's cheque has paid on the other lines. With
+// `in` or a join, Postgres may read all of a long memo's lines for each of their repayments.
 fn refuse_past_cheque(edit tx: Tx, line: Deduction, new: NewSettlement) {
   lines = deductions.on_memo(line.retailer(edit tx), line.reference)
   cheque = tx.one<ChequeUse>("""
     select min(cheque_amount) as sent, sum(amount) as entered from {access.settlements()}
     where kind = 'repayment' and reference = {new.reference} and voided_at is null
-      and deduction_id in (select deduction.id from {lines})
+      and deduction_id = (select deduction.id from {lines} where deduction.id = settlement.deduction_id)
     having count(cheque_amount) > 0
     """)
   ChequeUse { sent, entered } = cheque else return

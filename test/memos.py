@@ -28,6 +28,11 @@ def memo_on_many_invoices():
     assert repaid == [(line["id"], 10) for line in lines[:-1]] + [(lines[-1]["id"], 5)]
     assert [parts(line)["open"] for line in lines] == [0] * (count - 1) + [5]
 
+    last = ok("analyst", f"/deductions/{lines[-1]['id']}/settlements")["items"][0]
+    ok("analyst", f"/settlements/{last['id']}/void", {})
+    part = {"reference": "CHK-1", "amount": 5, "settled_on": str(TODAY)}
+    promptly("part", lambda: ok("analyst", f"/deductions/{lines[-1]['id']}/repayments", part))
+
 
 def memo_on_one_invoice():
     skus = [f"{n:064}" for n in range(int(os.environ.get("PRODUCTS", 200)))]
