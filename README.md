@@ -204,12 +204,14 @@ that breaks one of these is rolled back:
   a billback's list of invoices, the earlier deductions that a letter names, deadlines, filings, the
   work list's order, stages, filters and pages, and the refusals of settlements, credits and invoice
   numbers. Also which lines of a memo a cheque repays and by how much, and that one that's refused,
-  as a repeat or for any other reason, changes no deduction, and that single repayments stay within it.
+  as a repeat or for any other reason, changes no deduction. Also the refusal of a single repayment
+  that would take a memo past its cheque.
 - By examples: the rest of a letter, roles on every route, data that an older version saved, retries
   after crashes, and races, including those between two real servers.
 - By a script: that a billback over 2,000 invoices, a receipt under it, its dispute and a page of its
-  invoices each take under 10 seconds, and so does a cheque for a memo of 200 lines. So does each write
-  on 400 invoices under 400 billbacks, of even and uneven sizes. NOTES.md says when that gets slow.
+  invoices each take under 10 seconds, and so does a cheque for a memo of 200 lines. With 400 invoices
+  under 400 billbacks, of even and of uneven sizes, so does entering a receipt or a credit, and entering
+  or voiding an invoice, a billback or their promotion. NOTES.md says when that gets slow.
 - On generated text: that a name is one line, and the same however it's spaced.
 - By a script that takes about a quarter of an hour, and that the gate doesn't run: promotions over very
   many receipts and invoices, while others are working, and billbacks over 20,000 invoices. Run it after
