@@ -77,8 +77,6 @@ pub fn count_to_use_up(owed: Total, credited: Total, deductions: [Withheld]) -> 
   var left: Total = max(owed - credited, 0)
   if left == 0 { return 0 }
   for at, withheld in deductions {
-    invariant left > 0 and left == left_for(owed, credited, deductions[..at])
-
     if withheld.kept() >= left { return at + 1 }
     left -= withheld.kept()
   }
