@@ -56,8 +56,8 @@ fn set_up_trade(name: Str) -> Customer {
   expect office.analyst.get("/deductions/{billback}/invoices").status() == 200
 
   // These have nothing that would stop them from being voided.
-  _ = office.analyst.post("/deductions/{created(office.deduct(invoice, "D-2", late, 1))}/void", "")
-  _ = office.shipping.post("/invoices/{office.ship("{name} 2")}/void", "")
+  office.void(:deduction, created(office.deduct(invoice, "D-2", late, 1)))
+  office.void(:invoice, office.ship("{name} 2"))
 
   Customer {
     people: [office.analyst, office.sales, office.shipping],

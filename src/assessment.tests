@@ -36,7 +36,7 @@ test "receipts that come later, or are voided, change what's accepted" {
     rest = created(office.receive(invoice, "POD-2", tea: 36, jam: 0, on: "2027-02-16"))
     expect office.parts(short) == (10, 0, 0, 90) and office.parts(fine) == (2.70, 0, 0, 7.30)
 
-    expect office.shipping.post("/receipts/{rest}/void", "").status() == 204
+    office.void(:receipt, rest)
     expect office.parts(short) == (100, 0, 0, 0) and office.parts(fine) == (0, 0, 0, 10)
   })
 }
@@ -54,7 +54,7 @@ test "a promotion supports its own retailer's invoices that were shipped within 
     expect ids.map(id => office.parts(id).0) == [0, 20, 20, 0]
     expect office.parts(created(office.deduct(2, "AGAIN", february_deal, 20))) == (0, 0, 0, 20)
 
-    expect office.sales.post("/promotions/{promotion}/void", "").status() == 204
+    office.void(:promotion, promotion)
     expect ids.all(id => office.parts(id) == (0, 0, 0, 30))
   })
 }
@@ -65,7 +65,7 @@ test "voiding a deduction frees its support for the next" {
     _ = created(office.receive(invoice, "POD-1", tea: 90))
     first = created(office.deduct(invoice, "D-1", tea_short, 25))
     second = created(office.deduct(invoice, "D-2", tea_short, 25))
-    expect office.analyst.post("/deductions/{first}/void", "").status() == 204
+    office.void(:deduction, first)
     expect office.parts(second) == (25, 0, 0, 0)
   })
 }

@@ -65,10 +65,6 @@ fn deduct(office: Office, invoice: Int, reference: Str, amount: Money, code: Str
   created(office.deduct(invoice, reference, under(code), amount, on: taken_on))
 }
 
-fn void(office: Office, id: Int) {
-  expect office.analyst.post("/deductions/{id}/void", "").status() == 204
-}
-
 fn references(office: Office, path: Str) -> List<Text> {
   page = office.sales.get(path)
   List.filled_by(page.int_at("items.size"), at => page.text_at("items.{at}.reference"))
@@ -152,7 +148,7 @@ test "a billback's reference is entered once for a retailer, code and period, un
     other = office.add_retailer("ValueCo")
     _ = created(office.bill_back("BB", 100, "Q4", "2026-09-01", "2026-12-15", retailer: other))
 
-    void(office, id)
+    office.void(:deduction, id)
     _ = created(bill_back(office, "BB", 100))
   })
 }
@@ -191,7 +187,7 @@ test "a billback follows its invoices, their receipts and credits, and its promo
     expect office.parts(id) == (38, 0, 0, 62)
     expect letter(office, id).contains("We have already credited 20.00 of that allowance.")
 
-    expect office.shipping.post("/invoices/{invoice_d}/void", "").status() == 204
+    office.void(:invoice, invoice_d)
     expect office.parts(id) == (18, 0, 0, 82)
     _ = ship(office, "E", "2026-11-15")
     expect office.parts(id) == (38, 0, 0, 62)
@@ -199,7 +195,7 @@ test "a billback follows its invoices, their receipts and credits, and its promo
     _ = ship(office, "G", "2026-11-15", office.add_retailer("ValueCo"))
     expect office.parts(id) == (38, 0, 0, 62)
 
-    expect office.sales.post("/promotions/1/void", "").status() == 204
+    office.void(:promotion, 1)
     expect office.parts(id) == (0, 0, 0, 100)
     _ = agree(office, "Q4", 0.30)
     expect office.parts(id) == (62, 0, 0, 38)
@@ -218,9 +214,9 @@ test "billbacks and deductions get an allowance in the order that they were ente
     expect not letter(office, first).contains("BB")
 
     // It's the deduction that keeps the invoice from being voided.
-    expect office.shipping.post("/invoices/{invoice_d}/void", "").status() == 409
+    expect office.try_void(:invoice, invoice_d).status() == 409
 
-    void(office, first)
+    office.void(:deduction, first)
     expect office.parts(id) == (30, 0, 0, 0) and office.parts(second) == (20, 0, 0, 0)
     expect used(office, id) == [("B", 20), ("C", 10)]
     expect references(office, "/work-list").is_empty()
@@ -237,13 +233,13 @@ test "what a billback repays, or used before it was voided, goes to the next" {
 
     repayment = created(office.repay(october, "R-1", 25, include_accepted: true))
     expect office.parts(october) == (25, 25, 0, 0) and office.parts(id) == (35, 0, 0, 25)
-    expect office.analyst.post("/deductions/{october}/void", "").status() == 409
+    expect office.try_void(:deduction, october).status() == 409
 
-    expect office.analyst.post("/settlements/{repayment}/void", "").status() == 204
+    office.void(:settlement, repayment)
     expect office.parts(october) == (40, 0, 0, 10) and office.parts(id) == (20, 0, 0, 40)
 
     for _ in 0..2 {
-      void(office, october)
+      office.void(:deduction, october)
       expect office.parts(id) == (60, 0, 0, 0)
     }
   })
@@ -268,7 +264,7 @@ test "a deduction that a billback left open is accepted once the billback is ent
     early = deduct(office, invoice_b, "D1", 20)
     expect office.parts(early) == (0, 0, 0, 20)
 
-    void(office, id)
+    office.void(:deduction, id)
     expect office.parts(created(bill_back(office, "BB", 40))) == (40, 0, 0, 0)
     expect office.parts(early) == (20, 0, 0, 0)
   })
@@ -309,7 +305,7 @@ test "new evidence reaches a billback through others, though it doesn't cover th
 
     receipt = receive(office, invoice_b, 90)
     expect used(office, ids[1]) == [("C", 18), ("D", 2)] and office.parts(ids[2]) == (18, 0, 0, 2)
-    expect office.shipping.post("/receipts/{receipt}/void", "").status() == 204
+    office.void(:receipt, receipt)
     expect used(office, ids[1]) == [("C", 20)] and office.parts(ids[2]) == (20, 0, 0, 0)
   })
 }
@@ -341,7 +337,7 @@ test "a billback lists its invoices, earliest shipped first and then as they wer
 
     for number in ["Z", "Y"] { _ = ship(office, number, "2026-10-31") }
     _ = ship(office, "TOO LATE", "2026-12-16")
-    expect office.shipping.post("/invoices/{invoice_d}/void", "").status() == 204
+    office.void(:invoice, invoice_d)
     expect covered(office, id).map(each => each.0) == ["A", "B", "C", "Z", "Y"]
   })
 }
@@ -352,7 +348,7 @@ test "only a billback that isn't void has a list of invoices" {
     expect office.analyst.get("/deductions/{plain}/invoices").status() == 404
     expect office.analyst.get("/deductions/{id + 1}/invoices").status() == 404
 
-    for each_id in [plain, id] { void(office, each_id) }
+    for each_id in [plain, id] { office.void(:deduction, each_id) }
     expect office.analyst.get("/deductions/{plain}/invoices").status() == 404
     expect is_refused(office.analyst.get("/deductions/{id}/invoices"), 409, "void")
     expect is_refused(office.analyst.get("/deductions/{id}/dispute"), 409, "void")
@@ -492,7 +488,7 @@ test "billbacks that were saved with a share of every invoice read the same, and
 
     _ = receive(office, 2, 0)
     expect office.parts(2) == (25, 0, 0, 0) and office.parts(3) == (10, 0, 0, 5)
-    void(office, 2)
+    office.void(:deduction, 2)
     expect used(office, 3) == [("A", 15)]
   })
 }

@@ -21,7 +21,7 @@ test "what was credited can't be deducted too, whichever is entered first" {
     _ = created(office.credit(invoice, "CM-2", tea_short, 20))
     expect office.parts(tea) == (0, 0, 0, 25) and office.parts(jam) == (50, 0, 0, 0)
 
-    expect office.analyst.post("/credits/{first}/void", "").status() == 204
+    office.void(:credit, first)
     expect office.parts(tea) == (5, 0, 0, 20)
     expect office.sales.get("/invoices/{invoice}/credits").int_at("items.size") == 2
   })
@@ -34,7 +34,7 @@ test "a credit is entered once, for a product that was invoiced" {
     expect is_refused(office.credit(invoice, "cm-1", late, 10), 409, "duplicate")
     oil_short = `{"reason":"shortage","sku":"OIL"}`
     expect is_invalid(office.credit(invoice, "CM-2", oil_short, 10), "ground.sku")
-    expect office.shipping.post("/invoices/{invoice}/void", "").status() == 409
+    expect office.try_void(:invoice, invoice).status() == 409
   })
 }
 
@@ -57,7 +57,7 @@ test "a promotion's credit needs the code of one that stands, for the invoice's 
     expect office.parts(id) == (0, 0, 0, 20)
 
     // The credit outlasts its promotion, and counts again when that code is entered again.
-    expect office.sales.post("/promotions/{promotion}/void", "").status() == 204
+    office.void(:promotion, promotion)
     expect is_invalid(office.credit(invoice, "CM-2", under("Q4"), 20), "ground.promotion_code")
     _ = created(office.agree("Q4", allowance: 0.30))
     expect office.parts(id) == (10, 0, 0, 10)
@@ -79,7 +79,7 @@ test "a credit that was saved with no promotion stays, counts once there is one,
     _ = created(office.agree("Q44"))
     id = created(office.deduct(1, "D-1", under("Q44"), 20))
     expect office.parts(id) == (5, 0, 0, 15)
-    expect office.analyst.post("/credits/1/void", "").status() == 204
+    office.void(:credit, 1)
     expect office.parts(id) == (20, 0, 0, 0)
   })
 }

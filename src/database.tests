@@ -135,7 +135,7 @@ test "the database refuses a credit for a promotion that the retailer doesn't ha
     _ = office.ship()
     _ = created(office.agree("FEB"))
     _ = created(office.agree("THEIRS", retailer: other))
-    expect office.sales.post("/promotions/{created(office.agree("VOID"))}/void", "").status() == 204
+    office.void(:promotion, created(office.agree("VOID")))
 
     for code in ["FEBB", "THEIRS", "VOID"] {
       expect is_rejected(credit_under(code), by: "credit_has_promotion")
@@ -231,7 +231,7 @@ test "the database refuses a repayment that takes its memo past a cheque's amoun
     other_memo = created(office.deduct(invoice, "N", late, 50))
     theirs = created(office.bill_back("M", 50, retailer: office.add_retailer("ValueCo")))
     mistake = office.repay_memo("M", "CHK-1", 80).int_at("repayments.1.id")
-    expect office.analyst.post("/settlements/{mistake}/void", "").status() == 204
+    office.void(:settlement, mistake)
 
     expect is_rejected(repay_singly(line, 30.01), by: "repayment_within_cheque")
     for id in [other_memo, theirs] { expect not is_rejected(repay_singly(id, 50)) }
@@ -252,7 +252,7 @@ test "the database refuses an invoice's number that another retailer has, howeve
     first = office.ship("INV-7")
     expect is_rejected(invoice_numbered("INV-7"), by: "invoice_number_is_new")
 
-    expect office.shipping.post("/invoices/{first}/void", "").status() == 204
+    office.void(:invoice, first)
     expect not is_rejected(invoice_numbered("INV-7"))
     _ = office.ship("INV-9")
     expect is_rejected("update invoice set voided_at = null", by: "invoice_number_stays_unique")

@@ -25,13 +25,13 @@ test "a reference is entered once for each ground, until it's voided" {
     for ground in [tea_short, jam_short, february_deal, late] {
       id = created(office.deduct(invoice, "D-1", ground, 25))
       expect is_refused(office.deduct(invoice, "d-1", ground, 30), 409, "duplicate")
-      expect office.analyst.post("/deductions/{id}/void", "").status() == 204
+      office.void(:deduction, id)
       _ = created(office.deduct(invoice, "D-1", ground, 30))
     }
 
     expect office.analyst.get("/deductions").int_at("items.size") == 4
     expect office.analyst.get("/deductions?include_void=true").int_at("items.size") == 8
-    expect office.shipping.post("/invoices/{invoice}/void", "").status() == 409
+    expect office.try_void(:invoice, invoice).status() == 409
   })
 }
 

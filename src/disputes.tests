@@ -58,13 +58,13 @@ test "a letter follows the evidence for a promotion or a late delivery" {
     wrong = created(office.agree("FEB", to: "2027-02-09"))
     expect letter(office, deal).contains("2027-02-01 to 2027-02-09, and we shipped on 2027-02-10")
 
-    expect office.sales.post("/promotions/{wrong}/void", "").status() == 204
+    office.void(:promotion, wrong)
     _ = created(office.agree("FEB"))
     _ = created(office.receive(invoice, "POD-1", tea: 100, on: "2027-02-16"))
     expect letter(office, deal).contains("100 units on the invoice, for an allowance of 20.00")
     expect letter(office, fine).contains("140 units late. At the agreed 3.00%, the fee is 13.50")
 
-    expect office.analyst.post("/deductions/{fine}/void", "").status() == 204
+    office.void(:deduction, fine)
     expect is_refused(office.analyst.get("/deductions/{fine}/dispute"), 409, "void")
   })
 }

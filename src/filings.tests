@@ -23,7 +23,7 @@ test "a filing keeps its letter, and covers what's open as that is repaid" {
     filings = office.sales.get("/deductions/{id}/filings")
     expect filings.text_at("items.0.letter").contains("Please repay 50.00.")
 
-    expect office.analyst.post("/filings/{filing}/void", "").status() == 204
+    office.void(:filing, filing)
     expect stage(office) == "to_file"
     _ = created(office.repay(id, "R-2", 30))
     expect is_refused(office.file(id), 409, "nothing_open")
@@ -63,7 +63,7 @@ test "money that a void repayment reopens has to be filed for, even if the first
     expect office.file(id, on: "2027-02-24").json_at("amount") == "70.00"
     _ = created(office.repay(id, "R-2", 70, on: each("2027-02-24", "2027-03-01")))
 
-    expect office.analyst.post("/settlements/{mistaken}/void", "").status() == 204
+    office.void(:settlement, mistaken)
     expect stage(office) == "to_file"
     expect office.file(id).json_at("amount") == "30.00" and stage(office) == "filed"
   })
@@ -88,7 +88,7 @@ test "filed money that no longer shows as filed is mended by recording its filin
     _ = created(office.file(id, on: "2027-02-24"))
 
     if is_corrected {
-      expect office.analyst.post("/settlements/{earlier}/void", "").status() == 204
+      office.void(:settlement, earlier)
       _ = created(office.repay(id, "R-2", 30, on: "2027-02-24"))
     } else {
       _ = created(office.credit(invoice, "CM-1", tea_short, 25))
@@ -136,7 +136,7 @@ test "a repayment that's entered while a filing is recorded counts against that 
     expect statuses[0] == 201
 
     // A filing that got in first asked for the 70, and none asked for the 30.
-    expect office.analyst.post("/settlements/{mistaken}/void", "").status() == 204
+    office.void(:settlement, mistaken)
     expect stage(office) == "to_file"
   })
 }
@@ -148,10 +148,6 @@ fn with_open_shortage(scene: fn(Office, Int)) {
     invoice = office.ship(shipped_on: "2026-10-15")
     scene(office, created(office.deduct(invoice, "D-1", tea_short, 100, on: "2026-12-20")))
   })
-}
-
-fn void(office: Office, settlement: Int) {
-  expect office.analyst.post("/settlements/{settlement}/void", "").status() == 204
 }
 
 test "money that reopens has to be filed for, even if a repayment crossed the letter in the post" {
@@ -166,9 +162,9 @@ test "money that reopens has to be filed for, even if a repayment crossed the le
     )
     _ = created(office.file(id, on: "2026-12-28"))
 
-    if is_voided_first { void(office, first) }
+    if is_voided_first { office.void(:settlement, first) }
     _ = created(office.repay(id, "R2", 70, on: "2026-12-27"))
-    if not is_voided_first { void(office, first) }
+    if not is_voided_first { office.void(:settlement, first) }
 
     expect office.parts(id) == (0, 70, 0, 30) and stage(office) == "to_file"
     expect office.file(id, on: "2027-01-04").json_at("amount") == "30.00"
@@ -180,7 +176,7 @@ test "a repayment that's corrected after a filing counts against it, until that'
   with_open_shortage((office, id) => {
     first = created(office.repay(id, "R1", 30, on: "2026-12-21"))
     _ = created(office.file(id, on: "2026-12-28"))
-    void(office, first)
+    office.void(:settlement, first)
     _ = created(office.repay(id, "R1", 30, on: "2026-12-21"))
     expect office.parts(id) == (0, 30, 0, 70) and stage(office) == "to_file"
 

@@ -26,7 +26,7 @@ test "an invoice's number is used once, until it's voided" {
   with_office(office => {
     id = office.ship("INV-1")
     expect is_refused(office.shipping.post("/invoices", invoice_body(" inv-1")), 409, "duplicate")
-    expect office.shipping.post("/invoices/{id}/void", "").status() == 204
+    office.void(:invoice, id)
     expect office.analyst.get("/invoices/{id}").int_at("audit.voided_by") == 4
     expect office.ship("INV-1") != id
   })
@@ -67,7 +67,7 @@ test "a number that any retailer has is refused, until that invoice is void" {
     corner_shop = office.add_retailer("CornerShop")
     id = office.ship("INV-7")
     expect is_held_by(enter(office, "inv-7", corner_shop), "BigMart")
-    expect office.shipping.post("/invoices/{id}/void", "").status() == 204
+    office.void(:invoice, id)
     _ = created(enter(office, "inv-7", corner_shop))
     expect is_held_by(enter(office, "INV-7", 1), "CornerShop")
   })
@@ -126,9 +126,9 @@ test "a number that twins have is free only once both are void" {
   (first, second, name) = each((1, 2, "CornerShop"), (2, 1, "BigMart"))
   with_upgrade(steps_run: 24, saved: saved_twins, () => {
     office = hire_office()
-    expect office.shipping.post("/invoices/{first}/void", "").status() == 204
+    office.void(:invoice, first)
     for retailer in 1..=3 { expect is_held_by(enter(office, "INV-8", retailer), name) }
-    expect office.shipping.post("/invoices/{second}/void", "").status() == 204
+    office.void(:invoice, second)
     _ = created(enter(office, "INV-8", 3))
   })
 }

@@ -75,10 +75,6 @@ fn work_list(office: Office) -> List<Int> {
   List.filled_by(page.int_at("items.size"), at => page.int_at("items.{at}.deduction_id"))
 }
 
-fn void(office: Office, path: Str) {
-  expect office.analyst.post("{path}/void", "").status() == 204
-}
-
 test "a cheque for all that's open on a memo is an ordinary repayment on each open line" {
   with_memo((office, lines) => {
     [l1, l2, l3, l4] = lines
@@ -133,7 +129,7 @@ test "a cheque passes over void lines and money that was written off" {
   with_memo((office, lines) => {
     [l1, _, l3, l4] = lines
     _ = created(office.write_off(l1, "W-1", 70))
-    void(office, "/deductions/{l3}")
+    office.void(:deduction, l3)
     expect repaid(pay(office, 37)) == [(l1, 5), (l4, 32)]
     expect office.parts(l1) == (25, 5, 70, 0)
   })
@@ -146,7 +142,7 @@ test "a memo with nothing open takes no cheque, and one whose lines are all void
     expect is_refused(refusal, 409, "more_than_open")
       and refusal.text_at("error").contains(" 0.00 ")
 
-    void(office, "/deductions/{line}")
+    office.void(:deduction, line)
     expect pay(office, 0.01).status() == 404
   })
 }
@@ -177,7 +173,7 @@ test "a line's repayment counts against its filing, is in its letter, and is voi
     letter = office.sales.get("/deductions/{l3}/dispute").text_at("letter")
     expect letter.contains("You have repaid 25.00.") and letter.contains("Please repay 15.00.")
 
-    void(office, "/settlements/{reply.int_at("repayments.0.id")}")
+    office.void(:settlement, reply.int_at("repayments.0.id"))
     expect office.parts(l1) == (25, 0, 0, 75) and office.parts(l3) == (0, 25, 0, 15)
   })
 }
@@ -240,7 +236,7 @@ test "a cheque can be entered again once all of its repayments on the memo are v
     mistake = pay(office, 100)
     for at in 0..2 {
       expect is_refused(pay(office, 10), 409, "duplicate")
-      void(office, "/settlements/{mistake.int_at("repayments.{at}.id")}")
+      office.void(:settlement, mistake.int_at("repayments.{at}.id"))
     }
 
     expect repaid(pay(office, 80)) == [(l1, 70), (l3, 10)]
@@ -309,7 +305,7 @@ test "part of a cheque can be moved to one other line, even if two analysts try 
     lines = enter_fifties(office, "M")
     cheque = pay(office, 80, memo: "M")
     expect repaid(cheque) == [(lines[0], 50), (lines[1], 30)]
-    void(office, "/settlements/{cheque.int_at("repayments.1.id")}")
+    office.void(:settlement, cheque.int_at("repayments.1.id"))
     expect is_over_cheque(office.repay(lines[2], "CHK-1", 30.01, paid_on), "80.00")
 
     replies = tasks.map_index(2, i => office.repay(lines[i + 1], "CHK-1", 30, paid_on))
@@ -318,14 +314,14 @@ test "part of a cheque can be moved to one other line, even if two analysts try 
 
     for reply in replies {
       if reply.status() == 201 {
-        void(office, "/settlements/{created(reply)}")
+        office.void(:settlement, created(reply))
       } else {
         expect is_over_cheque(reply, "80.00")
       }
     }
 
     // With none of its own repayments left, the cheque has no total.
-    void(office, "/settlements/{cheque.int_at("repayments.0.id")}")
+    office.void(:settlement, cheque.int_at("repayments.0.id"))
     for line in lines { _ = created(office.repay(line, "CHK-1", 50, paid_on)) }
   })
 }

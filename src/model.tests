@@ -4,10 +4,10 @@ import json
 import keys
 import random { Rng }
 import time { Date }
-import server/scenarios { Reply, TestClient, move_clock }
+import server/scenarios { Reply, move_clock }
 import ./office {
-  Office, created, february_deal, is_invalid, is_refused, jam_short, late, money_at, tea_short,
-  test_keys, with_office,
+  Kind, Office, created, february_deal, is_invalid, is_refused, jam_short, late, money_at,
+  tea_short, test_keys, with_office,
 }
 import ./support { Finding }
 import ./values { Money }
@@ -72,8 +72,6 @@ data Deal {
   tea: Allowance?,
   jam: Allowance?,
 }
-
-type Kind = invoice | receipt | promotion | credit | deduction | settlement | filing
 
 type Step =
   | change_terms(Terms)
@@ -590,52 +588,48 @@ fn Model.file(edit self, office: Office, deduction: Deduction, day: Int) {
   }
 }
 
-// Returns whether the entry is now void.
-fn is_voided(by: TestClient, path: Str, is_cited: Bool = false) -> Bool {
-  expect by.post("{path}/void", "").status() == if is_cited { 409 } else { 204 }
-  not is_cited
+fn Model.standing(self, kind: Kind) -> List<Int> {
+  match kind {
+    :invoice => @invoices.map(each => each.id)
+    :receipt => @receipts.map(each => each.id)
+    :promotion => @promotions.map(each => each.id)
+    :credit => @credits.map(each => each.id)
+    :deduction => @deductions.map(each => each.id)
+    :settlement => @settlements.map(each => each.id)
+    :filing => @filings.map(each => each.id)
+  }
+}
+
+// Whether another entry keeps this one from being voided.
+fn Model.is_cited(self, kind: Kind, id: Int) -> Bool {
+  match kind {
+    :invoice => @receipts.any(each => each.invoice == id)
+      or @credits.any(each => each.invoice == id)
+      or @deductions.any(each => each.cites is :invoice(cited) and cited.id == id)
+    :deduction => @settlements.any(each => each.deduction == id)
+    :receipt | :promotion | :credit | :settlement | :filing => false
+  }
+}
+
+fn Model.remove(edit self, kind: Kind, id: Int) {
+  match kind {
+    :invoice => @invoices.retain(each => each.id != id)
+    :receipt => @receipts.retain(each => each.id != id)
+    :promotion => @promotions.retain(each => each.id != id)
+    :credit => @credits.retain(each => each.id != id)
+    :deduction => @deductions.retain(each => each.id != id)
+    :settlement => @settlements.retain(each => each.id != id)
+    :filing => @filings.retain(each => each.id != id)
+  }
 }
 
 fn Model.void(edit self, office: Office, kind: Kind, which: Which) {
-  match kind {
-    :invoice => {
-      id = (chosen(@invoices, which) else return).id
-      is_cited = @receipts.any(each => each.invoice == id)
-        or @credits.any(each => each.invoice == id)
-        or @deductions.any(each => each.cites is :invoice(cited) and cited.id == id)
-      if is_voided(office.shipping, "/invoices/{id}", is_cited) {
-        @invoices.retain(each => each.id != id)
-      }
-    }
-    :receipt => {
-      id = (chosen(@receipts, which) else return).id
-      if is_voided(office.shipping, "/receipts/{id}") { @receipts.retain(each => each.id != id) }
-    }
-    :promotion => {
-      id = (chosen(@promotions, which) else return).id
-      if is_voided(office.sales, "/promotions/{id}") { @promotions.retain(each => each.id != id) }
-    }
-    :credit => {
-      id = (chosen(@credits, which) else return).id
-      if is_voided(office.analyst, "/credits/{id}") { @credits.retain(each => each.id != id) }
-    }
-    :deduction => {
-      id = (chosen(@deductions, which) else return).id
-      is_cited = @settlements.any(each => each.deduction == id)
-      if is_voided(office.analyst, "/deductions/{id}", is_cited) {
-        @deductions.retain(each => each.id != id)
-      }
-    }
-    :filing => {
-      id = (chosen(@filings, which) else return).id
-      if is_voided(office.analyst, "/filings/{id}") { @filings.retain(each => each.id != id) }
-    }
-    :settlement => {
-      id = (chosen(@settlements, which) else return).id
-      if is_voided(office.analyst, "/settlements/{id}") {
-        @settlements.retain(each => each.id != id)
-      }
-    }
+  id = chosen(@standing(kind), which) else return
+  if @is_cited(kind, id) {
+    expect office.try_void(kind, id).status() == 409
+  } else {
+    office.void(kind, id)
+    @remove(kind, id)
   }
 }
 

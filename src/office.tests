@@ -254,3 +254,18 @@ pub fn Office.write_off(
 pub fn Office.file(self, id: Int, on: Str = "2027-03-01") -> Reply {
   @analyst.post("/deductions/{id}/filings", json.object().put("filed_on", on).finish())
 }
+
+pub type Kind = invoice | receipt | promotion | credit | deduction | settlement | filing
+
+// The role that enters that kind of entry asks to void it.
+pub fn Office.try_void(self, kind: Kind, id: Int) -> Reply {
+  by = match kind {
+    :invoice | :receipt => @shipping
+    :promotion => @sales
+    :credit | :deduction | :settlement | :filing => @analyst
+  }
+
+  by.post("/{kind}s/{id}/void", "")
+}
+
+pub fn Office.void(self, kind: Kind, id: Int) { expect @try_void(kind, id).status() == 204 }

@@ -12,7 +12,7 @@ test "a promotion is kept with its allowances, and its code is used once until i
     expect shown.json_at("lines") == `[{"sku":"TEA","allowance_per_unit":0.20}]`
     expect is_refused(office.agree("FEB"), 409, "duplicate")
 
-    expect office.sales.post("/promotions/{id}/void", "").status() == 204
+    office.void(:promotion, id)
     _ = created(office.agree("FEB"))
     _ = created(office.agree("OTHER"))
     expect office.analyst.get("/promotions?retailer_id=1&code=feb").int_at("items.size") == 2

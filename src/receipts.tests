@@ -15,7 +15,7 @@ test "a receipt is kept with its lines, and entered once" {
     expect shown.text_at("signed_by") == "R. Dock"
     expect is_refused(office.receive(invoice, "pod-1", tea: 90), 409, "duplicate")
 
-    expect office.shipping.post("/receipts/{id}/void", "").status() == 204
+    office.void(:receipt, id)
     _ = created(office.receive(invoice, "POD-1", tea: 95))
     expect office.analyst.get("/invoices/{invoice}/receipts").int_at("items.size") == 2
   })
@@ -40,9 +40,9 @@ test "an invoice is voided only after its receipts, and then takes no more" {
   with_office(office => {
     invoice = office.ship()
     id = created(office.receive(invoice, "POD-1", tea: 90))
-    expect office.shipping.post("/invoices/{invoice}/void", "").status() == 409
-    expect office.shipping.post("/receipts/{id}/void", "").status() == 204
-    expect office.shipping.post("/invoices/{invoice}/void", "").status() == 204
+    expect office.try_void(:invoice, invoice).status() == 409
+    office.void(:receipt, id)
+    office.void(:invoice, invoice)
     expect is_refused(office.receive(invoice, "POD-2", tea: 90), 409, "void")
   })
 }

@@ -35,7 +35,7 @@ test "voiding a write-off reopens its money, which can then be repaid" {
   with_office(office => {
     id = partly_supported(office)
     write_off = created(office.write_off(id, "W-1", 75))
-    expect office.analyst.post("/settlements/{write_off}/void", "").status() == 204
+    office.void(:settlement, write_off)
     _ = created(office.repay(id, "R-1", 75))
     expect office.parts(id) == (25, 75, 0, 0)
   })
@@ -45,9 +45,9 @@ test "a deduction is voided only after its settlements, and then takes no more" 
   with_office(office => {
     id = partly_supported(office)
     repayment = created(office.repay(id, "R-1", 5))
-    expect office.analyst.post("/deductions/{id}/void", "").status() == 409
-    expect office.analyst.post("/settlements/{repayment}/void", "").status() == 204
-    expect office.analyst.post("/deductions/{id}/void", "").status() == 204
+    expect office.try_void(:deduction, id).status() == 409
+    office.void(:settlement, repayment)
+    office.void(:deduction, id)
     expect is_refused(office.repay(id, "R-2", 5), 409, "void")
   })
 }
@@ -111,7 +111,7 @@ test "a repayment takes open money before accepted money" {
     expect office.parts(id) == (15, 85, 0, 0)
     expect is_refused(office.repay(id, "R-2", 45, include_accepted: true), 409, "duplicate")
 
-    expect office.analyst.post("/settlements/{first}/void", "").status() == 204
+    office.void(:settlement, first)
     expect office.parts(id) == (25, 45, 0, 30)
   })
 }
@@ -128,7 +128,7 @@ test "support that a repayment frees goes to a later deduction, until the repaym
     expect office.parts(first) == (0, 25, 0, 0) and office.parts(second) == (25, 0, 0, 0)
     expect office.analyst.get("/work-list").int_at("items.size") == 0
 
-    expect office.analyst.post("/settlements/{repayment}/void", "").status() == 204
+    office.void(:settlement, repayment)
     expect office.parts(first) == (25, 0, 0, 0) and office.parts(second) == (0, 0, 0, 25)
     expect office.analyst.get("/work-list").text_at("items.0.stage") == "filed"
   })

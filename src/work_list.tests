@@ -27,8 +27,7 @@ test "the work list has all the open money, by deadline and then as it was enter
     _ = created(office.deduct(invoice, "SOON", late, 1, on: "2027-02-19"))
     _ = created(office.deduct(invoice, "ACCEPTED", tea_short, 25))
     _ = created(office.repay(created(office.deduct(invoice, "REPAID", late, 5)), "R", 5))
-    void = created(office.deduct(invoice, "VOID", late, 5))
-    expect office.analyst.post("/deductions/{void}/void", "").status() == 204
+    office.void(:deduction, created(office.deduct(invoice, "VOID", late, 5)))
 
     expect listed(office) == ["SOON", "SMALL", "TIED", "LARGE", "FAR"]
     expect listed(office, "retailer_id=1").size == 5 and listed(office, "retailer_id=2").is_empty()
