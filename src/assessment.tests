@@ -46,7 +46,7 @@ test "a promotion supports its own retailer's invoices that were shipped within 
     ids = ["2027-01-31", "2027-02-01", "2027-02-10", "2027-02-11"].map(
       day => created(office.deduct(office.ship(day, day), "D", february_deal, 30))
     )
-    other = created(office.sales.post("/retailers", `{"name":"ValueCo","dispute_window_days":9}`))
+    other = office.add_retailer("ValueCo")
     _ = created(office.agree("FEB", from: "2027-01-01", to: "2027-12-31", retailer: other))
     expect ids.all(id => office.parts(id) == (0, 0, 0, 30))
 

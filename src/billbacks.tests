@@ -1,10 +1,9 @@
-import json
 import keys
 import tasks
 import server/scenarios { Reply }
 import ./office {
-  Office, created, hire_office, is_invalid, is_refused, money_at, receipt_body, test_keys,
-  with_office, with_upgrade,
+  Office, created, hire_office, is_invalid, is_refused, listed, money_at, references, test_keys,
+  under, with_office, with_upgrade,
 }
 import ./values { Money }
 
@@ -14,16 +13,6 @@ with Keys, keys.KeyChecks = test_keys()
 // ## The fourth quarter
 
 const taken_on: Str = "2026-12-20"
-
-// 100 of TEA at 2.50.
-fn ship(office: Office, number: Str, on: Str, retailer: Int = 1) -> Int {
-  body = json.object()
-    .put("retailer_id", retailer)
-    .put("number", number)
-    .put("shipped_on", on)
-    .raw("lines", `[{"sku":"TEA","units":100,"unit_price":2.50}]`)
-  created(office.shipping.post("/invoices", body.finish()))
-}
 
 fn agree(office: Office, code: Str, allowance: Money = 0.20) -> Int {
   created(office.agree(code, from: "2026-10-01", to: "2026-11-30", allowance: allowance))
@@ -39,7 +28,7 @@ fn with_quarter(scene: fn(Office)) {
   with_office(office => {
     _ = agree(office, "Q4")
     for (number, day) in [("D", "11-30"), ("C", "10-31"), ("B", "10-01"), ("A", "09-30")] {
-      _ = ship(office, number, "2026-{day}")
+      _ = office.ship_tea(number, "2026-{day}")
     }
 
     scene(office)
@@ -57,46 +46,24 @@ fn bill_back(
   office.bill_back(reference, amount, code, from, to, on: taken_on)
 }
 
-fn under(code: Str) -> Text {
-  json.object().put("reason", "promotion").put("promotion_code", code).finish()
-}
-
 fn deduct(office: Office, invoice: Int, reference: Str, amount: Money, code: Str = "Q4") -> Int {
   created(office.deduct(invoice, reference, under(code), amount, on: taken_on))
 }
 
-fn references(office: Office, path: Str) -> List<Text> {
-  page = office.sales.get(path)
-  List.filled_by(page.int_at("items.size"), at => page.text_at("items.{at}.reference"))
-}
-
 // Each covered invoice's number, and what it's owed, has available and gives to this billback.
 fn covered(office: Office, id: Int) -> List<(Text, Money, Money, Money)> {
-  var rows = List<(Text, Money, Money, Money)>(), after = ""
-  loop {
-    page = office.sales.get("/deductions/{id}/invoices?limit=3&after={after}")
-    for at in 0..page.int_at("items.size") {
-      rows.push(
-        (
-          page.text_at("items.{at}.number"),
-          money_at(page, "items.{at}.owed"),
-          money_at(page, "items.{at}.available"),
-          money_at(page, "items.{at}.used"),
-        )
-      )
-    }
-
-    if not page.contains(`"next":"`) { return rows }
-    after = page.text_at("next")
-  }
+  listed(office.sales, "/deductions/{id}/invoices?limit=3", (page, item) => {
+    (
+      page.text_at("{item}.number"),
+      money_at(page, "{item}.owed"),
+      money_at(page, "{item}.available"),
+      money_at(page, "{item}.used"),
+    )
+  })
 }
 
 fn used(office: Office, id: Int) -> List<(Text, Money)> {
   covered(office, id).filter(each => each.3 > 0).map(each => (each.0, each.3))
-}
-
-fn letter(office: Office, id: Int) -> Text {
-  office.analyst.get("/deductions/{id}/dispute").text_at("letter")
 }
 
 // ## Entering one
@@ -160,39 +127,35 @@ test "deductions of both kinds are listed by retailer and by promotion" {
     _ = deduct(office, invoice_c, "D-5", 20, code: "Q5")
     _ = deduct(office, invoice_c, "D-4", 20)
     _ = created(office.bill_back("THEIR-BB", 30, "Q5", retailer: other))
-    _ = deduct(office, ship(office, "E", "2026-11-15", other), "THEIR-D", 20, code: "Q5")
+    _ = deduct(office, office.ship_tea("E", "2026-11-15", other), "THEIR-D", 20, code: "Q5")
 
-    expect references(office, "/deductions?retailer_id=1&promotion_code=q5") == ["BB-5", "D-5"]
-    expect references(office, "/deductions?retailer_id={other}") == ["THEIR-BB", "THEIR-D"]
-    expect references(office, "/deductions?promotion_code=Q4") == ["D-4"]
-    expect references(office, "/deductions?invoice_id={invoice_c}") == ["D-5", "D-4"]
-    expect references(office, "/deductions").size == 5
+    expect references(office.sales, "/deductions?retailer_id=1&promotion_code=q5")
+      == ["BB-5", "D-5"]
+    expect references(office.sales, "/deductions?retailer_id={other}") == ["THEIR-BB", "THEIR-D"]
+    expect references(office.sales, "/deductions?promotion_code=Q4") == ["D-4"]
+    expect references(office.sales, "/deductions?invoice_id={invoice_c}") == ["D-5", "D-4"]
+    expect references(office.sales, "/deductions").size == 5
   })
 }
 
 // ## What supports it
 
-fn receive(office: Office, invoice: Int, units: Int) -> Int {
-  body = receipt_body("POD", "2026-12-01", "[\{\"sku\":\"TEA\",\"units\":{units}}]")
-  created(office.shipping.post("/invoices/{invoice}/receipts", body))
-}
-
 test "a billback follows its invoices, their receipts and credits, and its promotion" {
   with_quarter(office => {
     id = created(bill_back(office, "BB", 100))
     expect office.parts(id) == (60, 0, 0, 40)
-    _ = receive(office, invoice_b, 90)
+    _ = office.receive_tea(invoice_b, 90)
     expect office.parts(id) == (58, 0, 0, 42)
     _ = created(office.credit(invoice_c, "CM", under("Q4"), 25))
     expect office.parts(id) == (38, 0, 0, 62)
-    expect letter(office, id).contains("We have already credited 20.00 of that allowance.")
+    expect office.letter(id).contains("We have already credited 20.00 of that allowance.")
 
     office.void(:invoice, invoice_d)
     expect office.parts(id) == (18, 0, 0, 82)
-    _ = ship(office, "E", "2026-11-15")
+    _ = office.ship_tea("E", "2026-11-15")
     expect office.parts(id) == (38, 0, 0, 62)
-    _ = ship(office, "F", "2026-12-01")
-    _ = ship(office, "G", "2026-11-15", office.add_retailer("ValueCo"))
+    _ = office.ship_tea("F", "2026-12-01")
+    _ = office.ship_tea("G", "2026-11-15", office.add_retailer("ValueCo"))
     expect office.parts(id) == (38, 0, 0, 62)
 
     office.void(:promotion, 1)
@@ -210,8 +173,8 @@ test "billbacks and deductions get an allowance in the order that they were ente
     expect [first, id, second].map(each => office.parts(each))
       == [(20, 0, 0, 10), (30, 0, 0, 0), (10, 0, 0, 10)]
     expect used(office, id) == [("C", 20), ("D", 10)]
-    expect letter(office, second).contains("You have already withheld 10.00 for this, under BB.")
-    expect not letter(office, first).contains("BB")
+    expect office.letter(second).contains("You have already withheld 10.00 for this, under BB.")
+    expect not office.letter(first).contains("BB")
 
     // It's the deduction that keeps the invoice from being voided.
     expect office.try_void(:invoice, invoice_d).status() == 409
@@ -219,7 +182,7 @@ test "billbacks and deductions get an allowance in the order that they were ente
     office.void(:deduction, first)
     expect office.parts(id) == (30, 0, 0, 0) and office.parts(second) == (20, 0, 0, 0)
     expect used(office, id) == [("B", 20), ("C", 10)]
-    expect references(office, "/work-list").is_empty()
+    expect references(office.sales, "/work-list").is_empty()
   })
 }
 
@@ -228,7 +191,7 @@ test "what a billback repays, or used before it was voided, goes to the next" {
     october = created(bill_back(office, "OCT", 50, from: "2026-10-01", to: "2026-10-31"))
     id = created(bill_back(office, "BB", 60))
     expect office.parts(october) == (40, 0, 0, 10) and office.parts(id) == (20, 0, 0, 40)
-    expect letter(office, id)
+    expect office.letter(id)
       .contains("withheld 40.00 of that allowance.\nThat includes 40.00 under OCT.")
 
     repayment = created(office.repay(october, "R-1", 25, include_accepted: true))
@@ -288,12 +251,15 @@ test "an allowance is used once when a credit, billbacks and an earlier invoice 
     _ = created(bill_back(office, "FIRST", 30))
     _ = tasks.map_index(4, at => match (at + turn) % 4 {
       0 => created(office.credit(invoice_b, "CM", under("Q4"), 5))
-      1 => ship(office, "E", "2026-10-02")
+      1 => office.ship_tea("E", "2026-10-02")
       else => created(bill_back(office, "BB-{at}", 30))
     })
 
-    listed = office.analyst.get("/deductions")
-    expect [0, 1, 2].map(at => money_at(listed, "items.{at}.parts.accepted")) == [30, 30, 15]
+    expect listed(
+      office.analyst,
+      "/deductions",
+      (page, item) => money_at(page, "{item}.parts.accepted"),
+    ) == [30, 30, 15]
   })
 }
 
@@ -303,7 +269,7 @@ test "new evidence reaches a billback through others, though it doesn't cover th
       created(bill_back(office, "BB", 20, from: "2026-{from}", to: "2026-{to}"))
     })
 
-    receipt = receive(office, invoice_b, 90)
+    receipt = office.receive_tea(invoice_b, 90)
     expect used(office, ids[1]) == [("C", 18), ("D", 2)] and office.parts(ids[2]) == (18, 0, 0, 2)
     office.void(:receipt, receipt)
     expect used(office, ids[1]) == [("C", 20)] and office.parts(ids[2]) == (20, 0, 0, 0)
@@ -314,7 +280,7 @@ test "a billback covers the invoices that are entered at the same moment" {
   with_quarter(office => {
     ids = tasks.map_index(5, at => {
       if at == 2 { return created(bill_back(office, "BB", 200)) }
-      ship(office, "E-{at}", "2026-11-15")
+      office.ship_tea("E-{at}", "2026-11-15")
     })
 
     expect office.parts(ids[2]) == (140, 0, 0, 60)
@@ -329,14 +295,14 @@ test "a billback lists its invoices, earliest shipped first and then as they wer
     expect covered(office, id)
       == [("A", 0, 0, 0), ("B", 20, 20, 20), ("C", 20, 20, 20), ("D", 20, 20, 20)]
 
-    _ = receive(office, invoice_b, 90)
+    _ = office.receive_tea(invoice_b, 90)
     _ = created(office.credit(invoice_b, "CM", under("Q4"), 3))
     expect office.shipping.get("/deductions/{id}/invoices").json_at("items.1")
       == `{"invoice_id":3,"number":"B","shipped_on":"2026-10-01","units":90,`
         + `"owed":18.00,"available":15.00,"used":15.00}`
 
-    for number in ["Z", "Y"] { _ = ship(office, number, "2026-10-31") }
-    _ = ship(office, "TOO LATE", "2026-12-16")
+    for number in ["Z", "Y"] { _ = office.ship_tea(number, "2026-10-31") }
+    _ = office.ship_tea("TOO LATE", "2026-12-16")
     office.void(:invoice, invoice_d)
     expect covered(office, id).map(each => each.0) == ["A", "B", "C", "Z", "Y"]
   })
@@ -358,7 +324,7 @@ test "only a billback that isn't void has a list of invoices" {
 test "a billback is disputed, filed for and settled like any other deduction" {
   with_quarter(office => {
     id = created(bill_back(office, "BB", 100))
-    sent = letter(office, id)
+    sent = office.letter(id)
     expect sent == """
       To: BigMart
       Dispute of deduction BB for shipments from 2026-09-01 to 2026-12-15
@@ -381,14 +347,14 @@ test "a billback is disputed, filed for and settled like any other deduction" {
     _ = created(office.write_off(id, "W-1", 5))
     expect is_refused(office.write_off(id, "W-2", 25.01), 409, "more_than_open")
     expect office.parts(id) == (60, 10, 5, 25)
-    expect references(office, "/work-list?retailer_id=1&stage=filed") == ["BB"]
+    expect references(office.sales, "/work-list?retailer_id=1&stage=filed") == ["BB"]
   })
 }
 
 test "a billback's letter names just the earlier billbacks that used its invoices' allowance" {
   with_quarter(office => {
     _ = agree(office, "Q5")
-    _ = receive(office, invoice_c, 100)
+    _ = office.receive_tea(invoice_c, 100)
     _ = deduct(office, invoice_d, "D1", 7)
     _ = created(bill_back(office, "OTHER DEAL", 60, code: "Q5"))
     _ = created(bill_back(office, "ONLY B", 15))
@@ -396,7 +362,7 @@ test "a billback's letter names just the earlier billbacks that used its invoice
     id = created(bill_back(office, "BB", 100, from: "2026-10-02"))
     _ = created(bill_back(office, "LATER", 100))
 
-    expect letter(office, id).lines()[5..] == [
+    expect office.letter(id).lines()[5..] == [
       "It covers 200 units on 2 invoices, for an allowance of 40.00.",
       "We have already credited 0.00 of that allowance.",
       "You have already withheld 10.00 of that allowance.",
@@ -412,7 +378,7 @@ test "a billback with no promotion and no invoices has a letter that says so" {
   with_office(office => {
     id = created(bill_back(office, "BB", 30))
     expect covered(office, id).is_empty()
-    expect letter(office, id).lines()[4..6] == [
+    expect office.letter(id).lines()[4..6] == [
       "We have no record of agreeing that promotion.",
       "It covers 0 units on 0 invoices, for an allowance of 0.00.",
     ]
@@ -436,14 +402,14 @@ const saved_quarter: Sql = """
 
 test "a billback covers 2,000 invoices that were saved before, and leaves their deduction alone" {
   set_time_limit(2m)
-  with_upgrade(steps_run: 30, saved: saved_quarter, () => {
+  with_upgrade(:before_billbacks, saved_quarter, () => {
     office = hire_office()
     id = created(bill_back(office, "BB", 50_000))
     expect office.parts(id) == (39_980, 0, 0, 10_020) and office.parts(1) == (20, 0, 0, 0)
 
-    _ = receive(office, 2000, 90)
+    _ = office.receive_tea(2000, 90)
     expect office.parts(id) == (39_978, 0, 0, 10_022)
-    expect letter(office, id).contains("You have already withheld 20.00 of that allowance.")
+    expect office.letter(id).contains("You have already withheld 20.00 of that allowance.")
   })
 }
 
@@ -479,14 +445,14 @@ const saved_billbacks: Sql = """
   """
 
 test "billbacks that were saved with a share of every invoice read the same, and go on working" {
-  with_upgrade(steps_run: 38, saved: saved_billbacks, () => {
+  with_upgrade(:before_cheque_totals_and_allowances, saved_billbacks, () => {
     office = hire_office()
     expect covered(office, 2)
       == [("A", 20, 15, 15), ("B", 20, 20, 10), ("C", 20, 20, 0), ("D", 20, 0, 0)]
     expect covered(office, 3)
       == [("A", 20, 0, 0), ("B", 20, 10, 10), ("C", 20, 20, 5), ("D", 20, 0, 0)]
 
-    _ = receive(office, 2, 0)
+    _ = office.receive_tea(2, 0)
     expect office.parts(2) == (25, 0, 0, 0) and office.parts(3) == (10, 0, 0, 5)
     office.void(:deduction, 2)
     expect used(office, 3) == [("A", 15)]

@@ -1,9 +1,8 @@
-import json
 import keys
 import server/scenarios
 import ./office {
-  hire_office, with_upgrade, created, is_invalid, is_refused, test_keys, with_office, tea_short,
-  jam_short, late,
+  created, hire_office, is_invalid, is_refused, jam_short, late, tea_short, test_keys, under,
+  with_office, with_upgrade,
 }
 
 with scenarios
@@ -38,13 +37,9 @@ test "a credit is entered once, for a product that was invoiced" {
   })
 }
 
-fn under(code: Str) -> Text {
-  json.object().put("reason", "promotion").put("promotion_code", code).finish()
-}
-
 test "a promotion's credit needs the code of one that stands, for the invoice's retailer" {
   with_office(office => {
-    other = created(office.sales.post("/retailers", `{"name":"ValueCo","dispute_window_days":9}`))
+    other = office.add_retailer("ValueCo")
     _ = created(office.agree("THEIRS", retailer: other))
     promotion = created(office.agree("Q4"))
     invoice = office.ship()
@@ -74,7 +69,7 @@ const saved_credit: Sql = """
   """
 
 test "a credit that was saved with no promotion stays, counts once there is one, and can be voided" {
-  with_upgrade(steps_run: 24, saved: saved_credit, () => {
+  with_upgrade(:before_invoice_and_credit_checks, saved_credit, () => {
     office = hire_office()
     _ = created(office.agree("Q44"))
     id = created(office.deduct(1, "D-1", under("Q44"), 20))

@@ -79,7 +79,7 @@ test "the database refuses a shortage that's left open, or accepted for another 
 
 test "the database refuses an allowance that's outside its dates, doubled or left open" {
   with_office(office => {
-    _ = created(office.sales.post("/retailers", `{"name":"ValueCo","dispute_window_days":9}`))
+    _ = office.add_retailer("ValueCo")
     invoice = office.ship()
     _ = created(office.receive(invoice, "POD-1", tea: 90))
     _ = created(office.agree("FEB", from: "2027-02-10", to: "2027-02-10"))
@@ -131,7 +131,7 @@ fn credit_under(code: Str) -> sql.Statement {
 
 test "the database refuses a credit for a promotion that the retailer doesn't have" {
   with_office(office => {
-    other = created(office.sales.post("/retailers", `{"name":"ValueCo","dispute_window_days":9}`))
+    other = office.add_retailer("ValueCo")
     _ = office.ship()
     _ = created(office.agree("FEB"))
     _ = created(office.agree("THEIRS", retailer: other))

@@ -1,15 +1,11 @@
 import keys
 import server/scenarios
 import ./office {
-  Office, created, is_refused, receipt_body, test_keys, with_office, tea_short, february_deal, late,
+  created, february_deal, is_refused, late, receipt_body, tea_short, test_keys, with_office,
 }
 
 with scenarios
 with Keys, keys.KeyChecks = test_keys()
-
-fn letter(office: Office, id: Int) -> Text {
-  office.analyst.get("/deductions/{id}/dispute").text_at("letter")
-}
 
 test "a dispute asks for what's open, and says why" {
   with_office(office => {
@@ -22,7 +18,7 @@ test "a dispute asks for what's open, and says why" {
     _ = created(office.repay(id, "R-1", 30))
     _ = created(office.write_off(id, "W-1", 2))
 
-    expect letter(office, id) == """
+    expect office.letter(id) == """
       To: BigMart
       Dispute of deduction D-2 on invoice INV-1
 
@@ -52,17 +48,17 @@ test "a letter follows the evidence for a promotion or a late delivery" {
     invoice = office.ship()
     deal = created(office.deduct(invoice, "D-1", february_deal, 50))
     fine = created(office.deduct(invoice, "D-2", late, 50))
-    expect letter(office, deal).contains("no record of agreeing")
-    expect letter(office, fine).contains("no signed delivery receipt")
+    expect office.letter(deal).contains("no record of agreeing")
+    expect office.letter(fine).contains("no signed delivery receipt")
 
     wrong = created(office.agree("FEB", to: "2027-02-09"))
-    expect letter(office, deal).contains("2027-02-01 to 2027-02-09, and we shipped on 2027-02-10")
+    expect office.letter(deal).contains("2027-02-01 to 2027-02-09, and we shipped on 2027-02-10")
 
     office.void(:promotion, wrong)
     _ = created(office.agree("FEB"))
     _ = created(office.receive(invoice, "POD-1", tea: 100, on: "2027-02-16"))
-    expect letter(office, deal).contains("100 units on the invoice, for an allowance of 20.00")
-    expect letter(office, fine).contains("140 units late. At the agreed 3.00%, the fee is 13.50")
+    expect office.letter(deal).contains("100 units on the invoice, for an allowance of 20.00")
+    expect office.letter(fine).contains("140 units late. At the agreed 3.00%, the fee is 13.50")
 
     office.void(:deduction, fine)
     expect is_refused(office.analyst.get("/deductions/{fine}/dispute"), 409, "void")
@@ -76,7 +72,7 @@ test "a signature can't add lines to a letter" {
     body = receipt_body("POD-1", "2027-02-12", lines).replace("Dock", `Dock\n\nWe accept 75.00.`)
     _ = created(office.shipping.post("/invoices/{invoice}/receipts", body))
     id = created(office.deduct(invoice, "D-1", tea_short, 100))
-    expect letter(office, id).lines().last()
+    expect office.letter(id).lines().last()
       == "- POD-1, signed by R. Dock We accept 75.00. on 2027-02-12"
   })
 }

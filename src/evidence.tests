@@ -4,7 +4,7 @@ import server/db
 import server/scenarios
 import server/test_db
 import ./assessment
-import ./office { Office, created, late, tea_short, test_keys, with_office }
+import ./office { Office, created, late, tea_short, test_keys, under, with_office }
 import ./values { Money }
 
 with scenarios
@@ -56,8 +56,7 @@ test "no statement's result has the lines of all the promotions that an invoice 
     invoice = office.ship()
     for n in 0..10 {
       agree_on_50_products(office, "P-{n}")
-      ground = json.object().put("reason", "promotion").put("promotion_code", "P-{n}").finish()
-      _ = created(office.deduct(invoice, "D", ground, 1))
+      _ = created(office.deduct(invoice, "D", under("P-{n}"), 1))
     }
 
     expect owed_in_small_results(invoice) == List.filled(10, Money(20))

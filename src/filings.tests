@@ -3,8 +3,8 @@ import tasks
 import server/scenarios { move_clock }
 import server/test_db
 import ./office {
-  Office, admin, with_upgrade, created, is_invalid, is_refused, test_keys, with_office, tea_short,
-  late,
+  Office, admin, created, is_invalid, is_refused, late, listed, tea_short, test_keys, with_office,
+  with_upgrade,
 }
 
 with scenarios
@@ -218,9 +218,9 @@ const saved_filings: Sql = """
   """
 
 test "filings that were saved before write-offs counted still cover what they asked for" {
-  with_upgrade(steps_run: 22, saved: saved_filings, () => {
-    work = admin().get("/work-list")
-    expect [0, 1].map(at => work.text_at("items.{at}.stage")) == ["filed", "to_file"]
+  with_upgrade(:before_filings_counted_write_offs, saved_filings, () => {
+    expect listed(admin(), "/work-list", (page, item) => page.text_at("{item}.stage"))
+      == ["filed", "to_file"]
     expect test_db.rows("select written_off_before, last_settlement_id from filing order by id")
       == [[some("30.00"), some("3")], [some("30.00"), some("4")]]
   })

@@ -3,8 +3,8 @@ import tasks
 import time { Date }
 import server/scenarios { Reply }
 import ./office {
-  Office, created, hire_office, invoice_body, is_invalid, is_refused, late, receipt_body, tea_short,
-  test_keys, with_office, with_upgrade,
+  Office, created, hire_office, invoice_body, is_invalid, is_refused, late, tea_short, test_keys,
+  with_office, with_upgrade,
 }
 
 with scenarios
@@ -12,7 +12,7 @@ with Keys, keys.KeyChecks = test_keys()
 
 test "an invoice is kept with its lines and the retailer's late fee" {
   with_office(office => {
-    id = created(office.shipping.post("/invoices", invoice_body("inv-1")))
+    id = created(office.try_ship(invoice_body("inv-1")))
     shown = office.analyst.get("/invoices/{id}")
     expect shown.text_at("number") == "INV-1" and shown.json_at("late_fee_percent") == "3.00"
     expect shown.json_at("lines.1") == `{"sku":"TEA","units":100,"unit_price":2.50}`
@@ -25,7 +25,7 @@ test "an invoice is kept with its lines and the retailer's late fee" {
 test "an invoice's number is used once, until it's voided" {
   with_office(office => {
     id = office.ship("INV-1")
-    expect is_refused(office.shipping.post("/invoices", invoice_body(" inv-1")), 409, "duplicate")
+    expect is_refused(office.try_ship(invoice_body(" inv-1")), 409, "duplicate")
     office.void(:invoice, id)
     expect office.analyst.get("/invoices/{id}").int_at("audit.voided_by") == 4
     expect office.ship("INV-1") != id
@@ -41,21 +41,18 @@ test "an invoice that makes no sense is refused" {
       ("2027-02-10", "2027-03-03", "shipped_on"),
       ("2027-02-10", "0000-02-10", "shipped_on"),
     ] {
-      expect is_invalid(
-        office.shipping.post("/invoices", invoice_body("A").replace(from, to)),
-        field,
-      )
+      expect is_invalid(office.try_ship(invoice_body("A").replace(from, to)), field)
     }
 
     unknown = invoice_body("A").replace(`"retailer_id":1`, `"retailer_id":9`)
-    expect office.shipping.post("/invoices", unknown).status() == 404
+    expect office.try_ship(unknown).status() == 404
   })
 }
 
 // ## One number under two retailers
 
 fn enter(office: Office, number: Str, retailer: Int) -> Reply {
-  office.shipping.post("/invoices", invoice_body(number, retailer: retailer))
+  office.try_ship(invoice_body(number, retailer: retailer))
 }
 
 fn is_held_by(reply: Reply, retailer: Str) -> Bool {
@@ -110,7 +107,7 @@ const saved_twins: Sql = """
   """
 
 test "twins that were saved before go on working" {
-  with_upgrade(steps_run: 24, saved: saved_twins, () => {
+  with_upgrade(:before_invoice_and_credit_checks, saved_twins, () => {
     office = hire_office()
     for invoice in [1, 2] {
       expect office.analyst.get("/invoices/{invoice}").text_at("number") == "INV-8"
@@ -124,7 +121,7 @@ test "twins that were saved before go on working" {
 
 test "a number that twins have is free only once both are void" {
   (first, second, name) = each((1, 2, "CornerShop"), (2, 1, "BigMart"))
-  with_upgrade(steps_run: 24, saved: saved_twins, () => {
+  with_upgrade(:before_invoice_and_credit_checks, saved_twins, () => {
     office = hire_office()
     office.void(:invoice, first)
     for retailer in 1..=3 { expect is_held_by(enter(office, "INV-8", retailer), name) }
@@ -135,24 +132,15 @@ test "a number that twins have is free only once both are void" {
 
 // ## Due long before it was shipped
 
-fn ship_due(office: Office, number: Str, shipped_on: Str, deliver_by: Str) -> Reply {
-  body = json.object()
-    .put("retailer_id", 1)
-    .put("number", number)
-    .put("shipped_on", shipped_on)
-    .put("deliver_by", deliver_by)
-    .raw("lines", `[{"sku":"TEA","units":100,"unit_price":2.50}]`)
-  office.shipping.post("/invoices", body.finish())
-}
-
 test "an invoice that was due over 90 days before it was shipped is refused" {
   with_office(office => {
     for day in ["2026-01-09", "2026-10-03"] {
-      expect is_invalid(ship_due(office, "A", "2027-01-02", day), "deliver_by")
+      body = invoice_body("A", "2027-01-02", deliver_by: day)
+      expect is_invalid(office.try_ship(body), "deliver_by")
     }
 
     expect office.shipping.get("/invoices").int_at("items.size") == 0
-    _ = created(ship_due(office, "A", "2027-01-02", "2026-10-04"))
+    _ = office.ship_tea("A", "2027-01-02", deliver_by: "2026-10-04")
   })
 }
 
@@ -170,7 +158,8 @@ test "any due date is taken, unless it's over 90 days before shipping" (
 ) {
   with_office(office => {
     for at, overdue in [drawn, 90, 91] {
-      reply = ship_due(office, "INV-{at}", days_ago(shipped), days_ago(shipped + overdue))
+      due = days_ago(shipped + overdue)
+      reply = office.try_ship(invoice_body("INV-{at}", days_ago(shipped), deliver_by: due))
       if overdue <= 90 { _ = created(reply) } else { expect is_invalid(reply, "deliver_by") }
     }
   })
@@ -184,13 +173,12 @@ const saved_overdue: Sql = """
   """
 
 test "a saved invoice with last year's date goes on working, as if due the day before it shipped" {
-  with_upgrade(steps_run: 38, saved: saved_overdue, () => {
+  with_upgrade(:before_cheque_totals_and_allowances, saved_overdue, () => {
     office = hire_office()
     expect office.analyst.get("/invoices/1").text_at("deliver_by") == "2026-01-09"
 
-    receipt = receipt_body("POD", "2027-01-02", `[{"sku":"TEA","units":100}]`)
-    for invoice in [1, created(ship_due(office, "NEW", "2027-01-02", "2027-01-01"))] {
-      _ = created(office.shipping.post("/invoices/{invoice}/receipts", receipt))
+    for invoice in [1, office.ship_tea("NEW", "2027-01-02", deliver_by: "2027-01-01")] {
+      _ = office.receive_tea(invoice, 100, on: "2027-01-02")
       expect office.parts(created(office.deduct(invoice, "D-1", late, 10))) == (7.50, 0, 0, 2.50)
     }
   })

@@ -1,11 +1,10 @@
-import json
 import keys
 import sql
 import tasks
 import server/scenarios { Reply }
 import ./office {
-  Office, created, is_invalid, is_refused, late, money_at, receipt_body, tea_short, test_keys,
-  hire_office, with_office, with_upgrade,
+  Office, created, hire_office, is_invalid, is_refused, late, listed, money_at, references,
+  tea_short, test_keys, under, with_office, with_upgrade,
 }
 import ./values { Money }
 
@@ -14,17 +13,6 @@ with Keys, keys.KeyChecks = test_keys()
 
 const taken_on: Str = "2026-12-20"
 const paid_on: Str = "2027-01-04"
-const under_q4: Str = `{"reason":"promotion","promotion_code":"Q4"}`
-
-// 100 of TEA at 2.50.
-fn ship(office: Office, number: Str, retailer: Int = 1) -> Int {
-  body = json.object()
-    .put("retailer_id", retailer)
-    .put("number", number)
-    .put("shipped_on", "2026-10-15")
-    .raw("lines", `[{"sku":"TEA","units":100,"unit_price":2.50}]`)
-  created(office.shipping.post("/invoices", body.finish()))
-}
 
 const invoice_a = 1
 const invoice_b = 2
@@ -33,9 +21,8 @@ const invoice_b = 2
 fn with_invoices(scene: fn(Office)) {
   with_office(office => {
     _ = created(office.agree("Q4", from: "2026-10-01", to: "2026-11-30"))
-    for number in ["A", "B"] { _ = ship(office, number) }
-    receipt = receipt_body("POD", "2026-10-17", `[{"sku":"TEA","units":90}]`)
-    _ = created(office.shipping.post("/invoices/{invoice_a}/receipts", receipt))
+    for number in ["A", "B"] { _ = office.ship_tea(number) }
+    _ = office.receive_tea(invoice_a, 90, on: "2026-10-17")
     scene(office)
   })
 }
@@ -44,7 +31,7 @@ fn with_invoices(scene: fn(Office)) {
 fn enter_memo(office: Office) -> [Int; 4] {
   [
     created(office.deduct(invoice_a, "M-1", tea_short, 100, on: taken_on)),
-    created(office.deduct(invoice_b, "M-1", under_q4, 20, on: taken_on)),
+    created(office.deduct(invoice_b, "M-1", under("Q4"), 20, on: taken_on)),
     created(office.deduct(invoice_b, "M-1", tea_short, 40, on: taken_on)),
     created(office.bill_back("M-1", 50, "Q4", "2026-10-01", "2026-11-30", on: taken_on)),
   ]
@@ -67,12 +54,11 @@ fn repaid(reply: Reply) -> List<(Int, Money)> {
 }
 
 fn count_settlements(office: Office, lines: [Int]) -> Int {
-  lines.map(line => office.sales.get("/deductions/{line}/settlements").int_at("items.size")).sum()
+  lines.map(line => references(office.sales, "/deductions/{line}/settlements").size).sum()
 }
 
 fn work_list(office: Office) -> List<Int> {
-  page = office.sales.get("/work-list")
-  List.filled_by(page.int_at("items.size"), at => page.int_at("items.{at}.deduction_id"))
+  listed(office.sales, "/work-list", (page, item) => page.int_at("{item}.deduction_id"))
 }
 
 test "a cheque for all that's open on a memo is an ordinary repayment on each open line" {
@@ -81,10 +67,10 @@ test "a cheque for all that's open on a memo is an ordinary repayment on each op
     reply = office.repay_memo("M-1", " chk-1 ", 147, on: paid_on, note: "January run")
     expect repaid(reply) == [(l1, 75), (l3, 40), (l4, 32)]
     for at, line in [l1, l3, l4] {
-      listed = office.sales.get("/deductions/{line}/settlements")
-      expect listed.json_at("items") == "[{reply.json_at("repayments.{at}")}]"
+      shown = office.sales.get("/deductions/{line}/settlements")
+      expect shown.json_at("items") == "[{reply.json_at("repayments.{at}")}]"
       expect ["kind", "reference", "settled_on", "note"].map(
-        name => listed.text_at("items.0.{name}")
+        name => shown.text_at("items.0.{name}")
       ) == ["repayment", "CHK-1", "2027-01-04", "January run"]
     }
 
@@ -149,7 +135,7 @@ test "a memo with nothing open takes no cheque, and one whose lines are all void
 
 test "a cheque leaves other retailers and other memos alone, and may pay another memo too" {
   with_invoices(office => {
-    elsewhere = ship(office, "C", office.add_retailer("ValueCo"))
+    elsewhere = office.ship_tea("C", retailer: office.add_retailer("ValueCo"))
     theirs = created(office.deduct(elsewhere, "M-1", tea_short, 10, on: taken_on))
     other = created(office.deduct(invoice_a, "M-2", late, 10, on: taken_on))
     [l1, _, l3, l4] = enter_memo(office)
@@ -180,7 +166,7 @@ test "a line's repayment counts against its filing, is in its letter, and is voi
 
 test "a cheque's date has to suit just the lines that get money" {
   with_invoices(office => {
-    _ = created(office.deduct(invoice_b, "M-1", under_q4, 20, on: "2027-01-09"))
+    _ = created(office.deduct(invoice_b, "M-1", under("Q4"), 20, on: "2027-01-09"))
     first = created(office.deduct(invoice_a, "M-1", late, 10, on: paid_on))
     second = created(office.deduct(invoice_b, "M-1", late, 10, on: "2027-01-05"))
     third = created(office.deduct(invoice_b, "M-1", tea_short, 10, on: taken_on))
@@ -268,7 +254,7 @@ test "a cheque is recorded whole and once, whatever fails before it's sent again
 // Returns the lines of a memo, each of 50.00 on an invoice of its own.
 fn enter_fifties(office: Office, memo: Str) -> List<Int> {
   List.filled_by(3, at => {
-    created(office.deduct(ship(office, "{memo}-{at}"), memo, tea_short, 50, on: taken_on))
+    created(office.deduct(office.ship_tea("{memo}-{at}"), memo, tea_short, 50, on: taken_on))
   })
 }
 
@@ -294,7 +280,7 @@ test "a cheque that a memo has used up can't be entered again on one of its line
     _ = created(office.write_off(lines[1], "CHK-1", 10, paid_on))
     _ = created(office.repay(enter_fifties(office, "N")[0], "CHK-1", 50, paid_on))
 
-    elsewhere = ship(office, "THEIRS", office.add_retailer("ValueCo"))
+    elsewhere = office.ship_tea("THEIRS", retailer: office.add_retailer("ValueCo"))
     theirs = created(office.deduct(elsewhere, "M", tea_short, 50, on: taken_on))
     _ = created(office.repay(theirs, "CHK-1", 50, paid_on))
   })
@@ -356,7 +342,7 @@ const saved_cheque: Sql = """
   """
 
 test "a cheque that was saved without its amount is like one that was entered singly" {
-  with_upgrade(steps_run: 38, saved: saved_cheque, () => {
+  with_upgrade(:before_cheque_totals_and_allowances, saved_cheque, () => {
     office = hire_office()
     expect is_refused(pay(office, 10, memo: "M"), 409, "duplicate")
     _ = created(office.repay(2, "CHK-1", 10))

@@ -6,8 +6,8 @@ import random { Rng }
 import time { Date }
 import server/scenarios { Reply, move_clock }
 import ./office {
-  Kind, Office, created, february_deal, is_invalid, is_refused, jam_short, late, money_at,
-  tea_short, test_keys, with_office,
+  Kind, Office, created, february_deal, invoice_body, is_invalid, is_refused, jam_short, late,
+  money_at, tea_short, test_keys, with_office,
 }
 import ./support { Finding }
 import ./values { Money }
@@ -377,16 +377,10 @@ fn Model.change_terms(edit self, office: Office, terms: Terms) {
 }
 
 fn Model.ship(edit self, office: Office, number: Str, shipment: Shipment) {
-  lines = `[{"sku":"TEA","units":100,"unit_price":2.50},{"sku":"JAM","units":40,"unit_price":5}]`
-  var body = json.object()
-    .put("retailer_id", shipment.retailer)
-    .put("number", number)
-    .put("shipped_on", date(shipment.day))
-    .raw("lines", lines)
-  if not shipment.has_no_due_date { body = body.put("deliver_by", date(15)) }
+  due = if shipment.has_no_due_date { none } else { some(date(15)) }
+  reply = office.try_ship(invoice_body(number, date(shipment.day), shipment.retailer, due))
 
   // A number means one shipment, whoever it's for.
-  reply = office.shipping.post("/invoices", body.finish())
   if @invoices.first_where(each => each.number == number) is some(first) {
     expect is_refused(reply, 409, "duplicate")
     expect reply.text_at("error").contains("Retailer {first.shipment.retailer}")
@@ -826,7 +820,7 @@ fn opening() -> List<Step> {
 fn compare_over(steps: [Step]) -> Set<Text> {
   var seen = Set<Text>()
   with_office(office => {
-    _ = created(office.sales.post("/retailers", `{"name":"ValueCo","dispute_window_days":9}`))
+    _ = office.add_retailer("ValueCo")
     var model = Model {}
     for at, step in opening() { model.step(office, "FIRST-{at}", step) }
 

@@ -19,9 +19,18 @@ pub fn test_keys() -> FakeKeys {
 
 pub fn with_server(scene: fn()) { test_db.run(main.main, database.Migrations.steps, scene) }
 
-// Starts the server on rows that were saved when only so many of the migrations had run.
-pub fn with_upgrade(steps_run: Size, saved: Sql, scene: fn()) {
-  test_db.run(main.main, database.Migrations.steps[..steps_run], inserts: [saved], scene)
+// Older versions of the program, and how many of the migrations each had.
+pub table Version                     | steps_run: Size {
+  before_filings_counted_write_offs   | 22
+  before_names_were_respaced          | 23
+  before_invoice_and_credit_checks    | 24
+  before_billbacks                    | 30
+  before_cheque_totals_and_allowances | 38
+}
+
+// Starts the server on rows that an older version saved.
+pub fn with_upgrade(from: Version, saved: Sql, scene: fn()) {
+  test_db.run(main.main, database.Migrations.steps[..from.steps_run], inserts: [saved], scene)
 }
 
 fn with_token(name: Str, token: Str) -> TestClient {
@@ -76,20 +85,43 @@ pub fn Office.add_retailer(self, name: Str) -> Int {
   created(@sales.post("/retailers", terms.finish()))
 }
 
-// 100 of TEA at 2.50 and 40 of JAM at 5.00, due on 15 February.
-pub fn invoice_body(number: Str, shipped_on: Str = "2027-02-10", retailer: Int = 1) -> Text {
-  lines = `[{"sku":"TEA","units":100,"unit_price":2.50},{"sku":"JAM","units":40,"unit_price":5}]`
-  json.object()
+const only_tea: Str = `[{"sku":"TEA","units":100,"unit_price":2.50}]`
+
+const tea_and_jam: Str =
+  `[{"sku":"TEA","units":100,"unit_price":2.50},{"sku":"JAM","units":40,"unit_price":5}]`
+
+pub fn invoice_body(
+  number: Str,
+  shipped_on: Str = "2027-02-10",
+  retailer: Int = 1,
+  deliver_by: Str? = "2027-02-15",
+  lines: Str = tea_and_jam,
+) -> Text {
+  var body = json.object()
     .put("retailer_id", retailer)
     .put("number", number)
     .put("shipped_on", shipped_on)
-    .put("deliver_by", "2027-02-15")
     .raw("lines", lines)
-    .finish()
+  if deliver_by is some(day) { body = body.put("deliver_by", day) }
+  body.finish()
 }
 
+pub fn Office.try_ship(self, body: Str) -> Reply { @shipping.post("/invoices", body) }
+
+// 100 of TEA at 2.50 and 40 of JAM at 5.00, due on 15 February.
 pub fn Office.ship(self, number: Str = "INV-1", shipped_on: Str = "2027-02-10") -> Int {
-  created(@shipping.post("/invoices", invoice_body(number, shipped_on)))
+  created(@try_ship(invoice_body(number, shipped_on)))
+}
+
+// Just the TEA, with no due date unless it's given one.
+pub fn Office.ship_tea(
+  self,
+  number: Str,
+  on: Str = "2026-10-15",
+  retailer: Int = 1,
+  deliver_by: Str? = none,
+) -> Int {
+  created(@try_ship(invoice_body(number, on, retailer, deliver_by, only_tea)))
 }
 
 pub fn receipt_body(reference: Str, on: Str, lines: Str) -> Text {
@@ -111,6 +143,12 @@ pub fn Office.receive(
 ) -> Reply {
   lines = "[\{\"sku\":\"TEA\",\"units\":{tea}},\{\"sku\":\"JAM\",\"units\":{jam}}]"
   @shipping.post("/invoices/{invoice}/receipts", receipt_body(reference, on, lines))
+}
+
+// For an invoice that has just TEA.
+pub fn Office.receive_tea(self, invoice: Int, units: Int, on: Str = "2026-12-01") -> Int {
+  body = receipt_body("POD", on, "[\{\"sku\":\"TEA\",\"units\":{units}}]")
+  created(@shipping.post("/invoices/{invoice}/receipts", body))
 }
 
 // A promotion that allows so much on each unit of TEA.
@@ -135,6 +173,11 @@ pub const tea_short: Str = `{"reason":"shortage","sku":"TEA"}`
 pub const jam_short: Str = `{"reason":"shortage","sku":"JAM"}`
 pub const february_deal: Str = `{"reason":"promotion","promotion_code":"FEB"}`
 pub const late: Str = `{"reason":"late_delivery"}`
+
+// The ground of a promotion.
+pub fn under(code: Str) -> Text {
+  json.object().put("reason", "promotion").put("promotion_code", code).finish()
+}
 
 pub fn Office.deduct(
   self,
@@ -182,6 +225,20 @@ pub fn money_at(reply: Reply, path: Str) -> Money {
   Money.read(reply.json_at(path)) else panic("that isn't an amount")
 }
 
+// Reads every page of a list. `read_item` is given a page, and the path of one item in it.
+pub fn listed<T: Owned>(by: TestClient, path: Str, read_item: fn(Reply, Str) -> T) -> List<T> {
+  var items = List<T>(), page = by.get(path)
+  loop {
+    for at in 0..page.int_at("items.size") { items.push(read_item(page, "items.{at}")) }
+    if not page.contains(`"next":"`) { return items }
+    page = by.get("{path}{if path.has('?') { "&" } else { "?" }}after={page.text_at("next")}")
+  }
+}
+
+pub fn references(by: TestClient, path: Str) -> List<Text> {
+  listed(by, path, (page, item) => page.text_at("{item}.reference"))
+}
+
 // A deduction's accepted, recovered, written off and open amounts.
 pub fn Office.parts(self, id: Int) -> (Money, Money, Money, Money) {
   shown = @analyst.get("/deductions/{id}")
@@ -191,6 +248,10 @@ pub fn Office.parts(self, id: Int) -> (Money, Money, Money, Money) {
     money_at(shown, "parts.written_off"),
     money_at(shown, "parts.open"),
   )
+}
+
+pub fn Office.letter(self, id: Int) -> Text {
+  @analyst.get("/deductions/{id}/dispute").text_at("letter")
 }
 
 pub fn Office.credit(self, invoice: Int, reference: Str, ground: Str, amount: Money) -> Reply {

@@ -1,7 +1,7 @@
 import keys
 import server/scenarios
 import ./office {
-  admin, with_upgrade, created, is_invalid, is_refused, late, receipt_body, test_keys, with_office,
+  admin, created, is_invalid, is_refused, late, listed, test_keys, with_office, with_upgrade,
 }
 
 with scenarios
@@ -32,11 +32,8 @@ test "new terms that leave out the late fee keep it" {
     changed = office.sales.put("/retailers/1", `{"name":"BigMart","dispute_window_days":45}`)
     expect changed.status() == 200 and changed.json_at("late_fee_percent") == "3.00"
 
-    body = `{"retailer_id":1,"number":"A","shipped_on":"2026-10-15","deliver_by":"2026-10-16",`
-      + `"lines":[{"sku":"TEA","units":100,"unit_price":2.50}]}`
-    invoice = created(office.shipping.post("/invoices", body))
-    receipt = receipt_body("POD", "2026-10-17", `[{"sku":"TEA","units":100}]`)
-    _ = created(office.shipping.post("/invoices/{invoice}/receipts", receipt))
+    invoice = office.ship_tea("A", deliver_by: "2026-10-16")
+    _ = office.receive_tea(invoice, 100, on: "2026-10-17")
     fee = created(office.deduct(invoice, "D-1", late, 7.50, on: "2026-12-20"))
     expect office.parts(fee) == (7.50, 0, 0, 0)
   })
@@ -77,9 +74,8 @@ const saved_retailers: Sql = """
   """
 
 test "names that were saved with stray spaces lose them, unless that would make two alike" {
-  with_upgrade(steps_run: 23, saved: saved_retailers, () => {
-    listed = admin().get("/retailers")
-    expect [0, 1, 2, 3].map(at => listed.text_at("items.{at}.name"))
+  with_upgrade(:before_names_were_respaced, saved_retailers, () => {
+    expect listed(admin(), "/retailers", (page, item) => page.text_at("{item}.name"))
       == ["BigMart ", "BigMart", "Value Co", "value  co"]
   })
 }

@@ -1,19 +1,13 @@
 import keys
 import server/scenarios { kill, start, wait }
-import ./office { Office, created, test_keys, with_office, tea_short, late }
+import ./office { Office, created, late, references, tea_short, test_keys, with_office }
 
 with scenarios
 with Keys, keys.KeyChecks = test_keys()
 
 // The references on the work list, read two at a time.
-fn listed(office: Office, filter: Str = "") -> List<Text> {
-  var references = List<Text>(), after = ""
-  loop {
-    page = office.analyst.get("/work-list?limit=2&after={after}&{filter}")
-    for at in 0..page.int_at("items.size") { references.push(page.text_at("items.{at}.reference")) }
-    if not page.contains(`"next":"`) { return references }
-    after = page.text_at("next")
-  }
+fn work_list(office: Office, filter: Str = "") -> List<Text> {
+  references(office.analyst, "/work-list?limit=2&{filter}")
 }
 
 test "the work list has all the open money, by deadline and then as it was entered" {
@@ -29,8 +23,9 @@ test "the work list has all the open money, by deadline and then as it was enter
     _ = created(office.repay(created(office.deduct(invoice, "REPAID", late, 5)), "R", 5))
     office.void(:deduction, created(office.deduct(invoice, "VOID", late, 5)))
 
-    expect listed(office) == ["SOON", "SMALL", "TIED", "LARGE", "FAR"]
-    expect listed(office, "retailer_id=1").size == 5 and listed(office, "retailer_id=2").is_empty()
+    expect work_list(office) == ["SOON", "SMALL", "TIED", "LARGE", "FAR"]
+    expect work_list(office, "retailer_id=1").size == 5
+      and work_list(office, "retailer_id=2").is_empty()
   })
 }
 
@@ -42,7 +37,7 @@ test "a deadline includes its day, and money stays listed after it" {
     kill()
     wait(24h)
     start([])
-    expect listed(office, "stage=to_file").is_empty()
+    expect work_list(office, "stage=to_file").is_empty()
     expect office.analyst.get("/work-list?stage=missed_deadline").int_at("items.0.days_left") == -1
   })
 }
