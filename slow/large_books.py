@@ -8,13 +8,12 @@ import time
 from concurrent.futures import ThreadPoolExecutor
 
 sys.path.insert(0, str(pathlib.Path(__file__).resolve().parent.parent / "test"))
-from servers import TODAY, add_retailer, agree, at_once, bill_back, deduct, ok, parts, receive, run, ship
+from servers import (
+    TODAY, add_retailer, agree, at_once, bill_back, deduct, ok, parts, receive, run, ship, under,
+    void,
+)
 
 SKUS = [f"{n:064}" for n in range(1000)]
-
-
-def promotion(code):
-    return {"reason": "promotion", "promotion_code": code}
 
 
 def promotion_on_large_invoices():
@@ -22,11 +21,11 @@ def promotion_on_large_invoices():
     for invoice in invoices:
         for n in range(15):
             receive(invoice, f"POD-{n}", SKUS, 2)
-    deductions = [deduct(invoice, "D", promotion("LARGE"), 10_000) for invoice in invoices]
+    deductions = [deduct(invoice, "D", under("LARGE"), 10_000) for invoice in invoices]
 
     deal = agree("LARGE", SKUS, 0.2)
     assert all(parts(each)["accepted"] == 6000 for each in deductions)
-    ok("sales", f"/promotions/{deal}/void", {})
+    void("promotions", deal)
     assert all(parts(each)["accepted"] == 0 for each in deductions)
 
 
@@ -34,8 +33,8 @@ def promotion_beside_many_large_ones():
     invoices = [ship(f"SMALL-{n}", SKUS[:1], 100, 2.5) for n in range(50)]
     for n in range(500):
         agree(f"OTHER-{n}", SKUS, 0.1)
-        deduct(invoices[n % 50], "D", promotion(f"OTHER-{n}"), 30)
-    deductions = [deduct(invoice, "D", promotion("SMALL"), 30) for invoice in invoices]
+        deduct(invoices[n % 50], "D", under(f"OTHER-{n}"), 30)
+    deductions = [deduct(invoice, "D", under("SMALL"), 30) for invoice in invoices]
 
     agree("SMALL", SKUS[:1], 0.2)
     assert all(parts(each)["accepted"] == 20 for each in deductions)
@@ -66,7 +65,7 @@ def wide_promotion_while_others_work():
     def enter(n):
         invoice = ship(f"WIDE-{n}", skus, 100, 2.5)
         receive(invoice, "POD", skus, 90)
-        return deduct(invoice, "D", promotion("WIDE"), 300, n)
+        return deduct(invoice, "D", under("WIDE"), 300, n)
 
     deductions = at_once(10_000, enter)
 
@@ -74,7 +73,7 @@ def wide_promotion_while_others_work():
         deal = agree("WIDE", skus, 0.2)
         assert all(parts(each)["accepted"] == 180 for each in deductions[::100])
         time.sleep(75)  # Other writes are only made to wait for a fifth of the time.
-        ok("sales", f"/promotions/{deal}/void", {})
+        void("promotions", deal)
         assert all(parts(each)["accepted"] == 0 for each in deductions[::100])
 
     def deduct_elsewhere(n):
@@ -98,9 +97,9 @@ def undoing_a_large_billback():
     body = {"reference": "R", "amount": owed, "settled_on": str(TODAY), "include_accepted": True}
     repayment = ok("analyst", f"/deductions/{first['id']}/repayments", body)
     assert parts(second)["accepted"] == owed
-    ok("analyst", f"/settlements/{repayment['id']}/void", {})
+    void("settlements", repayment["id"])
     assert parts(second)["accepted"] == 0
-    ok("analyst", f"/deductions/{first['id']}/void", {})
+    void("deductions", first["id"])
     assert parts(second)["accepted"] == owed
 
 

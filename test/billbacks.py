@@ -2,14 +2,17 @@
 """Runs billbacks through two copies of the built server: a wide one, races, and the largest sums."""
 import os
 
-from servers import add_retailer, agree, at_once, bill_back, deduct, ok, parts, promptly, receive, run, ship
+from servers import (
+    add_retailer, agree, at_once, bill_back, deduct, ok, parts, promptly, receive, run, ship, under,
+    void,
+)
 
 
 def billback_on_many_invoices():
     count = int(os.environ.get("INVOICES", 2000))
     agree("Q4", ["TEA"], 0.2)
     invoices = [ship(f"W-{n}", ["TEA"], 100, 2.5) for n in range(count)]
-    first = deduct(invoices[0], "D", {"reason": "promotion", "promotion_code": "Q4"}, 20)
+    first = deduct(invoices[0], "D", under("Q4"), 20)
 
     billback = promptly("billback", lambda: bill_back(1, "BB", "Q4", 25 * count))
     assert billback["parts"]["accepted"] == 20 * count - 20 and parts(first)["accepted"] == 20
@@ -25,7 +28,7 @@ def billback_on_many_invoices():
     again = promptly("second billback", lambda: bill_back(1, "AGAIN", "Q4", 25 * count))
     dispute = promptly("its dispute", lambda: ok("analyst", f"/deductions/{again['id']}/dispute"))
     assert f"That includes {20 * count - 22}.00 under BB." in dispute["letter"]
-    promptly("void", lambda: ok("analyst", f"{path}/void", {}))
+    promptly("void", lambda: void("deductions", billback["id"]))
     assert parts(again)["accepted"] == 20 * count - 22
 
 
@@ -37,8 +40,7 @@ def billbacks_race_a_deduction():
 
         def enter(i):
             if i == n % 3:
-                ground = {"reason": "promotion", "promotion_code": "RACE"}
-                return deduct(invoices[0], "D", ground, 20, i)
+                return deduct(invoices[0], "D", under("RACE"), 20, i)
             return bill_back(shop, f"BB-{i}", "RACE", 60, i)
 
         assert sum(parts(each)["accepted"] for each in at_once(3, enter)) == 60

@@ -2,11 +2,10 @@
 """Repays debit memos through two copies of the built server: long ones, races, and the largest sums."""
 import os
 
-from servers import TODAY, at_once, bill_back, call, deduct, ok, parts, promptly, receive, run, ship
-
-
-def shortage(sku):
-    return {"reason": "shortage", "sku": sku}
+from servers import (
+    TODAY, at_once, bill_back, call, deduct, ok, parts, promptly, receive, run, ship, shortage,
+    void,
+)
 
 
 def cheque(memo, reference, amount):
@@ -29,7 +28,7 @@ def memo_on_many_invoices():
     assert [parts(line)["open"] for line in lines] == [0] * (count - 1) + [5]
 
     last = ok("analyst", f"/deductions/{lines[-1]['id']}/settlements")["items"][0]
-    ok("analyst", f"/settlements/{last['id']}/void", {})
+    void("settlements", last["id"])
     part = {"reference": "CHK-1", "amount": 5, "settled_on": str(TODAY)}
     promptly("part", lambda: ok("analyst", f"/deductions/{lines[-1]['id']}/repayments", part))
 
@@ -66,7 +65,7 @@ def parts_of_a_cheque_race():
         invoice = ship(memo, ["TEA"], 100, 2.5)
         lines = [deduct(invoice, memo, shortage(sku), 50) for sku in "ABCDE"]
         mistake = ok("analyst", "/memo-repayments", cheque(memo, "CHK-1", 80))["repayments"][1]
-        ok("analyst", f"/settlements/{mistake['id']}/void", {})
+        void("settlements", mistake["id"])
 
         body = {"reference": "CHK-1", "amount": 30, "settled_on": str(TODAY)}
         replies = at_once(4, lambda i: call("analyst", f"/deductions/{lines[i + 1]['id']}/repayments", body, i))

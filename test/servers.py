@@ -14,6 +14,8 @@ PORTS = [int(os.environ["PORT"]) + offset for offset in (0, 1)]
 TODAY = datetime.datetime.now(datetime.timezone.utc).date()
 SHIPPED, DUE, ARRIVED = (str(TODAY - datetime.timedelta(days)) for days in (9, 6, 3))
 tokens = {"admin": ADMIN}
+slowest = {}  # The longest that each kind of request took, in seconds.
+is_timing_writes = False
 
 
 def call(role, path, body=None, server=0):
@@ -31,9 +33,23 @@ def call(role, path, body=None, server=0):
 
 
 def ok(role, path, body=None, server=0):
-    status, reply = call(role, path, body, server)
+    def send():
+        return call(role, path, body, server)
+
+    kind = "/".join(part for part in path.split("/") if not part.isdigit())
+    status, reply = promptly(kind, send) if is_timing_writes and body is not None else send()
     assert status < 300, (path, status, reply)
     return reply
+
+
+def listed(path):
+    """Reads every page of a list. The path has to have a query."""
+    items, after = [], ""
+    while after is not None:
+        page = ok("analyst", f"{path}&after={after}")
+        items += page["items"]
+        after = page.get("next")
+    return items
 
 
 def at_once(count, job):
@@ -45,8 +61,8 @@ def promptly(name, job):
     started = time.monotonic()
     result = job()
     taken = time.monotonic() - started
-    print(f"  {name}: {taken:.2f} s")
-    assert taken < 10, name
+    assert taken < 10, (name, taken)
+    slowest[name] = max(slowest.get(name, 0), taken)
     return result
 
 
@@ -54,9 +70,13 @@ def add_retailer(name):
     return ok("sales", "/retailers", {"name": name, "dispute_window_days": 30})["id"]
 
 
-def ship(number, skus, units, price, retailer=1):
+def shipping_day(days_earlier):
+    return str(datetime.date.fromisoformat(SHIPPED) - datetime.timedelta(days_earlier))
+
+
+def ship(number, skus, units, price, retailer=1, day=SHIPPED):
     lines = [{"sku": sku, "units": units, "unit_price": price} for sku in skus]
-    body = {"retailer_id": retailer, "number": number, "shipped_on": SHIPPED, "deliver_by": DUE}
+    body = {"retailer_id": retailer, "number": number, "shipped_on": day, "deliver_by": DUE}
     return ok("shipping", "/invoices", {**body, "lines": lines})["id"]
 
 
@@ -66,10 +86,23 @@ def receive(invoice, reference, skus, units):
     ok("shipping", f"/invoices/{invoice}/receipts", body)
 
 
-def agree(code, skus, allowance, retailer=1):
+def agree(code, skus, allowance, retailer=1, period=(SHIPPED, SHIPPED)):
     lines = [{"sku": sku, "allowance_per_unit": allowance} for sku in skus]
-    body = {"retailer_id": retailer, "code": code, "starts_on": SHIPPED, "ends_on": SHIPPED}
+    body = {"retailer_id": retailer, "code": code, "starts_on": period[0], "ends_on": period[1]}
     return ok("sales", "/promotions", {**body, "lines": lines})["id"]
+
+
+def shortage(sku):
+    return {"reason": "shortage", "sku": sku}
+
+
+def under(code):
+    return {"reason": "promotion", "promotion_code": code}
+
+
+def credit(invoice, reference, ground, amount):
+    body = {"reference": reference, "ground": ground, "amount": amount, "issued_on": str(TODAY)}
+    ok("analyst", f"/invoices/{invoice}/credits", body)
 
 
 def deduct(invoice, reference, ground, amount, server=0):
@@ -77,10 +110,15 @@ def deduct(invoice, reference, ground, amount, server=0):
     return ok("analyst", "/deductions", {**body, "deducted_on": ARRIVED}, server)
 
 
-def bill_back(retailer, reference, code, amount, server=0):
+def bill_back(retailer, reference, code, amount, server=0, period=(SHIPPED, SHIPPED)):
     body = {"retailer_id": retailer, "reference": reference, "promotion_code": code, "amount": amount}
-    days = {"shipped_from": SHIPPED, "shipped_to": SHIPPED, "deducted_on": ARRIVED}
+    days = {"shipped_from": period[0], "shipped_to": period[1], "deducted_on": ARRIVED}
     return ok("analyst", "/billbacks", {**body, **days}, server)
+
+
+def void(kind, id):
+    role = {"invoices": "shipping", "receipts": "shipping", "promotions": "sales"}.get(kind, "analyst")
+    ok(role, f"/{kind}/{id}/void", {})
 
 
 def parts(deduction):
@@ -96,7 +134,9 @@ def wait_until_up(port):
     raise SystemExit("the server didn't start")
 
 
-def run(checks):
+def run(checks, time_writes=False):
+    """With `time_writes`, every write that the checks make has to be prompt."""
+    global is_timing_writes
     servers = [
         subprocess.Popen(
             [os.environ["PROGRAM"]],
@@ -114,10 +154,14 @@ def run(checks):
         terms = {"name": "BigMart", "dispute_window_days": 30, "late_fee_percent": 100}
         ok("sales", "/retailers", terms)
 
+        is_timing_writes = time_writes
         for check in checks:
             started = time.monotonic()
             check()
             print(f"{check.__name__}: {time.monotonic() - started:.1f} s")
+            for name, taken in slowest.items():
+                print(f"  {name}: {taken:.2f} s")
+            slowest.clear()
     finally:
         for server in servers:
             server.terminate()

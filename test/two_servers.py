@@ -2,17 +2,20 @@
 """Runs two copies of the built server on one database, with races and the largest requests."""
 import os
 
-from servers import SHIPPED, TODAY, agree, at_once, call, deduct, ok, parts, receive, run, ship
+from servers import (
+    SHIPPED, TODAY, agree, at_once, call, credit, deduct, listed, ok, parts, receive, run, ship,
+    shortage, under,
+)
 
 
 def races():
     invoice = ship("RACE", ["TEA"], 100, 2.5)
     receive(invoice, "POD", ["TEA"], 90)
-    short = {"reason": "shortage", "sku": "TEA"}
+    short = shortage("TEA")
     twins = at_once(32, lambda i: deduct(invoice, f"D-{i}", short, 10, i))
     assert sorted(parts(twin)["accepted"] for twin in twins) == [0] * 29 + [5, 10, 10]
 
-    fine = deduct(invoice, "FINE", {"reason": "promotion", "promotion_code": "NONE"}, 100)
+    fine = deduct(invoice, "FINE", under("NONE"), 100)
     path = f"/deductions/{fine['id']}/repayments"
     body = {"amount": 30, "settled_on": str(TODAY)}
     statuses = at_once(16, lambda i: call("analyst", path, {**body, "reference": f"R-{i}"}, i)[0])
@@ -38,7 +41,7 @@ def one_number_for_many_retailers():
 
 def promotion_races_its_deductions():
     invoices = [ship(f"P-{i}", ["TEA"], 100, 2.5) for i in range(16)]
-    ground = {"reason": "promotion", "promotion_code": "RACE"}
+    ground = under("RACE")
 
     def enter(i):
         if i == 16:
@@ -57,36 +60,30 @@ def largest_invoice():
         receive(invoice, f"POD-{n}", skus, 1000)
 
     for ground in [
-        {"reason": "shortage", "sku": skus[-1]},
-        {"reason": "promotion", "promotion_code": "LARGEST"},
+        shortage(skus[-1]),
+        under("LARGEST"),
         {"reason": "late_delivery"},
     ]:
         deduction = deduct(invoice, "D", ground, 10**9)
         assert deduction["parts"]["accepted"] == 10**9
         assert ok("analyst", f"/deductions/{deduction['id']}/dispute")["amount"] == 0
 
-        most = {"reference": "MOST", "amount": 10**9}
-        repayment = {**most, "settled_on": str(TODAY), "include_accepted": True}
+        repayment = {"reference": "MOST", "amount": 10**9, "settled_on": str(TODAY), "include_accepted": True}
         ok("analyst", f"/deductions/{deduction['id']}/repayments", repayment)
         assert parts(deduction) == {"accepted": 0, "recovered": 10**9, "written_off": 0, "open": 0}
-        credit = {**most, "ground": ground, "issued_on": str(TODAY)}
-        ok("analyst", f"/invoices/{invoice}/credits", credit)
+        credit(invoice, "MOST", ground, 10**9)
         assert deduct(invoice, "AGAIN", ground, 10**9)["parts"]["accepted"] == 10**9
     receive(invoice, "LAST", skus, 10**6)
 
 
 def promotion_on_many_invoices():
     count = int(os.environ.get("INVOICES", 300))
-    ground = {"reason": "promotion", "promotion_code": "WIDE"}
+    ground = under("WIDE")
     ids = at_once(count, lambda i: deduct(ship(f"W-{i}", ["TEA"], 100, 2.5), "W", ground, 30, i)["id"])
     agree("WIDE", ["TEA"], 0.2)
 
-    listed, after = {}, ""
-    while after is not None:
-        page = ok("analyst", f"/work-list?after={after}")
-        listed.update((work["deduction_id"], work["open"]) for work in page["items"])
-        after = page.get("next")
-    assert all(listed[id] == 10 for id in ids)
+    open_on = {work["deduction_id"]: work["open"] for work in listed("/work-list?")}
+    assert all(open_on[id] == 10 for id in ids)
 
 
 run([

@@ -1,23 +1,20 @@
 #!/usr/bin/env python3
 """Compares hundreds of uneven billbacks with a plain calculation. Every write has to be prompt."""
-import datetime
+import os
 import random
 
-from servers import ok, run
-from stores import COUNT, agree, bill_back, credit, receive, ship, slowest, write
+from servers import agree, bill_back, credit, listed, receive, run, ship, shipping_day, under, void
+
+COUNT = int(os.environ.get("STORES", 400))
 
 
 def day(number):
-    return str(datetime.date(2026, 10, 1) + datetime.timedelta(number))
+    return shipping_day(60 - number)
 
 
 def accepted_cents(retailer):
-    listed, after = {}, ""
-    while after is not None:
-        page = ok("analyst", f"/deductions?retailer_id={retailer}&limit=100&after={after}")
-        listed.update((each["id"], each["parts"]["accepted"] * 100) for each in page["items"])
-        after = page.get("next")
-    return listed
+    deductions = listed(f"/deductions?retailer_id={retailer}&limit=100")
+    return {each["id"]: each["parts"]["accepted"] * 100 for each in deductions}
 
 
 def plainly_accepted(invoices, billbacks):
@@ -42,17 +39,21 @@ def uneven_books():
     invoices, billbacks = {}, {}
 
     def add_invoice(number, shipped_on, units):
-        id = ship(shop, number, shipped_on, units)
+        id = ship(number, ["TEA"], units, 2.5, shop, shipped_on)
         invoices[id] = {"day": shipped_on, "owed": 20 * units, "credited": 0}
         return id
 
     def add_billback(reference, amount, period):
-        billbacks[bill_back(shop, reference, amount, period)["id"]] = (100 * amount, period)
+        id = bill_back(shop, reference, "Q4", amount, period=period)["id"]
+        billbacks[id] = (100 * amount, period)
 
     def compare():
         assert accepted_cents(shop) == plainly_accepted(invoices, billbacks)
 
-    promotion = agree(shop)
+    def add_promotion():
+        return agree("Q4", ["TEA"], 0.2, shop, (day(0), day(60)))
+
+    promotion = add_promotion()
     for n in range(COUNT):
         add_invoice(f"U-{n}", day(rng.randrange(61)), rng.randint(1, 200))
     add_billback("MISTYPED", 15 * COUNT, (day(0), day(60)))
@@ -63,29 +64,28 @@ def uneven_books():
 
     for n, units in enumerate([rng.randint(1, 200), 30 * COUNT, 200 * COUNT]):
         first = next(iter(billbacks))
-        write("analyst", f"/deductions/{first}/void", {})
+        void("deductions", first)
         del billbacks[first]
         compare()
 
         missed = add_invoice(f"MISSED-{n}", day(0), units)
         compare()
-        write("shipping", f"/invoices/{missed}/void", {})
+        void("invoices", missed)
         del invoices[missed]
         compare()
 
         missed = add_invoice(f"MISSED-{n}", day(rng.randrange(10)), units)
-        receive(missed, units // 2)
+        receive(missed, "POD", ["TEA"], units // 2)
         invoices[missed]["owed"] = 20 * (units // 2)
         compare()
-        credit(missed, units // 12 + 1)
+        credit(missed, "CM", under("Q4"), units // 12 + 1)
         invoices[missed]["credited"] = 100 * (units // 12 + 1)
         compare()
 
-    write("sales", f"/promotions/{promotion}/void", {})
+    void("promotions", promotion)
     assert not any(accepted_cents(shop).values())
-    agree(shop)
+    add_promotion()
     compare()
 
 
-run([uneven_books])
-print("slowest, in seconds:", slowest)
+run([uneven_books], time_writes=True)
