@@ -70,6 +70,24 @@ test "voiding a deduction frees its support for the next" {
   })
 }
 
+test "a deduction that's entered again goes behind a later one, until that's entered again too" {
+  with_office(office => {
+    invoice = office.ship_tea("A")
+    _ = office.receive_tea(invoice, 90)
+    mistake = created(office.deduct(invoice, "D1", tea_short, 25, on: "2026-12-20"))
+    later = created(office.deduct(invoice, "D2", tea_short, 25, on: "2026-12-20"))
+
+    office.void(:deduction, mistake)
+    first = created(office.deduct(invoice, "D1", tea_short, 25, on: "2026-12-20"))
+    expect office.parts(later) == (25, 0, 0, 0) and office.parts(first) == (0, 0, 0, 25)
+    expect office.letter(first).contains("You have already withheld 25.00 for this, under D2.")
+
+    office.void(:deduction, later)
+    second = created(office.deduct(invoice, "D2", tea_short, 25, on: "2026-12-20"))
+    expect office.parts(first) == (25, 0, 0, 0) and office.parts(second) == (0, 0, 0, 25)
+  })
+}
+
 test "a shortage is accepted once when its receipt and its deductions are entered at once" {
   with_office(office => {
     invoice = office.ship()

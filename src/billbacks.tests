@@ -1,9 +1,9 @@
 import keys
 import tasks
-import server/scenarios { Reply }
+import server/scenarios { Reply, move_clock }
 import ./office {
-  Office, created, hire_office, is_invalid, is_refused, listed, money_at, references, test_keys,
-  under, with_office, with_upgrade,
+  Office, created, hire, hire_office, is_invalid, is_refused, listed, money_at, references,
+  test_keys, under, with_office, with_upgrade,
 }
 import ./values { Money }
 
@@ -205,6 +205,38 @@ test "what a billback repays, or used before it was voided, goes to the next" {
       office.void(:deduction, october)
       expect office.parts(id) == (60, 0, 0, 0)
     }
+  })
+}
+
+test "a void billback frees just its own promotion's allowance, and voiding it again changes nothing" {
+  with_office(office => {
+    for code in ["Q4", "Q5"] { _ = agree(office, code) }
+    _ = office.ship_tea("A")
+    first = created(bill_back(office, "B1", 30, "Q4", "2026-10-01", "2026-11-30"))
+    other = created(bill_back(office, "B2", 30, "Q5", "2026-10-01", "2026-11-30"))
+    last = created(bill_back(office, "B3", 15, "Q4", "2026-10-01", "2026-11-30"))
+    expect office.parts(last) == (0, 0, 0, 15)
+
+    office.void(:deduction, first)
+    audit = office.analyst.get("/deductions/{first}").json_at("audit")
+    move_clock(1h)
+    Office { ..office, analyst: hire("abe", "analyst") }.void(:deduction, first)
+    expect office.analyst.get("/deductions/{first}").json_at("audit") == audit
+    expect [first, other, last].map(id => office.parts(id))
+      == [(20, 0, 0, 10), (20, 0, 0, 10), (15, 0, 0, 0)]
+  })
+}
+
+test "voiding a void billback's repayment again changes nothing" {
+  with_quarter(office => {
+    first = created(bill_back(office, "B1", 100))
+    second = created(bill_back(office, "B2", 50))
+    repayment = created(office.repay(first, "R-1", 10))
+    office.void(:settlement, repayment)
+    office.void(:deduction, first)
+
+    office.void(:settlement, repayment)
+    expect office.parts(first) == (60, 0, 0, 40) and office.parts(second) == (50, 0, 0, 0)
   })
 }
 

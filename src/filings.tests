@@ -193,6 +193,22 @@ test "what's left of a filing stays filed when a repayment crosses it in the pos
   })
 }
 
+test "a filing keeps its note and its letter when the retailer is renamed" {
+  with_open_shortage((office, id) => {
+    expect is_invalid(office.file(id, on: "2026-12-28", note: "x".repeat(2001)), "note")
+    _ = created(office.file(id, on: "2026-12-28", note: "By portal"))
+    terms = `{"name":"MegaMart","dispute_window_days":30}`
+    expect office.sales.put("/retailers/1", terms).status() == 200
+
+    filings = office.analyst.get("/deductions/{id}/filings")
+    expect filings.text_at("items.0.note") == "By portal"
+    expect filings.text_at("items.0.letter").starts_with("To: BigMart\n")
+    expect office.letter(id).starts_with("To: MegaMart\n")
+    expect office.analyst.get("/work-list").text_at("items.0.retailer") == "MegaMart"
+    expect stage(office) == "filed"
+  })
+}
+
 // Each deduction of 100 had a write-off voided, 30 written off, and then 70 filed for. Since then,
 // the first has had 20 more written off. The second has had 70, and its 30 voided.
 const saved_filings: Sql = """

@@ -286,6 +286,18 @@ test "a cheque that a memo has used up can't be entered again on one of its line
   })
 }
 
+test "a line that's added later is refused a bad date, then a used cheque, then too much" {
+  with_office(office => {
+    line = created(office.deduct(office.ship_tea("A"), "M", tea_short, 50, on: taken_on))
+    expect repaid(pay(office, 50, memo: "M")) == [(line, 50)]
+    billback = created(office.bill_back("M", 40, "NONE", "2026-10-01", "2026-11-30", on: taken_on))
+
+    expect is_over_cheque(office.repay(billback, "CHK-1", 60, paid_on), "50.00")
+    expect is_invalid(office.repay(billback, "CHK-1", 60, "2026-12-19"), "settled_on")
+    expect is_refused(office.repay(billback, "CHK-2", 60, paid_on), 409, "more_than_open")
+  })
+}
+
 test "part of a cheque can be moved to one other line, even if two analysts try at once" {
   with_office(office => {
     lines = enter_fifties(office, "M")

@@ -312,8 +312,10 @@ pub fn Office.write_off(
   @analyst.post("/deductions/{id}/write-offs", body)
 }
 
-pub fn Office.file(self, id: Int, on: Str = "2027-03-01") -> Reply {
-  @analyst.post("/deductions/{id}/filings", json.object().put("filed_on", on).finish())
+pub fn Office.file(self, id: Int, on: Str = "2027-03-01", note: Str? = none) -> Reply {
+  var body = json.object().put("filed_on", on)
+  if note is some(text) { body = body.put("note", text) }
+  @analyst.post("/deductions/{id}/filings", body.finish())
 }
 
 pub type Kind = invoice | receipt | promotion | credit | deduction | settlement | filing

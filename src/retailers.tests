@@ -1,7 +1,8 @@
 import keys
 import server/scenarios
 import ./office {
-  admin, created, is_invalid, is_refused, late, listed, test_keys, with_office, with_upgrade,
+  admin, created, is_invalid, is_refused, late, listed, tea_short, test_keys, with_office,
+  with_upgrade,
 }
 
 with scenarios
@@ -24,6 +25,25 @@ test "new terms apply to the invoices and deductions that are entered afterward"
     expect office.parts(first).0 == 13.50 and office.parts(second).0 == 45
     expect office.analyst.get("/deductions/{first}").text_at("dispute_by") == "2027-03-22"
     expect office.analyst.get("/deductions/{second}").text_at("dispute_by") == "2027-03-02"
+  })
+}
+
+test "an invoice and a deduction that are entered again get today's terms" {
+  with_office(office => {
+    mistake = office.ship_tea("A")
+    first = office.deduct(mistake, "D-1", tea_short, 25, on: "2026-12-20")
+    expect first.text_at("dispute_by") == "2027-01-19"
+    terms = `{"name":"BigMart","dispute_window_days":90,"late_fee_percent":10}`
+    expect office.sales.put("/retailers/1", terms).status() == 200
+
+    office.void(:deduction, created(first))
+    office.void(:invoice, mistake)
+    invoice = office.ship_tea("A")
+    second = office.deduct(invoice, "D-1", tea_short, 25, on: "2026-12-20")
+    expect second.text_at("dispute_by") == "2027-03-20"
+    expect [mistake, invoice].map(
+      id => office.sales.get("/invoices/{id}").json_at("late_fee_percent")
+    ) == ["3.00", "10.00"]
   })
 }
 

@@ -82,6 +82,22 @@ test "a repayment is counted once, whatever fails before it's sent again" {
   })
 }
 
+test "a repayment that was refused is run again under the same key, until it succeeds" {
+  with_office(office => {
+    invoice = office.ship_tea("A")
+    receipt = office.receive_tea(invoice, 90)
+    id = created(office.deduct(invoice, "D-1", tea_short, 100, on: "2026-12-20"))
+    retrying = Office { ..office, analyst: office.analyst.with_header("idempotency-key", "k") }
+    expect is_refused(retrying.repay(id, "R-1", 90, "2027-01-04"), 409, "more_than_open")
+
+    office.void(:receipt, receipt)
+    second = retrying.repay(id, "R-1", 90, "2027-01-04")
+    third = retrying.repay(id, "R-1", 90, "2027-01-04")
+    expect second.status() == 201 and third.status() == 201 and third.body == second.body
+    expect office.parts(id) == (0, 90, 0, 10)
+  })
+}
+
 // ## Repaying money that was accepted
 
 test "a repayment of money that has since been accepted is recorded, if the analyst says so" {

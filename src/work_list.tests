@@ -29,6 +29,13 @@ test "the work list has all the open money, by deadline and then as it was enter
   })
 }
 
+test "an unknown filter is ignored" {
+  with_office(office => {
+    _ = created(office.deduct(office.ship(), "D-1", late, 5))
+    expect work_list(office, "retailer=2") == ["D-1"]
+  })
+}
+
 test "a deadline includes its day, and money stays listed after it" {
   with_office(office => {
     _ = created(office.deduct(office.ship(), "D-1", late, 5, dispute_by: "2027-03-01"))
