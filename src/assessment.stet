@@ -15,6 +15,9 @@ import ./grounds { Ground }
 import ./support { Support }
 import ./values { Amount, Code, Day, Money, Total }
 
+// One ground of one invoice. All who cite it are after the same money.
+data Subject { invoice_id: Int, ground: Ground }
+
 // A deduction on an invoice, that isn't void.
 pub data Standing is Row {
   id: Int,
@@ -45,17 +48,48 @@ pub data Allowance {
   owed: Total,
   credited: Total,  // No more than is owed.
 
-  // The deduction or billback that took the last of it. It's 0 if credits left nothing, and none
-  // while some is left. With this, the database can tell that no billback passed over any.
-  used_up_by: Int?,
+  // With this, the database can tell that no billback passed over any.
+  used_up_by: UsedUpBy,
 }
 
 pub Allowance is Row { keyed_by = ["invoice_id", "promotion_code"] }
 
-// Whether some is now left after a turn that used to leave none.
-fn Allowance.outlasts(self, before: Allowance) -> Bool {
-  was = before.used_up_by else return false
-  (@used_up_by else return true) > was
+fn Allowance.subject(self) -> Subject {
+  Subject { invoice_id: @invoice_id, ground: :promotion(@promotion_code) }
+}
+
+// Who took the last of an allowance.
+pub type UsedUpBy =
+  | credits  // Nothing was left for any taker, which is also so if nothing is owed.
+  | taker(id: Int)
+  | nobody
+
+// The database's rules count credits as number 0.
+pub UsedUpBy is StandIn {
+  fn stand_in(self) -> Int? {
+    match self {
+      :credits => 0
+      :taker(id) => id
+      :nobody => none
+    }
+  }
+
+  fn from_stand_in(take column: Int?) -> UsedUpBy? {
+    match column {
+      some(0) => :credits
+      some(id) => :taker(id)
+      none => :nobody
+    }
+  }
+}
+
+// Whether some is left after the turn that `other` says left none.
+table UsedUpBy.is_later_than(self, other: UsedUpBy) -> Bool {
+  _          | :nobody     => false
+  :nobody    | _           => true
+  :credits   | _           => false
+  :taker(_)  | :credits    => true
+  :taker(id) | :taker(was) => id > was
 }
 
 // What a billback uses of one allowance. There's none where it uses nothing.
@@ -78,10 +112,13 @@ fn Taker.kept(self) -> Total {
   }
 }
 
-fn Taker.after(self) -> (Int, Ground) {
+fn Taker.subject(self) -> Subject {
   match self {
-    :deduction(deduction) => (deduction.invoice_id, deduction.ground)
-    :billback(share) => (share.invoice_id, :promotion(share.promotion_code))
+    :deduction(deduction) => Subject { invoice_id: deduction.invoice_id, ground: deduction.ground }
+    :billback(share) => Subject {
+      invoice_id: share.invoice_id,
+      ground: :promotion(share.promotion_code),
+    }
   }
 }
 
@@ -117,13 +154,12 @@ pub fn Matter.deductions(self) -> List<Standing> {
 
 // There's one for each ground that a deduction cites or a billback covers.
 pub fn matters_of(edit tx: Tx, invoice_ids: [Int], only: Code? = none) -> List<Matter> {
-  var takers = takers_on(edit tx, invoice_ids, only).group_by(each => each.after())
+  var takers = takers_on(edit tx, invoice_ids, only).group_by(each => each.subject())
   covered = tx.all<Allowance>("""
     select * from {access.allowances()}
     where invoice_id = any({invoice_ids}) and ({only}::text is null or promotion_code = {only})
     """)
-  var allowances =
-    Map.of(covered, each => ((each.invoice_id, Ground.promotion(each.promotion_code)), each))
+  var allowances = Map.of(covered, each => (each.subject(), each))
   subjects = Set.of(takers.keys() + allowances.keys()).keys()
   if subjects.is_empty() { return [] }
 
@@ -131,13 +167,14 @@ pub fn matters_of(edit tx: Tx, invoice_ids: [Int], only: Code? = none) -> List<M
     select * from {access.credits()}
     where invoice_id = any({invoice_ids}) and voided_at is null order by id
     """)
-  var credits = credited.group_by(each => (each.invoice_id, each.ground))
+  var credits =
+    credited.group_by(each => Subject { invoice_id: each.invoice_id, ground: each.ground })
 
-  cited = Set.of(subjects.filter_map(((_, ground)) => ground.stand_in().promotion_code))
+  cited = Set.of(subjects.filter_map(each => each.ground.stand_in().promotion_code))
   known = evidence.load(edit tx, invoice_ids, cited.keys())
   subjects.map(subject => {
     Matter {
-      support: known.support_for(subject.0, subject.1),
+      support: known.support_for(subject.invoice_id, subject.ground),
       credits: credits.swap_remove(subject) else [],
       takers: takers.swap_remove(subject) else [],
       allowance: allowances.swap_remove(subject),
@@ -180,13 +217,17 @@ fn divide_on(edit tx: Tx, invoice_ids: [Int], only: Code?) -> List<Period> {
       }
 
       before = matter.allowance else continue
-      used_up_by = division.count_to_use_up(owed, credited, amounts)
-        .map(count => matter.takers[..count].last()?.id() else 0)
+      used_up_by: UsedUpBy = match division.count_to_use_up(owed, credited, amounts) {
+        some(0) => :credits
+        some(count) => :taker(matter.takers[count - 1].id())
+        none => :nobody
+      }
+
       after = Allowance { ..before, units, owed, credited: min(credited, owed), used_up_by }
       tx.save(access.allowances_to_reassess(), before, after)
 
       // The shares are still right, unless one no longer fits or some billback could now have more.
-      if is_overdrawn or after.outlasts(before) { disturbed.push(after.day()) }
+      if is_overdrawn or used_up_by.is_later_than(before.used_up_by) { disturbed.push(after.day()) }
     }
   }
 
@@ -307,7 +348,7 @@ fn pots_in(edit tx: Tx, period: Period) -> List<Pot> {
     order by shipped_on, invoice_id
     """)
   var takers = takers_on(edit tx, allowances.map(each => each.invoice_id), period.promotion_code)
-    .group_by(each => each.after().0)
+    .group_by(each => each.subject().invoice_id)
   allowances.map(allowance => {
     Pot { allowance, takers: takers.swap_remove(allowance.invoice_id) else [] }
   })

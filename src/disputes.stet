@@ -9,7 +9,9 @@ import ./assessment
 import ./billbacks
 import ./deductions { Deduction }
 import ./invoices
-import ./letters { Allowance, BillbackFacts, CitedAmount, CitedPromotion, CitedReceipt, Facts }
+import ./letters {
+  BillbackSupport, BillbackFacts, CitedAmount, CitedPromotion, CitedReceipt, Facts,
+}
 import ./retailers
 import ./values { Total }
 
@@ -72,7 +74,7 @@ fn facts_of(edit tx: Tx, deduction: Deduction, invoice_id: Int) -> Facts {
 
 fn facts_of_billback(edit tx: Tx, billback: Deduction) -> BillbackFacts {
   retailer_id = billback.retailer_id else panic("a billback has a retailer")
-  support = row.required(tx.one<Allowance>("""
+  support = row.required(tx.one<BillbackSupport>("""
     select count(*) filter (where units > 0) as invoices, coalesce(sum(units), 0)::bigint as units,
       coalesce(sum(owed), 0.00)::text as owed, coalesce(sum(credited), 0) as credited,
       coalesce(sum(owed - credited - available), 0) as withheld

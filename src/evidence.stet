@@ -88,7 +88,7 @@ fn load_invoices(edit tx: Tx, ids: [Int]) -> Map<Int, Invoiced> {
 }
 
 data DealRow is Row { id: Int, retailer_id: Int, code: Code, starts_on: Day, ends_on: Day }
-data AllowanceRow is Row { sku: Code, allowance_per_unit: Price }
+data RateRow is Row { sku: Code, allowance_per_unit: Price }
 
 fn load_deals(edit tx: Tx, invoice_ids: [Int], codes: [Code]) -> Map<DealKey, Deal> {
   cited = tx.all<DealRow>("""
@@ -100,11 +100,11 @@ fn load_deals(edit tx: Tx, invoice_ids: [Int], codes: [Code]) -> Map<DealKey, De
   var deals = Map<DealKey, Deal>()
   for row in cited {
     lines =
-      tx.all<AllowanceRow>("select * from {access.promotion_lines()} where promotion_id = {row.id}")
+      tx.all<RateRow>("select * from {access.promotion_lines()} where promotion_id = {row.id}")
     deals[DealKey { retailer_id: row.retailer_id, code: row.code }] = Deal {
       starts_on: row.starts_on,
       ends_on: row.ends_on,
-      allowances: Map.of(lines, line => (line.sku, line.allowance_per_unit)),
+      rates: Map.of(lines, line => (line.sku, line.allowance_per_unit)),
     }
   }
 

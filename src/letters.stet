@@ -101,7 +101,7 @@ fn Facts.finding_in_words(self) -> Text {
 // ## Billbacks
 
 // The totals over a billback's invoices.
-pub data Allowance is Row {
+pub data BillbackSupport is Row {
   invoices: Int,  // Those that have qualifying units.
   units: Int,
   owed: json.AsText<json.RawJson>,  // Many large invoices are owed more than a Money can hold.
@@ -112,7 +112,7 @@ pub data Allowance is Row {
 pub data BillbackFacts is Json {
   retailer: Text,
   deduction: Deduction,
-  support: Allowance,
+  support: BillbackSupport,
   promotion: CitedPromotion?,
   earlier_billbacks: List<CitedAmount>,  // What each has used of these invoices.
 }

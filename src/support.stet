@@ -16,8 +16,8 @@ pub data Shipment {
   items: List<Item>,
 }
 
-// An allowance for each unit of some products. Both of its dates are included.
-pub data Deal { starts_on: Day, ends_on: Day, allowances: Map<Code, Price> }
+// A promotion's rate for each unit of some products. Both of its dates are included.
+pub data Deal { starts_on: Day, ends_on: Day, rates: Map<Code, Price> }
 
 pub type Finding =
   | no_receipt
@@ -83,11 +83,11 @@ pub fn for_shortage(shipment: Shipment, sku: Code) -> Support {
 // ## Promotions
 
 spec fn allowance_earned(item: Item, deal: Deal) -> Money {
-  (deal.allowances.get(item.sku) else 0) * (item.units - shown_missing(item))
+  (deal.rates.get(item.sku) else 0) * (item.units - shown_missing(item))
 }
 
 spec fn units_promoted(item: Item, deal: Deal) -> Int {
-  if deal.allowances.get(item.sku) is none { 0 } else { item.units - shown_missing(item) }
+  if deal.rates.get(item.sku) is none { 0 } else { item.units - shown_missing(item) }
 }
 
 spec fn promotion_finding(shipment: Shipment, agreed: Deal?) -> Finding {
@@ -104,13 +104,13 @@ spec fn promotion_finding(shipment: Shipment, agreed: Deal?) -> Finding {
 fn Deal.qualifying_units(self, item: Item) -> UnitsOrNone {
   claim result == units_promoted(item, self)
 
-  if @allowances.has(item.sku) { item.units - item.missing() } else { 0 }
+  if @rates.has(item.sku) { item.units - item.missing() } else { 0 }
 }
 
 fn Deal.earned_by(self, item: Item) -> Total {
   claim result == allowance_earned(item, self)
 
-  per_unit = @allowances.get(item.sku) else return 0
+  per_unit = @rates.get(item.sku) else return 0
   per_unit * @qualifying_units(item)
 }
 
@@ -125,7 +125,7 @@ pub fn for_promotion(shipment: Shipment, agreed: Deal?) -> Support {
   }
 
   // The harm: paying for a promotion that none of the invoice's products were in.
-  claim if agreed is some(deal) and shipment.items.all(item => not deal.allowances.has(item.sku)) {
+  claim if agreed is some(deal) and shipment.items.all(item => not deal.rates.has(item.sku)) {
     result.owed == 0
   }
 

@@ -20,7 +20,7 @@ fn deal(first: Int, last: Int, sku: Str = "TEA") -> Deal {
   Deal {
     starts_on: february(first),
     ends_on: february(last),
-    allowances: Map.of_pairs([(code(sku), 0.20)]),
+    rates: Map.of_pairs([(code(sku), 0.20)]),
   }
 }
 
