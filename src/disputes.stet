@@ -5,13 +5,14 @@ import server/http { SignedIn }
 import server/row
 import server/verbs { Verbs }
 import ./access
-import ./assessment
 import ./billbacks
 import ./deductions { Deduction }
+import ./evidence
 import ./invoices
 import ./letters {
   BillbackSupport, BillbackFacts, CitedAmount, CitedPromotion, CitedReceipt, Facts,
 }
+import ./matters
 import ./retailers
 import ./values { Total }
 
@@ -40,20 +41,21 @@ pub fn build(edit tx: Tx, deduction: Deduction) -> Dispute {
 }
 
 fn facts_of(edit tx: Tx, deduction: Deduction, invoice_id: Int) -> Facts {
-  id = deduction.id.value
+  (id, ground) = (deduction.id.value, deduction.ground)
   invoice = invoices.find(edit tx, invoice_id)
+  support = evidence.load(edit tx, [invoice_id], [ground]).support_for(invoice_id, ground)
 
-  matters = assessment.matters_of(edit tx, [invoice_id])
-  matter = matters.first_where(each => each.takers.any(taker => taker.id() == id))
-    else panic("a deduction that isn't void is part of a matter")
-
-  earlier_deductions = matter.deductions()
-    .filter(other => other.id < id and other.kept() > 0)
+  earlier_deductions = matters.deductions_on(edit tx, [invoice_id])
+    .filter(other => other.ground == ground and other.id < id and other.kept() > 0)
     .map(other => CitedAmount { id: other.id, reference: other.reference, amount: other.kept() })
   earlier_billbacks = billbacks_before(edit tx, deduction)
-  credits = matter.credits.map(credit => {
-    CitedAmount { id: credit.id, reference: credit.reference, amount: credit.amount }
-  })
+  credits = matters.credits_on(edit tx, [invoice_id])
+    .filter(credit => credit.ground == ground)
+    .map(credit => CitedAmount {
+      id: credit.id,
+      reference: credit.reference,
+      amount: credit.amount,
+    })
 
   receipts = tx.all<CitedReceipt>("""
     select * from {access.receipts()} where invoice_id = {invoice.id} and voided_at is null
@@ -65,7 +67,7 @@ fn facts_of(edit tx: Tx, deduction: Deduction, invoice_id: Int) -> Facts {
     promotion: promotion_cited_by(edit tx, deduction, invoice.retailer_id),
     invoice,
     deduction,
-    support: matter.support,
+    support,
     receipts,
     credits,
     earlier_deductions: (earlier_deductions + earlier_billbacks).sorted_by(each => each.id),

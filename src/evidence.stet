@@ -15,15 +15,24 @@ pub type Evidence { invoices: Map<Int, Invoiced>, deals: Map<DealKey, Deal> }
 
 // A request is stopped if it takes long over one statement's rows. So receipts are added up in the
 // database, and each promotion's lines are fetched by themselves.
-pub fn load(edit tx: Tx, invoice_ids: [Int], promotion_codes: [Code]) -> Evidence {
+pub fn load(edit tx: Tx, invoice_ids: [Int], grounds: [Ground]) -> Evidence {
+  codes = Set.of(grounds.filter_map(ground => ground.stand_in().promotion_code))
   Evidence {
     invoices: load_invoices(edit tx, invoice_ids),
-    deals: load_deals(edit tx, invoice_ids, promotion_codes),
+    deals: load_deals(edit tx, invoice_ids, codes.keys()),
   }
 }
 
+fn Evidence.invoice(self, id: Int) -> read Invoiced {
+  @invoices.get(id) else panic("that invoice was loaded")
+}
+
+pub fn Evidence.shipped_on(self, invoice_id: Int) -> Day {
+  @invoice(invoice_id).shipment.shipped_on
+}
+
 pub fn Evidence.support_for(self, invoice_id: Int, ground: Ground) -> Support {
-  invoice = @invoices.get(invoice_id) else panic("that invoice was loaded")
+  invoice = @invoice(invoice_id)
   match ground {
     :shortage(sku) => support.for_shortage(invoice.shipment, sku)
     :promotion(code) => {

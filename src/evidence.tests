@@ -3,7 +3,7 @@ import keys
 import server/db
 import server/scenarios
 import server/test_db
-import ./assessment
+import ./matters
 import ./office { Office, created, late, tea_short, test_keys, under, with_office }
 import ./values { Money }
 
@@ -16,9 +16,7 @@ fn owed_in_small_results(invoice: Int) -> List<Money> {
   var database = test_db.of_scene()
   database.set_max_result_bytes(10_000)
   with db.Db = database {
-    db
-      .snapshot(tx => assessment.matters_of(edit tx, [invoice]))
-      .map(each => Money(each.support.owed))
+    db.snapshot(tx => matters.from_evidence(edit tx, [invoice])).map(each => Money(each.owed))
   }
 }
 
