@@ -21,11 +21,7 @@ pub fn reassess(edit tx: Tx, invoice_ids: [Int], only: Code? = none) {
     if divided.disturbed_day() is some(day) { disturbed.push(day) }
   })
 
-  spread_over(edit tx, disturbed)
-}
-
-pub fn reassess_billbacks(edit tx: Tx, ids: [Int]) {
-  spread_over(edit tx, tx.all<Period>("select * from {billbacks()} where id = any({ids})"))
+  reassess_billbacks(edit tx, disturbed)
 }
 
 pub fn reassess_promotion(edit tx: Tx, retailer_id: Int, code: Code) {

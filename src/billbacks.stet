@@ -10,6 +10,8 @@ import ./access { Analyst }
 import ./assessment
 import ./deductions { Deduction }
 import ./entries { Paging, require_that }
+import ./matters
+import ./periods { Period }
 import ./retailers
 import ./values { Amount, Code, Day, Total }
 
@@ -51,7 +53,9 @@ fn add_billback(analyst: Analyst, edit tx: Tx, new: NewBillback) -> Created<Dedu
     """)
   id = added else fail error.conflict("That billback is already entered.", code: "duplicate")
 
-  assessment.add_billback(edit tx, id, new.promotion_code)
+  NewBillback { retailer_id, promotion_code, shipped_from, shipped_to, .. } = new
+  period = Period { retailer_id, promotion_code, shipped_from, shipped_to }
+  assessment.add_billback(edit tx, id, period)
   Created(deductions.find(edit tx, id))
 }
 
@@ -68,23 +72,20 @@ pub data Turn is Row {
 
 // There's one for each invoice that it covers. They aren't saved, since that would take a row for
 // every pair of a billback and an invoice.
-pub fn turns_of(billback: Deduction) -> sql.Rows<Turn> {
+pub fn turns_of(id: Int, period: Period) -> sql.Rows<Turn> {
   """
     select invoice_id, shipped_on, units, owed, credited,
       greatest(0, owed - credited
         - (select coalesce(sum(amount - recovered), 0) from {access.deductions()}
           where deduction.invoice_id = allowance.invoice_id and voided_at is null
-            and deduction.promotion_code = allowance.promotion_code and id < {billback.id})
+            and deduction.promotion_code = allowance.promotion_code and deduction.id < {id})
         - (select coalesce(sum(used), 0) from {access.shares()}
           where share.invoice_id = allowance.invoice_id
-            and share.promotion_code = allowance.promotion_code and billback_id < {billback.id})
+            and share.promotion_code = allowance.promotion_code and billback_id < {id})
       ) as available,
       (select coalesce(sum(used), 0) from {access.shares()}
-        where share.invoice_id = allowance.invoice_id and billback_id = {billback.id}) as used
-    from {access.allowances()}
-    where retailer_id = {billback.retailer_id}
-      and promotion_code = {billback.ground.stand_in().promotion_code}
-      and shipped_on between {billback.shipped_from} and {billback.shipped_to}
+        where share.invoice_id = allowance.invoice_id and billback_id = {id}) as used
+    from {matters.allowances_in(period)}
     """
 }
 
@@ -101,12 +102,12 @@ data Covered is Json, Row {
 // They're in the order that the billback uses them.
 fn list_invoices(_: SignedIn<Text>, edit tx: Tx, id: Int, paging: Paging) -> Page<Covered> {
   billback = deductions.find(edit tx, id)
-  if billback.invoice_id is not none { fail error.not_found() }
+  :period(period) = billback.scope else fail error.not_found()
   billback.audit.refuse_if_void()
 
   rows: sql.Rows<Covered> = """
     select invoice_id, number, turn.shipped_on, units, owed, available, used
-    from {turns_of(billback)} turn join {access.invoices()} on invoice.id = invoice_id
+    from {turns_of(id, period)} turn join {access.invoices()} on invoice.id = invoice_id
     """
   tx.page<Covered>(rows, "shipped_on, invoice_id", paging.page())
 }

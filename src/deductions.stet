@@ -13,6 +13,7 @@ import ./division { Parts }
 import ./entries { Audit, Paging, require_that }
 import ./grounds { Ground }
 import ./invoices
+import ./periods { Period }
 import ./retailers { Retailer }
 import ./values { Amount, Code, Day }
 
@@ -27,13 +28,9 @@ pub fn add_routes(edit router: http.Router<Text>) {
   })
 }
 
-// A billback has a retailer and a period, and any other has an invoice.
 pub data Deduction {
   id: Id<Deductions>,
-  invoice_id: Int?,
-  retailer_id: Int?,
-  shipped_from: Day?,
-  shipped_to: Day?,
+  scope: Scope,
   reference: Code,
   ground: Ground,
   amount: Amount,
@@ -43,9 +40,61 @@ pub data Deduction {
   audit: Audit,
 }
 
-pub Deduction is Json
-pub Deduction is Row
-pub Deduction is row_ids.Searchable { skip ground }
+// The shipments that a deduction is taken on. One that has a period is a billback.
+pub type Scope = invoice(id: Int) | period(Period)
+
+// A deduction as JSON and the table have it.
+pub data Fields is Json, Row {
+  id: Id<Deductions>,
+  invoice_id: Int? = none,
+  retailer_id: Int? = none,
+  shipped_from: Day? = none,
+  shipped_to: Day? = none,
+  reference: Code,
+  ground: Ground,
+  amount: Amount,
+  deducted_on: Day,
+  dispute_by: Date,
+  parts: Parts,
+  audit: Audit,
+}
+
+pub Fields is row_ids.Searchable { skip ground }
+
+pub Deduction is StandIn {
+  fn stand_in(self) -> Fields {
+    Deduction { id, scope, reference, ground, amount, deducted_on, dispute_by, parts, audit } = self
+    common = Fields { id, reference, ground, amount, deducted_on, dispute_by, parts, audit }
+    match scope {
+      :invoice(invoice_id) => Fields { ..common, invoice_id }
+      :period(Period { retailer_id, shipped_from, shipped_to, .. }) => Fields {
+        ..common,
+        retailer_id,
+        shipped_from,
+        shipped_to,
+      }
+    }
+  }
+
+  fn from_stand_in(take fields: Fields) -> Deduction? {
+    scope = try fields.scope()
+    Fields { id, reference, ground, amount, deducted_on, dispute_by, parts, audit, .. } =
+      take fields
+    Deduction { id, scope, reference, ground, amount, deducted_on, dispute_by, parts, audit }
+  }
+}
+
+// The table's `cites_invoice_or_period` sees to it that each row has one.
+fn Fields.scope(self) -> Scope? {
+  if @invoice_id is some(id) { return :invoice(id) }
+  :promotion(promotion_code) = @ground else return none
+  :period(Period {
+    retailer_id: try @retailer_id,
+    promotion_code,
+    shipped_from: try @shipped_from,
+    shipped_to: try @shipped_to,
+  })
+}
 
 pub fn find(edit tx: Tx, id: Int) -> Deduction {
   error.found(tx.find<Deduction>(access.deductions(), id))
@@ -64,9 +113,9 @@ pub fn on_memo(retailer_id: Int, memo: Code) -> sql.Rows<Deductions> {
 }
 
 pub fn Deduction.retailer(self, edit tx: Tx) -> Int {
-  match @invoice_id {
-    some(invoice_id) => invoices.find(edit tx, invoice_id).retailer_id
-    none => @retailer_id else panic("a billback has a retailer")
+  match @scope {
+    :invoice(id) => invoices.find(edit tx, id).retailer_id
+    :period(period) => period.retailer_id
   }
 }
 
@@ -76,21 +125,20 @@ pub fn Deduction.check_day(self, edit tx: Tx, field: Str, day: Day) {
   entries.refuse_future(edit tx, field, day)
 }
 
-// Call this after voiding the deduction, or changing its settlements.
-pub fn Deduction.reassess(self, edit tx: Tx) {
-  match @invoice_id {
-    some(invoice_id) => assessment.reassess(edit tx, [invoice_id])
-    none if @audit.voided_at is none => assessment.reassess_billbacks(edit tx, [@id.value])
-    none => assessment.remove_billback(edit tx, @id.value, @ground.stand_in().promotion_code)
-  }
-}
-
-// Call this after changing the settlements of many that aren't void. It loads each invoice's
+// Call this after voiding deductions, or changing their settlements. It loads each invoice's
 // evidence once, however many of them cite it.
-pub fn reassess_all(edit tx: Tx, settled: [Deduction]) {
-  assessment.reassess(edit tx, Set.of(settled.filter_map(each => each.invoice_id)).keys())
-  billbacks = settled.filter(each => each.invoice_id is none)
-  assessment.reassess_billbacks(edit tx, billbacks.map(each => each.id.value))
+pub fn reassess(edit tx: Tx, changed: [Deduction]) {
+  var invoice_ids = Set<Int>(), disturbed = List<Period>()
+  for deduction in changed {
+    match deduction.scope {
+      :invoice(id) => invoice_ids.add(id)
+      :period(period) if deduction.audit.voided_at is none => disturbed.push(period)
+      :period(period) => assessment.remove_billback(edit tx, deduction.id.value, period)
+    }
+  }
+
+  assessment.reassess(edit tx, invoice_ids.keys())
+  assessment.reassess_billbacks(edit tx, disturbed)
 }
 
 // A notice may have a deadline of its own.
@@ -160,5 +208,5 @@ fn show_deduction(_: SignedIn<Text>, edit tx: Tx, id: Int) -> Deduction { find(e
 fn void_deduction(analyst: Analyst, edit tx: Tx, id: Int) {
   void = entries.voided<Deductions>(analyst.id)
   tx.must_change("update {access.deductions_for(analyst)} set {void} where id = {id}")
-  find(edit tx, id).reassess(edit tx)
+  reassess(edit tx, [find(edit tx, id)])
 }

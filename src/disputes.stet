@@ -1,10 +1,11 @@
 // Builds the dispute for whatever is open on a deduction, from the evidence as it stands now.
 import json { Json }
+import sql
 import server/db { Tx }
 import server/http { SignedIn }
 import server/row
 import server/verbs { Verbs }
-import ./access
+import ./access { Shares }
 import ./billbacks
 import ./deductions { Deduction }
 import ./evidence
@@ -13,8 +14,9 @@ import ./letters {
   BillbackSupport, BillbackFacts, CitedAmount, CitedPromotion, CitedReceipt, Facts,
 }
 import ./matters
+import ./periods { Period }
 import ./retailers
-import ./values { Total }
+import ./values { Code, Total }
 
 pub fn add_routes(edit router: http.Router<Text>) {
   router.query("GET /deductions/:id/dispute", show_dispute)
@@ -31,12 +33,15 @@ fn show_dispute(_: SignedIn<Text>, edit tx: Tx, id: Int) -> Dispute {
 pub fn build(edit tx: Tx, deduction: Deduction) -> Dispute {
   deduction.audit.refuse_if_void()
   amount = deduction.parts.open
-  if deduction.invoice_id is some(invoice_id) {
-    facts = facts_of(edit tx, deduction, invoice_id)
-    Dispute { amount, letter: facts.letter(), facts: json.encode_raw(facts) }
-  } else {
-    facts = facts_of_billback(edit tx, deduction)
-    Dispute { amount, letter: facts.letter(), facts: json.encode_raw(facts) }
+  match deduction.scope {
+    :invoice(invoice_id) => {
+      facts = facts_of(edit tx, deduction, invoice_id)
+      Dispute { amount, letter: facts.letter(), facts: json.encode_raw(facts) }
+    }
+    :period(period) => {
+      facts = facts_of_billback(edit tx, deduction, period)
+      Dispute { amount, letter: facts.letter(period), facts: json.encode_raw(facts) }
+    }
   }
 }
 
@@ -48,7 +53,12 @@ fn facts_of(edit tx: Tx, deduction: Deduction, invoice_id: Int) -> Facts {
   earlier_deductions = matters.deductions_on(edit tx, [invoice_id])
     .filter(other => other.ground == ground and other.id < id and other.kept() > 0)
     .map(other => CitedAmount { id: other.id, reference: other.reference, amount: other.kept() })
-  earlier_billbacks = billbacks_before(edit tx, deduction)
+  earlier_billbacks = match ground {
+    :promotion(code) =>
+      billbacks_before(edit tx, id, code, access.shares().where("invoice_id = {invoice_id}"))
+    :shortage(_) | :late_delivery => []
+  }
+
   credits = matters.credits_on(edit tx, [invoice_id])
     .filter(credit => credit.ground == ground)
     .map(credit => CitedAmount {
@@ -74,36 +84,38 @@ fn facts_of(edit tx: Tx, deduction: Deduction, invoice_id: Int) -> Facts {
   }
 }
 
-fn facts_of_billback(edit tx: Tx, billback: Deduction) -> BillbackFacts {
-  retailer_id = billback.retailer_id else panic("a billback has a retailer")
+fn facts_of_billback(edit tx: Tx, billback: Deduction, period: Period) -> BillbackFacts {
+  (id, retailer_id) = (billback.id.value, period.retailer_id)
   support = row.required(tx.one<BillbackSupport>("""
     select count(*) filter (where units > 0) as invoices, coalesce(sum(units), 0)::bigint as units,
       coalesce(sum(owed), 0.00)::text as owed, coalesce(sum(credited), 0) as credited,
       coalesce(sum(owed - credited - available), 0) as withheld
-    from {billbacks.turns_of(billback)}
+    from {billbacks.turns_of(id, period)}
     """))
+  shares = access.shares()
+    .where("invoice_id in (select allowance.invoice_id from {matters.allowances_in(period)})")
 
   BillbackFacts {
     retailer: retailers.find(edit tx, retailer_id).name,
     promotion: promotion_cited_by(edit tx, billback, retailer_id),
-    earlier_billbacks: billbacks_before(edit tx, billback),
+    earlier_billbacks: billbacks_before(edit tx, id, period.promotion_code, shares),
     deduction: billback,
     support,
   }
 }
 
-// What each billback that was entered before this deduction has used of its promotion's allowance,
-// on its one invoice or on those that it covers.
-fn billbacks_before(edit tx: Tx, later: Deduction) -> List<CitedAmount> {
-  :promotion(code) = later.ground else return []
+// What each billback that was entered before a deduction has used of a promotion's allowance, among
+// these shares.
+fn billbacks_before(
+  edit tx: Tx,
+  later_id: Int,
+  code: Code,
+  shares: sql.Rows<Shares>,
+) -> List<CitedAmount> {
   tx.all<CitedAmount>("""
     select deduction.id, reference, sum(used) as amount
-    from {access.shares()} join {access.deductions()} on deduction.id = billback_id
-    where share.promotion_code = {code} and billback_id < {later.id}
-      and share.invoice_id in (
-        select {later.invoice_id}::bigint
-        union all
-        select turn.invoice_id from {billbacks.turns_of(later)} turn)
+    from {shares} join {access.deductions()} on deduction.id = billback_id
+    where share.promotion_code = {code} and billback_id < {later_id}
     group by deduction.id, reference order by deduction.id
     """)
 }

@@ -5,6 +5,7 @@ import ./deductions { Deduction }
 import ./division { Parts }
 import ./grounds { Ground }
 import ./invoices { Invoice }
+import ./periods { Period }
 import ./support { Support }
 import ./values { Code, Day, Money, Total }
 
@@ -118,12 +119,11 @@ pub data BillbackFacts is Json {
 }
 
 // Returns none if nothing is open.
-pub fn BillbackFacts.letter(self) -> Text? {
+pub fn BillbackFacts.letter(self, period: Period) -> Text? {
   (deduction, support) = (@deduction, @support)
   if deduction.parts.open == 0 { return none }
 
-  (some(from), some(to)) =
-    (deduction.shipped_from, deduction.shipped_to) else panic("a billback has a period")
+  (from, to) = (period.shipped_from, period.shipped_to)
   var lines = opening(@retailer, deduction, "for shipments from {from} to {to}")
   lines.push(match @promotion {
     some(deal) => "It ran from {deal.starts_on} to {deal.ends_on}."

@@ -54,7 +54,7 @@ fn repay_memo(analyst: Analyst, edit tx: Tx, cheque: Cheque) -> Created<Repaid> 
     settlements.record(analyst, edit tx, line.id.value, :repayment, new, cheque.amount)
   })
 
-  deductions.reassess_all(edit tx, paid)
+  deductions.reassess(edit tx, paid)
   Created(Repaid { repayments })
 }
 

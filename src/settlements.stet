@@ -81,7 +81,7 @@ fn settle(
   settlement = record(analyst, edit tx, deduction_id, kind, new)
 
   check_amount(kind, new, deduction.parts)
-  deduction.reassess(edit tx)
+  deductions.reassess(edit tx, [deduction])
   settlement
 }
 
@@ -173,5 +173,5 @@ fn void_settlement(analyst: Analyst, edit tx: Tx, id: Int) {
   settlement = error.found(tx.find<Settlement>(access.settlements(), id))
   void = entries.voided<Settlements>(analyst.id)
   tx.must_change("update {access.settlements_for(analyst)} set {void} where id = {id}")
-  deductions.find(edit tx, settlement.deduction_id).reassess(edit tx)
+  deductions.reassess(edit tx, [deductions.find(edit tx, settlement.deduction_id)])
 }

@@ -15,24 +15,25 @@ fn add_allowances(edit tx: Tx, chosen: sql.Fragment<Allowance>) -> List<Int> {
     """)
 }
 
-pub fn add_billback(edit tx: Tx, id: Int, code: Code) {
+pub fn add_billback(edit tx: Tx, id: Int, period: Period) {
   // No other billback covers the new allowances, so they can only disturb this one.
-  reassess_without_spreading(edit tx, add_allowances(edit tx, "deduction.id = {id}"), code)
-  reassess_billbacks(edit tx, [id])
+  added = add_allowances(edit tx, "deduction.id = {id}")
+  reassess_without_spreading(edit tx, added, period.promotion_code)
+  spread(edit tx, period)
 }
 
 pub fn add_invoice(edit tx: Tx, id: Int) {
   if not add_allowances(edit tx, "invoice.id = {id}").is_empty() { reassess(edit tx, [id]) }
 }
 
-pub fn remove_billback(edit tx: Tx, id: Int, code: Code?) {
+pub fn remove_billback(edit tx: Tx, id: Int, period: Period) {
+  Period { retailer_id, promotion_code: code, .. } = period
   freed = tx.execute_all<Int>(
     "delete from {access.shares_to_reassess()} where billback_id = {id} returning invoice_id"
   )
   tx.execute("""
     delete from {access.allowances_to_reassess()}
-    where promotion_code = {code}
-      and retailer_id = (select deduction.retailer_id from {access.deductions()} where id = {id})
+    where promotion_code = {code} and retailer_id = {retailer_id}
       and not exists (
         select 1 from {access.deductions()}
         where deduction.retailer_id = allowance.retailer_id and deduction.promotion_code = {code}
@@ -51,5 +52,6 @@ pub fn remove_invoice(edit tx: Tx, id: Int) {
   // An invoice that still has deductions is refused at the commit. That has to be for having them,
   // and not for how they're divided.
   reassess(edit tx, [id])
-  reassess_billbacks(edit tx, users)
+  disturbed = tx.all<Period>("select * from {billbacks()} where id = any({users})")
+  reassess_billbacks(edit tx, disturbed)
 }

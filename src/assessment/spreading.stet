@@ -2,7 +2,7 @@
 part of assessment
 
 // Spreads each promotion's billbacks once, however many of its days were disturbed.
-fn spread_over(edit tx: Tx, disturbed: [Period]) {
+pub fn reassess_billbacks(edit tx: Tx, disturbed: [Period]) {
   var widest = Map<(Int, Code), Period>()
   for period in disturbed {
     widest.get_or_insert((period.retailer_id, period.promotion_code), period).extend_to(period)
