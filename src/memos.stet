@@ -6,9 +6,10 @@ import server/db { Tx }
 import server/http { Created }
 import server/verbs { Verbs }
 import ./access { Analyst }
+import ./cheques
 import ./deductions { Deduction }
 import ./division
-import ./settlements { NewSettlement, Settlement }
+import ./settlements { Settlement }
 import ./values { Amount, Code, Day, Money, Note, Total }
 
 pub fn add_routes(edit router: http.Router<Text>) {
@@ -30,10 +31,9 @@ data Cheque is Json {
 data Repaid is Json { repayments: List<Settlement> }
 
 fn repay_memo(analyst: Analyst, edit tx: Tx, cheque: Cheque) -> Created<Repaid> {
-  Cheque { reference, settled_on, note, .. } = cheque
   lines = lines_of(edit tx, cheque.retailer_id, cheque.memo)
   if lines.is_empty() { fail error.not_found() }
-  refuse_repeat(edit tx, lines, reference)
+  cheques.refuse_repeat(edit tx, lines, cheque.reference)
 
   // Repaying open money frees no support, so no line's payment changes what's open on another.
   open = lines.map(line => line.parts.open)
@@ -44,16 +44,12 @@ fn repay_memo(analyst: Analyst, edit tx: Tx, cheque: Cheque) -> Created<Repaid> 
 
   paid = payments.map(((line, _)) => line)
   if paid.max_by(line => line.deducted_on) is some(latest) {
-    latest.check_day(edit tx, "settled_on", settled_on)
+    latest.check_day(edit tx, "settled_on", cheque.settled_on)
   }
 
   check_amount(cheque.amount, open)
 
-  repayments = payments.map(((line, amount)) => {
-    new = NewSettlement { reference, amount, settled_on, note }
-    settlements.record(analyst, edit tx, line.id.value, :repayment, new, cheque.amount)
-  })
-
+  repayments = payments.map(((line, amount)) => record_part(analyst, edit tx, cheque, line, amount))
   deductions.reassess(edit tx, paid)
   Created(Repaid { repayments })
 }
@@ -63,19 +59,21 @@ fn lines_of(edit tx: Tx, retailer_id: Int, memo: Code) -> List<Deduction> {
   tx.all<Deduction>("select * from {deductions.on_memo(retailer_id, memo)} order by id")
 }
 
-// A line's own test for a repeat isn't enough. A cheque that's sent again would pass over the lines
-// that it has paid, and be counted again on the next ones.
-fn refuse_repeat(edit tx: Tx, lines: [Deduction], reference: Code) {
-  ids = lines.map(line => line.id.value)
-  repaid = tx.one<Int>("""
-    select deduction_id from {access.settlements()}
-    where deduction_id = any({ids}) and kind = 'repayment' and reference = {reference}
-      and voided_at is null
-    order by deduction_id limit 1
+fn record_part(
+  analyst: Analyst,
+  edit tx: Tx,
+  cheque: Cheque,
+  line: Deduction,
+  amount: Amount,
+) -> Settlement {
+  added = tx.execute_one<Settlement>("""
+    insert into {access.settlements_for(analyst)}
+      (deduction_id, kind, reference, amount, settled_on, note, cheque_amount, entered_by)
+    values ({line.id}, 'repayment', {cheque.reference}, {amount}, {cheque.settled_on}, {cheque.note},
+      {cheque.amount}, {analyst.id})
+    on conflict do nothing returning *
     """)
-  if repaid is some(id) {
-    fail error.conflict("That is already entered, on deduction {id}.", code: "duplicate")
-  }
+  added else fail error.conflict("That is already entered.", code: "duplicate")
 }
 
 fn check_amount(amount: Amount, open: [Total]) {

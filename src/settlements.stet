@@ -7,10 +7,11 @@ import server/http { Created, SignedIn }
 import server/row_ids { Id }
 import server/verbs { Verbs }
 import ./access { Analyst, Settlements }
-import ./deductions { Deduction }
+import ./cheques
+import ./deductions
 import ./division { Parts }
 import ./entries { Audit, Paging, require_that }
-import ./values { Amount, Code, Day, Money, Note }
+import ./values { Amount, Code, Day, Note }
 
 pub fn add_routes(edit router: http.Router<Text>) {
   router.change("POST /deductions/:deduction_id/write-offs", add_write_off)
@@ -38,7 +39,7 @@ pub data Settlement is Json, Row {
 }
 
 // The reference is the retailer's remittance, or the journal entry of a write-off.
-pub data NewSettlement is Json {
+data NewSettlement is Json {
   reference: Code,
   amount: Amount,
   settled_on: Day,
@@ -77,54 +78,22 @@ fn settle(
   deduction.check_day(edit tx, "settled_on", new.settled_on)
 
   // These come before the test of the amount, so that a repeat is told that it's a repeat.
-  if kind == :repayment { refuse_past_cheque(edit tx, deduction, new) }
-  settlement = record(analyst, edit tx, deduction_id, kind, new)
+  if kind == :repayment {
+    cheques.refuse_past_cheque(edit tx, deduction, new.reference, new.amount)
+  }
+
+  added = tx.execute_one<Settlement>("""
+    insert into {access.settlements_for(analyst)}
+      (deduction_id, kind, reference, amount, settled_on, note, include_accepted, entered_by)
+    values ({deduction_id}, {kind}, {new.reference}, {new.amount}, {new.settled_on}, {new.note},
+      {new.include_accepted}, {analyst.id})
+    on conflict do nothing returning *
+    """)
+  settlement = added else fail error.conflict("That is already entered.", code: "duplicate")
 
   check_amount(kind, new, deduction.parts)
   deductions.reassess(edit tx, [deduction])
   settlement
-}
-
-data ChequeUse is Row { sent: Amount, entered: Money }
-
-// A line's own test for a repeat can't see what a memo's cheque has paid on the other lines. With
-// `in` or a join, Postgres may read all of a long memo's lines for each of their repayments.
-fn refuse_past_cheque(edit tx: Tx, line: Deduction, new: NewSettlement) {
-  lines = deductions.on_memo(line.retailer(edit tx), line.reference)
-  cheque = tx.one<ChequeUse>("""
-    select min(cheque_amount) as sent, sum(amount) as entered from {access.settlements()}
-    where kind = 'repayment' and reference = {new.reference} and voided_at is null
-      and deduction_id = (select deduction.id from {lines} where deduction.id = settlement.deduction_id)
-    having count(cheque_amount) > 0
-    """)
-  ChequeUse { sent, entered } = cheque else return
-  if new.amount > sent - entered {
-    fail error.conflict(
-      "That cheque was for {sent} on this memo, and {entered} of it is already entered.",
-      code: "duplicate",
-    )
-  }
-}
-
-// The caller has to test the date and the amount, and then reassess the deduction. `cheque_amount`
-// is what was sent for the whole memo, if this is part of that.
-pub fn record(
-  analyst: Analyst,
-  edit tx: Tx,
-  deduction_id: Int,
-  kind: Kind,
-  new: NewSettlement,
-  cheque_amount: Amount? = none,
-) -> Settlement {
-  added = tx.execute_one<Settlement>("""
-    insert into {access.settlements_for(analyst)}
-      (deduction_id, kind, reference, amount, settled_on, note, include_accepted, cheque_amount,
-        entered_by)
-    values ({deduction_id}, {kind}, {new.reference}, {new.amount}, {new.settled_on}, {new.note},
-      {new.include_accepted}, {cheque_amount}, {analyst.id})
-    on conflict do nothing returning *
-    """)
-  added else fail error.conflict("That is already entered.", code: "duplicate")
 }
 
 fn check_amount(kind: Kind, new: NewSettlement, parts: Parts) {
