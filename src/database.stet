@@ -1,7 +1,10 @@
-// The tables. The tests check every statement in the program against them.
+// The migrations, in the order that they run. The tests check every statement in the program
+// against the tables that they leave. live_rules.stet has the rules that the database checks today.
 import server/db
 import server/db_rules
 import server/idempotency_sql
+import ./dropped_rules
+import ./live_rules
 
 pub type Migrations {}
 
@@ -82,15 +85,7 @@ pub Migrations is db.Schema {
           primary key (receipt_id, sku))
         """,
     ),
-    db_rules.always(
-      "void_invoice_has_no_receipts",
-      "invoice",
-      """
-        voided_at is null
-          or not exists (select 1 from receipt where invoice_id = invoice.id and voided_at is null)
-        """,
-      message: "Void the invoice's receipts first.",
-    ),
+    live_rules.void_invoice_has_no_receipts,
     db.step(
       "create_promotion",
       """
@@ -142,15 +137,7 @@ pub Migrations is db.Schema {
         create index deduction_by_reference on deduction (reference)
         """,
     ),
-    db_rules.always(
-      "void_invoice_has_no_deductions",
-      "invoice",
-      """
-        voided_at is null
-          or not exists (select 1 from deduction where invoice_id = invoice.id and voided_at is null)
-        """,
-      message: "Void the invoice's deductions first.",
-    ),
+    live_rules.void_invoice_has_no_deductions,
     db.step(
       "index_deduction_by_promotion",
       """
@@ -179,15 +166,7 @@ pub Migrations is db.Schema {
         create index credit_by_invoice on credit (invoice_id, sku)
         """,
     ),
-    db_rules.always(
-      "void_invoice_has_no_credits",
-      "invoice",
-      """
-        voided_at is null
-          or not exists (select 1 from credit where invoice_id = invoice.id and voided_at is null)
-        """,
-      message: "Void the invoice's credits first.",
-    ),
+    live_rules.void_invoice_has_no_credits,
     db.step(
       "create_settlement",
       """
@@ -208,46 +187,9 @@ pub Migrations is db.Schema {
         create index settlement_by_deduction on settlement (deduction_id, id)
         """,
     ),
-    db_rules.always(
-      "void_deduction_has_no_settlements",
-      "deduction",
-      """
-        voided_at is null or not exists (
-          select 1 from settlement where deduction_id = deduction.id and voided_at is null)
-        """,
-      message: "Void the deduction's repayments and write-offs first.",
-    ),
-    // No route should break these two. They catch a change that forgets to reassess, or a slip in
-    // loading the evidence, which the proofs can't see.
-    db_rules.always(
-      "parts_match_settlements",
-      "deduction",
-      """
-        recovered = (select coalesce(sum(amount), 0) from settlement
-          where deduction_id = deduction.id and kind = 'repayment' and voided_at is null)
-        and written_off = (select coalesce(sum(amount), 0) from settlement
-          where deduction_id = deduction.id and kind = 'write_off' and voided_at is null)
-        """,
-    ),
-    db_rules.always(
-      "shortage_accepted_once",
-      "invoice_line",
-      """
-        (select coalesce(sum(accepted), 0) from deduction
-          where invoice_id = invoice_line.invoice_id and sku = invoice_line.sku
-            and voided_at is null)
-        <= greatest(0,
-          unit_price * (units - coalesce(
-            (select sum(receipt_line.units)
-              from receipt join receipt_line on receipt_line.receipt_id = receipt.id
-              where receipt.invoice_id = invoice_line.invoice_id
-                and receipt_line.sku = invoice_line.sku and receipt.voided_at is null),
-            units))
-          - (select coalesce(sum(amount), 0) from credit
-            where invoice_id = invoice_line.invoice_id and sku = invoice_line.sku
-              and voided_at is null))
-        """,
-    ),
+    live_rules.void_deduction_has_no_settlements,
+    live_rules.parts_match_settlements,
+    dropped_rules.shortage_accepted_once,
     db.step(
       "index_open_deductions",
       """
@@ -273,15 +215,9 @@ pub Migrations is db.Schema {
         create index filing_by_deduction on filing (deduction_id, id)
         """,
     ),
-    db_rules.always("parts_match_evidence", "invoice", parts_match_evidence).ignorable(),
-    // The rule above says all that this one did, and this one was most of a large receipt's cost.
+    dropped_rules.parts_match_evidence.ignorable(),
     db_rules.drop("shortage_accepted_once").ignorable(),
-    // The other rules would let a repayment or a write-off take money that was accepted.
-    db_rules.on_update(
-      "settled_from_open",
-      "deduction",
-      "new.recovered + new.written_off <= old.recovered + old.written_off + old.open",
-    ).ignorable(),
+    dropped_rules.settled_from_open.ignorable(),
     // With the defaults, a filing by an older build covers too little and never too much.
     db.step(
       "add_filing_settled_before",
@@ -319,48 +255,11 @@ pub Migrations is db.Schema {
           add constraint write_off_leaves_accepted check (kind = 'repayment' or not include_accepted)
         """,
     ).ignorable(),
-    // More than was open can only be taken by the newest settlement, alone, and if it says so.
-    db_rules.on_update(
-      "settled_from_open_unless_told",
-      "deduction",
-      """
-        new.recovered + new.written_off <= old.recovered + old.written_off + old.open
-          or (new.written_off = old.written_off and exists (
-            select 1 from settlement
-            where deduction_id = new.id and include_accepted
-              and amount = new.recovered - old.recovered
-              and id = (select max(id) from settlement where deduction_id = new.id)))
-        """,
-    ).ignorable(),
+    live_rules.settled_from_open_unless_told.ignorable(),
     db_rules.drop("settled_from_open").ignorable(),
-    // It's only for new credits, since one may outlast its promotion.
-    db_rules.on_insert(
-      "credit_has_promotion",
-      "credit",
-      """
-        new.promotion_code is null or exists (
-          select 1 from invoice join promotion on promotion.retailer_id = invoice.retailer_id
-          where invoice.id = new.invoice_id and promotion.code = new.promotion_code
-            and promotion.voided_at is null)
-        """,
-    ).ignorable(),
-    // A unique index would say this, but couldn't be added to a database that already has twins.
-    db_rules.on_insert(
-      "invoice_number_is_new",
-      "invoice",
-      """
-        not exists (
-          select 1 from invoice where number = new.number and id <> new.id and voided_at is null)
-        """,
-    ).ignorable(),
-    db_rules.on_update(
-      "invoice_number_stays_unique",
-      "invoice",
-      """
-        new.voided_at is not null or (old.voided_at is null and new.number = old.number) or not exists (
-          select 1 from invoice where number = new.number and id <> new.id and voided_at is null)
-        """,
-    ).ignorable(),
+    live_rules.credit_has_promotion.ignorable(),
+    live_rules.invoice_number_is_new.ignorable(),
+    live_rules.invoice_number_stays_unique.ignorable(),
     // A billback is a deduction that has a retailer and a period in place of an invoice. An older
     // build would leave it off the work list, so it must not start.
     db.step(
@@ -381,7 +280,8 @@ pub Migrations is db.Schema {
           where voided_at is null and retailer_id is not null
         """,
     ).block_rollback(),
-    // There's a share for each billback and each invoice that it covers.
+    // A share is what a billback uses of one invoice. `drop_unused_shares` gives it today's
+    // columns.
     db.step(
       "create_share",
       """
@@ -401,14 +301,13 @@ pub Migrations is db.Schema {
         create index invoice_by_day on invoice (retailer_id, shipped_on) where voided_at is null
         """,
     ),
-    db_rules.always("parts_match_evidence_left", "invoice", parts_match_evidence_left),
+    live_rules.parts_match_evidence_left,
     db_rules.drop("parts_match_evidence"),
-    // Together, these three allow just one division of each billback.
-    db_rules.always("shares_match_periods", "invoice", shares_match_periods),
-    db_rules.always("share_matches_evidence", "share", share_matches_evidence),
-    db_rules.always("parts_match_shares", "deduction", parts_match_shares),
-    // `shares_match_periods` looks up invoices by a deduction's retailer, even if it has none. That
-    // includes void ones, so with only a partial index, each new deduction read them all.
+    dropped_rules.shares_match_periods,
+    dropped_rules.share_matches_evidence,
+    dropped_rules.parts_match_shares,
+    // A rule that looks up invoices by a deduction's retailer, as `allowances_match_periods` does,
+    // includes void ones. So with only a partial index, each new deduction read them all.
     db.step(
       "index_invoice_by_retailer",
       """
@@ -425,8 +324,7 @@ pub Migrations is db.Schema {
         create index settlement_by_reference on settlement (reference) where voided_at is null
         """,
     ).ignorable(),
-    db_rules.on_insert("repayment_within_cheque", "settlement", repayment_within_cheque)
-      .ignorable(),
+    live_rules.repayment_within_cheque.ignorable(),
     // An invoice has one allowance for each promotion code that billbacks cite on it, however many
     // they are. An older build wouldn't keep these up, so it must not start.
     db.step(
@@ -462,11 +360,10 @@ pub Migrations is db.Schema {
         where owed > credited
         """,
     ).block_rollback(),
-    db_rules.always("allowances_match_periods", "invoice", allowances_match_periods),
-    db_rules.always("allowance_matches_evidence", "allowance", allowance_matches_evidence),
-    db_rules.always("allowance_used_once", "allowance", allowance_used_once),
-    // A share is now saved only where a billback uses something. With the rules about allowances,
-    // the two new ones allow just one division of each billback, as these three did.
+    live_rules.allowances_match_periods,
+    live_rules.allowance_matches_evidence,
+    live_rules.allowance_used_once,
+    // From here on, a share is saved only where a billback uses something.
     db_rules.drop("shares_match_periods"),
     db_rules.drop("share_matches_evidence"),
     db_rules.drop("parts_match_shares"),
@@ -488,362 +385,7 @@ pub Migrations is db.Schema {
           where retailer_id is not null
         """,
     ),
-    db_rules.always("share_is_covered", "share", share_is_covered),
-    db_rules.always("shares_taken_in_order", "deduction", shares_taken_in_order),
+    live_rules.share_is_covered,
+    live_rules.shares_taken_in_order,
   ]
 }
-
-// A repayment that's entered singly doesn't take its memo past the amount of a cheque that stands.
-// A cheque's own repayments are left out, since each would add up all the others. Lines are looked
-// up by key, since a join that's planned just after a long memo is paid can take seconds.
-const repayment_within_cheque: Literal = """
-  new.kind <> 'repayment' or new.cheque_amount is not null or not exists (
-    select 1 from settlement
-    where reference = new.reference and kind = 'repayment' and voided_at is null
-      and (select row(line.reference, coalesce(line.retailer_id, invoice.retailer_id))
-        from deduction line left join invoice on invoice.id = line.invoice_id
-        where line.id = settlement.deduction_id)
-      = (select row(own.reference, coalesce(own.retailer_id, invoice.retailer_id))
-        from deduction own left join invoice on invoice.id = own.invoice_id
-        where own.id = new.deduction_id)
-    having sum(amount) > min(cheque_amount))
-  """
-
-// On each ground of an invoice, no more is accepted than is owed and not yet credited, and nothing
-// is open while any of that is left for it. That allows just one division of each deduction. It's
-// worked out from the tables alone, so it catches a change that forgets to reassess, and a slip in
-// loading the evidence. This is a migration, so never edit it: drop it, and add another.
-//
-// Its shape keeps it quick. With a union in place of a join on the product, an invoice is checked
-// once for all of a receipt's lines. The join from `deduction` to `promotion` has a change to a
-// promotion check only the invoices that cite it, and `limit 1` keeps that join to lookups by key.
-const parts_match_evidence: Literal = """
-  not exists (
-    -- What is conceded by a deduction is its accepted part, and all that earlier ones have kept.
-    with standing as (
-      select id, reason, coalesce(sku, promotion_code, '') as subject, accepted, open,
-        sum(amount - recovered) over (partition by reason, sku, promotion_code order by id)
-          - written_off - open as conceded
-      from deduction where invoice_id = invoice.id and voided_at is null
-
-    -- least() skips a null, so with no receipt, every unit counts as arrived and on time.
-    ), line as (
-      select counted.sku, max(counted.unit_price) as unit_price, max(counted.invoiced) as invoiced,
-        least(max(counted.invoiced), sum(counted.signed_for)) as arrived,
-        least(max(counted.invoiced), sum(counted.on_time)) as on_time
-      from (
-        select sku, unit_price, units as invoiced, null as signed_for, null as on_time
-        from invoice_line where invoice_id = invoice.id
-        union all
-        select receipt_line.sku, null, null, receipt_line.units,
-          case when receipt.delivered_on > invoice.deliver_by then 0 else receipt_line.units end
-        from receipt join receipt_line on receipt_line.receipt_id = receipt.id
-        where receipt.invoice_id = invoice.id and receipt.voided_at is null) counted
-      group by counted.sku having max(counted.invoiced) is not null
-
-    -- The rows of a ground add up to what is owed on it, less its credits.
-    ), owed as (
-      select 'shortage' as reason, line.sku as subject,
-        line.unit_price * (line.invoiced - line.arrived) as amount
-      from line
-      union all
-      select 'promotion', cited.code, line.arrived * deal.allowance_per_unit
-      from (
-        select standing.subject as code, min(standing.id) as first_id from standing
-        where standing.reason = 'promotion' group by standing.subject) cited
-      cross join line
-      cross join lateral (
-        select promotion_line.allowance_per_unit
-        from deduction
-          join promotion on promotion.code = deduction.promotion_code
-          join promotion_line on promotion_line.promotion_id = promotion.id
-        where deduction.id = cited.first_id and deduction.invoice_id = invoice.id
-          and promotion.code = cited.code and promotion.retailer_id = invoice.retailer_id
-          and promotion.voided_at is null
-          and invoice.shipped_on between promotion.starts_on and promotion.ends_on
-          and promotion_line.sku = line.sku
-        limit 1) deal
-      union all
-      select 'late_delivery', '', trunc(
-        sum(line.unit_price * (line.arrived - line.on_time)) * invoice.late_fee_percent * 0.01, 2)
-      from line
-      union all
-      select reason, coalesce(sku, promotion_code, ''), -amount
-      from credit where invoice_id = invoice.id and voided_at is null
-    )
-
-    -- A ground that owes less than its deductions concede, or more than one with open money does.
-    select 1
-    from (
-      select owed.reason, owed.subject, owed.amount, null as at_least, null as at_most from owed
-      union all
-      select standing.reason, standing.subject, 0,
-        case when standing.accepted > 0 then standing.conceded end,
-        case when standing.open > 0 then standing.conceded end
-      from standing) ground
-    where exists (select 1 from standing)
-    group by ground.reason, ground.subject
-    having sum(ground.amount) < max(ground.at_least) or sum(ground.amount) > min(ground.at_most))
-  """
-
-// This replaces the rule above, and differs only in counting what billbacks have used. It's a
-// migration too.
-const parts_match_evidence_left: Literal = """
-  not exists (
-    -- What is conceded by a deduction is its accepted part, all that earlier ones have kept, and
-    -- all that earlier billbacks have used here.
-    with standing as (
-      select id, reason, coalesce(sku, promotion_code, '') as subject, accepted, open,
-        sum(amount - recovered) over (partition by reason, sku, promotion_code order by id)
-          - written_off - open
-          + (select coalesce(sum(used), 0) from share
-            where share.invoice_id = invoice.id and share.promotion_code = deduction.promotion_code
-              and share.billback_id < deduction.id) as conceded
-      from deduction where invoice_id = invoice.id and voided_at is null
-
-    -- least() skips a null, so with no receipt, every unit counts as arrived and on time.
-    ), line as (
-      select counted.sku, max(counted.unit_price) as unit_price, max(counted.invoiced) as invoiced,
-        least(max(counted.invoiced), sum(counted.signed_for)) as arrived,
-        least(max(counted.invoiced), sum(counted.on_time)) as on_time
-      from (
-        select sku, unit_price, units as invoiced, null as signed_for, null as on_time
-        from invoice_line where invoice_id = invoice.id
-        union all
-        select receipt_line.sku, null, null, receipt_line.units,
-          case when receipt.delivered_on > invoice.deliver_by then 0 else receipt_line.units end
-        from receipt join receipt_line on receipt_line.receipt_id = receipt.id
-        where receipt.invoice_id = invoice.id and receipt.voided_at is null) counted
-      group by counted.sku having max(counted.invoiced) is not null
-
-    -- The rows of a ground add up to what is owed on it, less its credits.
-    ), owed as (
-      select 'shortage' as reason, line.sku as subject,
-        line.unit_price * (line.invoiced - line.arrived) as amount
-      from line
-      union all
-      select 'promotion', cited.code, line.arrived * deal.allowance_per_unit
-      from (
-        select standing.subject as code, min(standing.id) as first_id from standing
-        where standing.reason = 'promotion' group by standing.subject) cited
-      cross join line
-      cross join lateral (
-        select promotion_line.allowance_per_unit
-        from deduction
-          join promotion on promotion.code = deduction.promotion_code
-          join promotion_line on promotion_line.promotion_id = promotion.id
-        where deduction.id = cited.first_id and deduction.invoice_id = invoice.id
-          and promotion.code = cited.code and promotion.retailer_id = invoice.retailer_id
-          and promotion.voided_at is null
-          and invoice.shipped_on between promotion.starts_on and promotion.ends_on
-          and promotion_line.sku = line.sku
-        limit 1) deal
-      union all
-      select 'late_delivery', '', trunc(
-        sum(line.unit_price * (line.arrived - line.on_time)) * invoice.late_fee_percent * 0.01, 2)
-      from line
-      union all
-      select reason, coalesce(sku, promotion_code, ''), -amount
-      from credit where invoice_id = invoice.id and voided_at is null
-    )
-
-    -- A ground that owes less than its deductions concede, or more than one with open money does.
-    select 1
-    from (
-      select owed.reason, owed.subject, owed.amount, null as at_least, null as at_most from owed
-      union all
-      select standing.reason, standing.subject, 0,
-        case when standing.accepted > 0 then standing.conceded end,
-        case when standing.open > 0 then standing.conceded end
-      from standing) ground
-    where exists (select 1 from standing)
-    group by ground.reason, ground.subject
-    having sum(ground.amount) < max(ground.at_least) or sum(ground.amount) > min(ground.at_most))
-  """
-
-// An invoice has a share for each billback that covers it, and no other.
-const shares_match_periods: Literal = """
-  not exists (
-    select 1
-    from (
-      select id as billback_id, promotion_code, invoice.shipped_on from deduction
-      where retailer_id = invoice.retailer_id and voided_at is null and invoice.voided_at is null
-        and invoice.shipped_on between shipped_from and shipped_to
-      union all
-      select billback_id, promotion_code, shipped_on from share where invoice_id = invoice.id) paired
-    group by paired.billback_id, paired.promotion_code, paired.shipped_on having count(*) <> 2)
-  """
-
-// A share has available what its invoice is owed, less credits, all that earlier deductions have
-// kept, and all that earlier billbacks have used. It's shaped as `parts_match_evidence` is, for the
-// same reasons.
-const share_matches_evidence: Literal = """
-  exists (
-    with line as (
-      select counted.sku, least(max(counted.invoiced), sum(counted.signed_for)) as arrived
-      from (
-        select sku, units as invoiced, null as signed_for
-        from invoice_line where invoice_id = share.invoice_id
-        union all
-        select receipt_line.sku, null, receipt_line.units
-        from receipt join receipt_line on receipt_line.receipt_id = receipt.id
-        where receipt.invoice_id = share.invoice_id and receipt.voided_at is null) counted
-      group by counted.sku having max(counted.invoiced) is not null
-
-    ), earned as (
-      select coalesce(sum(line.arrived), 0) as units,
-        coalesce(sum(line.arrived * deal.allowance_per_unit), 0) as owed
-      from line cross join lateral (
-        select promotion_line.allowance_per_unit
-        from invoice
-          join promotion on promotion.retailer_id = invoice.retailer_id
-          join promotion_line on promotion_line.promotion_id = promotion.id
-        where invoice.id = share.invoice_id and promotion.code = share.promotion_code
-          and promotion.voided_at is null
-          and invoice.shipped_on between promotion.starts_on and promotion.ends_on
-          and promotion_line.sku = line.sku
-        limit 1) deal
-
-    ), taken as (
-      select
-        (select coalesce(sum(amount), 0) from credit
-          where invoice_id = share.invoice_id and promotion_code = share.promotion_code
-            and voided_at is null) as credited,
-        (select coalesce(sum(amount - recovered), 0) from deduction
-          where invoice_id = share.invoice_id and promotion_code = share.promotion_code
-            and voided_at is null and id < share.billback_id)
-        + (select coalesce(sum(earlier.used), 0) from share earlier
-          where earlier.invoice_id = share.invoice_id
-            and earlier.promotion_code = share.promotion_code
-            and earlier.billback_id < share.billback_id) as withheld
-    )
-
-    select 1 from earned cross join taken
-    where share.units = earned.units and share.owed = earned.owed
-      and share.credited = least(taken.credited, earned.owed)
-      and share.available = greatest(earned.owed - taken.credited - taken.withheld, 0))
-  """
-
-// A billback is accepted for what its shares have available, and uses them in order until it has
-// what the retailer has kept.
-const parts_match_shares: Literal = """
-  invoice_id is not null or voided_at is not null or (
-    accepted = least(
-      amount - recovered - written_off,
-      (select coalesce(sum(available), 0) from share where billback_id = deduction.id))
-    and not exists (
-      select 1
-      from (
-        select available, used,
-          sum(available) over (order by shipped_on, invoice_id) - available as earlier
-        from share where billback_id = deduction.id) turn
-      where turn.used
-        <> least(turn.available, greatest(deduction.amount - deduction.recovered - turn.earlier, 0))))
-  """
-
-// An invoice has an allowance for the code of each billback that covers it, and no other.
-const allowances_match_periods: Literal = """
-  not exists (
-    select 1
-    from (
-      select distinct promotion_code, retailer_id, invoice.shipped_on from deduction
-      where retailer_id = invoice.retailer_id and voided_at is null and invoice.voided_at is null
-        and invoice.shipped_on between shipped_from and shipped_to
-      union all
-      select promotion_code, retailer_id, shipped_on from allowance
-      where invoice_id = invoice.id) paired
-    group by paired.promotion_code, paired.retailer_id, paired.shipped_on having count(*) <> 2)
-  """
-
-// An allowance has what its invoice is owed, and as much of that as was credited. It's shaped as
-// `parts_match_evidence` is, for the same reasons.
-const allowance_matches_evidence: Literal = """
-  exists (
-    with line as (
-      select counted.sku, least(max(counted.invoiced), sum(counted.signed_for)) as arrived
-      from (
-        select sku, units as invoiced, null as signed_for
-        from invoice_line where invoice_id = allowance.invoice_id
-        union all
-        select receipt_line.sku, null, receipt_line.units
-        from receipt join receipt_line on receipt_line.receipt_id = receipt.id
-        where receipt.invoice_id = allowance.invoice_id and receipt.voided_at is null) counted
-      group by counted.sku having max(counted.invoiced) is not null
-
-    ), earned as (
-      select coalesce(sum(line.arrived), 0) as units,
-        coalesce(sum(line.arrived * deal.allowance_per_unit), 0) as owed
-      from line cross join lateral (
-        select promotion_line.allowance_per_unit
-        from promotion join promotion_line on promotion_line.promotion_id = promotion.id
-        where promotion.retailer_id = allowance.retailer_id
-          and promotion.code = allowance.promotion_code and promotion.voided_at is null
-          and allowance.shipped_on between promotion.starts_on and promotion.ends_on
-          and promotion_line.sku = line.sku
-        limit 1) deal
-    )
-
-    select 1 from earned
-    where allowance.units = earned.units and allowance.owed = earned.owed
-      and allowance.credited = least(earned.owed, (
-        select coalesce(sum(amount), 0) from credit
-        where invoice_id = allowance.invoice_id and promotion_code = allowance.promotion_code
-          and voided_at is null)))
-  """
-
-// No billback uses more of an allowance than credits and all that came before it have left, and
-// `used_up_by` is whichever first left nothing. Credits come first, as number 0.
-const allowance_used_once: Literal = """
-  exists (
-    select 1
-    from (
-      select taker.id, taker.is_share, taker.kept, sum(taker.kept) over (order by taker.id) as so_far
-      from (
-        select 0 as id, false as is_share, allowance.credited as kept
-        union all
-        select id, false, amount - recovered from deduction
-        where invoice_id = allowance.invoice_id and promotion_code = allowance.promotion_code
-          and voided_at is null
-        union all
-        select billback_id, true, used from share
-        where invoice_id = allowance.invoice_id and promotion_code = allowance.promotion_code) taker
-    ) turn
-    having not bool_or(turn.is_share and turn.kept > 0 and turn.so_far > allowance.owed)
-      and allowance.used_up_by
-        is not distinct from min(turn.id) filter (where turn.so_far >= allowance.owed))
-  """
-
-// A share is of an allowance that its billback covers.
-const share_is_covered: Literal = """
-  exists (
-    select 1 from deduction join allowance on allowance.retailer_id = deduction.retailer_id
-    where deduction.id = share.billback_id and deduction.voided_at is null
-      and allowance.invoice_id = share.invoice_id and allowance.promotion_code = share.promotion_code
-      and deduction.promotion_code = share.promotion_code and allowance.shipped_on = share.shipped_on
-      and share.shipped_on between deduction.shipped_from and deduction.shipped_to)
-  """
-
-// A billback is accepted for what it uses, which is no more than the retailer has kept. Once it
-// leaves any of an allowance, it has all of that, and uses no later invoice.
-//
-// Only a retailer and a code tie an allowance to its billbacks here. So however many allowances a
-// transaction changes, each billback is checked once for all of them.
-const shares_taken_in_order: Literal = """
-  invoice_id is not null or voided_at is not null or exists (
-    select 1
-    from (select coalesce(sum(used), 0) as used from share where billback_id = deduction.id) total
-      left join (
-        select shipped_on, invoice_id from allowance
-        where retailer_id = deduction.retailer_id and promotion_code = deduction.promotion_code
-          and shipped_on between deduction.shipped_from and deduction.shipped_to
-          and (used_up_by is null or used_up_by > deduction.id)
-        order by shipped_on, invoice_id limit 1) spared on true
-    where deduction.accepted
-        = least(deduction.amount - deduction.recovered - deduction.written_off, total.used)
-      and total.used <= deduction.amount - deduction.recovered
-      and (spared.invoice_id is null or (
-        total.used = deduction.amount - deduction.recovered
-        and not exists (
-          select 1 from share where billback_id = deduction.id
-            and (share.shipped_on, share.invoice_id) > (spared.shipped_on, spared.invoice_id)))))
-  """

@@ -9,11 +9,12 @@ import ./values { Money }
 with scenarios
 with Keys, keys.KeyChecks = test_keys()
 
-// A refusal for any other reason, such as a typo in the statement, fails the test.
-fn is_rejected(statement: sql.Statement, by: Str = "parts_match_evidence") -> Bool {
+// `by` is the whole name of a rule or a constraint. A refusal for any other reason, such as a typo
+// in the statement, fails the test.
+fn is_rejected(statement: sql.Statement, by: Str = "parts_match_evidence_left") -> Bool {
   with db.Db = test_db.of_scene() {
     db.transaction(tx => tx.execute(statement)) catch e {
-      expect "{e.detail()}".contains(by)
+      expect ["it broke the rule {by}", "a value is invalid (violates {by})"].has("{e.detail()}")
       return true
     }
   }
