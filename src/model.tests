@@ -335,10 +335,45 @@ fn Model.parts(self, deduction: Deduction) -> Parts {
   Parts { accepted, recovered, written_off, open: rest - accepted }
 }
 
+// The lines of a letter that name earlier deductions. A billback's only names billbacks.
+fn Model.names_earlier(self, later: Deduction) -> List<Text> {
+  var lines = List<Text>()
+  for earlier in @deductions.filter(
+    each => each.id < later.id and each.sum.about == later.sum.about
+  ) {
+    met = @turns_of(earlier).filter(each => later.cites.covers(each.invoice))
+    amount = Money.units(match (earlier.cites, later.cites) {
+      (:period(_), _) => met.sum(each => each.used)
+      (_, :invoice(_)) if not met.is_empty() => earlier.sum.cents - total(@repayments(earlier.id))
+      else => 0
+    })
+
+    if amount == 0 { continue }
+    lines.push(match later.cites {
+      :invoice(_) => "You have already withheld {amount} for this, under {earlier.reference}."
+      :period(_) => "That includes {amount} under {earlier.reference}."
+    })
+  }
+
+  lines
+}
+
+// ## Filings and the work list
+
 // What is still pursued of what a filing asked for.
 fn Model.pursued(self, filing: Filing) -> Int {
   since = @settled(filing.deduction).filter(each => not filing.settled_before.has(each))
   filing.asked_for - total(since)
+}
+
+// The harm: money is shown as filed, when every letter that was sent said that it was accepted,
+// repaid or written off. So all that some letter didn't ask for has to be accounted for still.
+fn Model.has_asked_for_all(self, deduction: Deduction) -> Bool {
+  accepted = @parts(deduction).accepted
+  @filings.any(filing => {
+    undone = total(filing.settled_before.filter(each => not @settlements.has(each)))
+    filing.deduction == deduction.id and filing.accepted + undone <= accepted
+  })
 }
 
 type Stage = to_file | filed | missed_deadline
@@ -357,20 +392,128 @@ fn Model.work_list(self) -> List<Deduction> {
   @deductions.filter(each => @parts(each).open > 0).sorted_by(each => each.deadline)
 }
 
+// ## New entries, and which are refused
+
+// The fee that was last agreed holds until another is.
+fn Model.terms_after(self, change: Terms) -> Terms {
+  Terms { ..change, fee: change.fee else @terms_of(change.retailer).fee }
+}
+
+// A number means one shipment, whoever it's for.
+fn Model.holder_of(self, number: Str) -> Retailer? {
+  @invoices.first_where(each => each.number == number)?.shipment.retailer
+}
+
+// A credit has to name something that it can count against. Returns the field that doesn't.
+fn Model.bad_field_of_credit(self, invoice: Invoice, about: About) -> Text? {
+  match about {
+    :oil => "ground.sku"
+    :deal | :coupon if @deal(invoice.shipment.retailer, about == :coupon) is none =>
+      "ground.promotion_code"
+    else => none
+  }
+}
+
+fn Model.has_deduction(self, reference: Str, cites: Cited, about: About) -> Bool {
+  @deductions.any(
+    each => each.reference == reference and (each.cites, each.sum.about) == (cites, about)
+  )
+}
+
+// The last day of the retailer's window, for a deduction that's taken on that day.
+fn Model.usual_deadline(self, cites: Cited, day: Int) -> Int {
+  day + @terms_of(cites.retailer()).window
+}
+
+// What the retailer still has of a deduction, and hasn't been given.
+fn Model.held(self, deduction: Deduction) -> Int {
+  deduction.sum.cents - total(@settled(deduction.id))
+}
+
+type SettlementRefusal =
+  | write_off_of_accepted
+  | past_cheque(Sent)
+  | repeat
+  | more_than_held
+  | more_than_open
+
+fn Model.settlement_refusal(
+  self,
+  deduction: Deduction,
+  new: Settlement,
+  include_accepted: Bool,
+) -> SettlementRefusal? {
+  if include_accepted and new.is_write_off { return :write_off_of_accepted }
+
+  after = Model { ..self, settlements: @settlements + [new] }
+  if after.overdrawn() is some(sent) { return :past_cheque(sent) }
+
+  same_kind = @settled(deduction.id).filter(each => each.is_write_off == new.is_write_off)
+  if same_kind.any(each => each.reference == new.reference) { return :repeat }
+  if include_accepted and new.cents > @held(deduction) { return :more_than_held }
+  if not include_accepted and new.cents > @parts(deduction).open { return :more_than_open }
+  none
+}
+
+// The repayments of one that's paid have no ids yet.
+type ChequeOutcome = no_lines | repeat | too_early | too_much | paid(List<Settlement>)
+
+fn Model.outcome_of(self, cheque: Cheque, cents: Int) -> ChequeOutcome {
+  (lines, reference) = (@lines(cheque), cheque.reference())
+  if lines.is_empty() { return :no_lines }
+  if lines.any(line => @repayments(line.id).any(each => each.reference == reference)) {
+    return :repeat
+  }
+
+  // As an analyst would by hand, it looks at what's open on each line after paying the one before.
+  var after = copy self, left = cents
+  for line in lines {
+    here = min(left, after.parts(line).open)
+    if here == 0 { continue }
+    if cheque.day < line.day { return :too_early }
+    after.settlements.push(Settlement {
+      id: 0,
+      deduction: line.id,
+      reference,
+      cents: here,
+      is_write_off: false,
+    })
+
+    left -= here
+  }
+
+  if left > 0 { :too_much } else { :paid(copy after.settlements[@settlements.size..]) }
+}
+
+// Returns the refusal's code.
+fn Model.filing_refusal(self, deduction: Deduction, day: Int) -> Text? {
+  if @parts(deduction).open == 0 { return "nothing_open" }
+  if @stage(deduction) == :filed { return "duplicate" }
+  if day > deduction.deadline { return "missed_deadline" }
+  none
+}
+
+fn Model.can_void_invoice(self, id: Int) -> Bool {
+  @receipts.all(each => each.invoice != id)
+    and @credits.all(each => each.invoice != id)
+    and not @deductions.any(each => each.cites is :invoice(cited) and cited.id == id)
+}
+
+fn Model.can_void_deduction(self, id: Int) -> Bool { @settled(id).is_empty() }
+
 // ## Taking a step in both
 
 fn chosen<T: Copy>(entries: [T], which: Which) -> T? {
   if entries.is_empty() { none } else { entries[which % entries.size] }
 }
 
-// The fee that was last agreed holds until another is.
 fn Model.change_terms(edit self, office: Office, terms: Terms) {
   var body =
     json.object().put("name", "Retailer {terms.retailer}").put("dispute_window_days", terms.window)
   if terms.fee is some(fee) { body = body.put("late_fee_percent", Money.units(fee)) }
   reply = office.sales.put("/retailers/{terms.retailer}", body.finish())
 
-  agreed = Terms { ..terms, fee: terms.fee else @terms_of(terms.retailer).fee }
+  agreed = @terms_after(terms)
   expect reply.status() == 200 and reply.int_at("dispute_window_days") == agreed.window
   expect agreed.fee == cents_at(reply, "late_fee_percent")
   @terms[terms.retailer] = agreed
@@ -379,11 +522,9 @@ fn Model.change_terms(edit self, office: Office, terms: Terms) {
 fn Model.ship(edit self, office: Office, number: Str, shipment: Shipment) {
   due = if shipment.has_no_due_date { none } else { some(date(15)) }
   reply = office.try_ship(invoice_body(number, date(shipment.day), shipment.retailer, due))
-
-  // A number means one shipment, whoever it's for.
-  if @invoices.first_where(each => each.number == number) is some(first) {
+  if @holder_of(number) is some(retailer) {
     expect is_refused(reply, 409, "duplicate")
-    expect reply.text_at("error").contains("Retailer {first.shipment.retailer}")
+    expect reply.text_at("error").contains("Retailer {retailer}")
     return
   }
 
@@ -414,14 +555,11 @@ fn Model.agree(edit self, office: Office, deal: Deal) {
   }
 }
 
-// A credit has to name something that it can count against.
 fn Model.credit(edit self, office: Office, reference: Str, invoice: Invoice, sum: Sum) {
   reply = office.credit(invoice.id, reference, sum.about.json, Money.units(sum.cents))
-  match sum.about {
-    :oil => expect is_invalid(reply, "ground.sku")
-    :deal | :coupon if @deal(invoice.shipment.retailer, sum.about == :coupon) is none =>
-      expect is_invalid(reply, "ground.promotion_code")
-    else => @credits.push(Credit { id: created(reply), invoice: invoice.id, sum })
+  match @bad_field_of_credit(invoice, sum.about) {
+    some(field) => expect is_invalid(reply, field)
+    none => @credits.push(Credit { id: created(reply), invoice: invoice.id, sum })
   }
 }
 
@@ -440,21 +578,18 @@ fn Model.deduct(edit self, office: Office, unused: Str, cites: Cited, notice: No
     }
   }
 
-  if @deductions.any(
-    each => (each.reference, each.cites, each.sum.about) == (reference, cites, sum.about)
-  ) {
+  if @has_deduction(reference, cites, sum.about) {
     expect is_refused(reply, 409, "duplicate")
     return
   }
 
-  usual = day + @terms_of(cites.retailer()).window
   @deductions.push(Deduction {
     id: created(reply),
     reference,
     cites,
     sum,
     day,
-    deadline: deadline else usual,
+    deadline: deadline else @usual_deadline(cites, day),
   })
 }
 
@@ -462,7 +597,7 @@ fn Model.settle(edit self, office: Office, unused: Str, deduction: Deduction, pa
   Payment { is_write_off, include_accepted, .. } = payment
   reference = payment.cheque.map(number => "CHK-{number}") else "{unused}"
   (id, before) = (deduction.id, @parts(deduction))
-  held = deduction.sum.cents - total(@settled(id))
+  held = @held(deduction)
   cents: Int = payment.cents else max(if include_accepted { held } else { before.open }, 1)
   day = @today - payment.days_ago
   flag = if include_accepted { some(true) } else { none }
@@ -473,113 +608,87 @@ fn Model.settle(edit self, office: Office, unused: Str, deduction: Deduction, pa
   }
 
   new = Settlement { id: 0, deduction: id, reference, cents, is_write_off }
-  if include_accepted and is_write_off {
-    expect is_invalid(reply, "include_accepted")
-  } else if (Model { ..self, settlements: @settlements + [new] }).overdrawn() is some(sent) {
-    expect is_refused(reply, 409, "duplicate")
-    expect reply.text_at("error").contains(" {Money.units(sent.cents)}")
-    @cheques_seen.add("overdrawn singly")
-  } else if @settled(id)
-      .any(each => each.reference == reference and each.is_write_off == is_write_off) {
-    expect is_refused(reply, 409, "duplicate")
-  } else if include_accepted and cents > held {
-    expect is_refused(reply, 409, "more_than_held")
-  } else if not include_accepted and cents > before.open {
-    expect is_refused(reply, 409, "more_than_open")
-    message = reply.text_at("error")
-    has_remedy = not is_write_off and before.accepted > 0
-    expect message.contains("include_accepted") == has_remedy
-    if has_remedy { expect message.contains(" {Money.units(before.accepted)} ") }
-  } else {
-    @settlements.push(Settlement { ..new, id: created(reply) })
-    expect @parts(deduction).accepted == before.accepted - max(cents - before.open, 0)
+  match @settlement_refusal(deduction, new, include_accepted) {
+    some(:write_off_of_accepted) => expect is_invalid(reply, "include_accepted")
+    some(:past_cheque(sent)) => {
+      expect is_refused(reply, 409, "duplicate")
+      expect reply.text_at("error").contains(" {Money.units(sent.cents)}")
+      @cheques_seen.add("overdrawn singly")
+    }
+    some(:repeat) => expect is_refused(reply, 409, "duplicate")
+    some(:more_than_held) => expect is_refused(reply, 409, "more_than_held")
+    some(:more_than_open) => {
+      expect is_refused(reply, 409, "more_than_open")
+      message = reply.text_at("error")
+      has_remedy = not is_write_off and before.accepted > 0
+      expect message.contains("include_accepted") == has_remedy
+      if has_remedy { expect message.contains(" {Money.units(before.accepted)} ") }
+    }
+    none => {
+      @settlements.push(Settlement { ..new, id: created(reply) })
+      expect @parts(deduction).accepted == before.accepted - max(cents - before.open, 0)
+    }
   }
 }
 
 // Returns what became of the cheque.
 fn Model.repay_memo(edit self, office: Office, cheque: Cheque) -> Text {
-  Cheque { retailer, day, .. } = cheque
-  (memo, reference) = ("M-{cheque.memo}", cheque.reference())
-  lines = @lines(cheque)
-  open = lines.sum(each => @parts(each).open)
+  (memo, day) = ("M-{cheque.memo}", date(cheque.day))
+  open = @lines(cheque).sum(each => @parts(each).open)
   cents: Int = cheque.cents else max(open, 1)
-  reply = office.repay_memo(memo, reference, Money.units(cents), date(day), retailer: retailer)
+  reply =
+    office.repay_memo(memo, cheque.reference(), Money.units(cents), day, retailer: cheque.retailer)
 
-  // As an analyst would by hand, it looks at what's open on each line after paying the one before.
-  var after = copy self, left = cents, is_too_early = false
-  for line in lines {
-    here = min(left, after.parts(line).open)
-    if here == 0 { continue }
-    if day < line.day { is_too_early = true }
-    after.settlements.push(Settlement {
-      id: 0,
-      deduction: line.id,
-      reference,
-      cents: here,
-      is_write_off: false,
-    })
+  match @outcome_of(cheque, cents) {
+    :no_lines => {
+      expect reply.status() == 404
+      "no lines"
+    }
+    :repeat => {
+      expect is_refused(reply, 409, "duplicate")
+      "a repeat"
+    }
+    :too_early => {
+      expect is_invalid(reply, "settled_on")
+      "too early"
+    }
+    :too_much => {
+      expect is_refused(reply, 409, "more_than_open")
+      expect reply.text_at("error").contains(" {Money.units(open)} ")
+      "too much"
+    }
+    :paid(added) => {
+      expect reply.status() == 201 and reply.int_at("repayments.size") == added.size
+      for at, repayment in added {
+        expect reply.int_at("repayments.{at}.deduction_id") == repayment.deduction
+        expect cents_at(reply, "repayments.{at}.amount") == repayment.cents
+        @settlements.push(Settlement { ..repayment, id: reply.int_at("repayments.{at}.id") })
+      }
 
-    left -= here
+      repayments = @settlements.last_items(added.size).map(each => each.id)
+      @sent.push(Sent { cheque, cents, repayments })
+      if added.size == 1 { "one line" } else { "several lines" }
+    }
   }
-
-  if lines.is_empty() {
-    expect reply.status() == 404
-    return "no lines"
-  }
-
-  if lines.any(line => @repayments(line.id).any(each => each.reference == reference)) {
-    expect is_refused(reply, 409, "duplicate")
-    return "a repeat"
-  }
-
-  if is_too_early {
-    expect is_invalid(reply, "settled_on")
-    return "too early"
-  }
-
-  if left > 0 {
-    expect is_refused(reply, 409, "more_than_open")
-    expect reply.text_at("error").contains(" {Money.units(open)} ")
-    return "too much"
-  }
-
-  added = after.settlements[@settlements.size..]
-  expect reply.status() == 201 and reply.int_at("repayments.size") == added.size
-  for at, repayment in added {
-    expect reply.int_at("repayments.{at}.deduction_id") == repayment.deduction
-    expect cents_at(reply, "repayments.{at}.amount") == repayment.cents
-    @settlements.push(Settlement { ..repayment, id: reply.int_at("repayments.{at}.id") })
-  }
-
-  @sent.push(Sent {
-    cheque,
-    cents,
-    repayments: @settlements.last_items(added.size).map(each => each.id),
-  })
-
-  if added.size == 1 { "one line" } else { "several lines" }
 }
 
 fn Model.file(edit self, office: Office, deduction: Deduction, day: Int) {
-  (id, open) = (deduction.id, @parts(deduction).open)
-  reply = office.file(id, date(day))
-  if open == 0 {
-    expect is_refused(reply, 409, "nothing_open")
-  } else if @stage(deduction) == :filed {
-    expect is_refused(reply, 409, "duplicate")
-  } else if day > deduction.deadline {
-    expect is_refused(reply, 409, "missed_deadline")
-  } else {
-    expect cents_at(reply, "amount") == open
-    expect reply.text_at("letter").contains(@shown(deduction).words)
-    @filings.push(Filing {
-      id: created(reply),
-      deduction: id,
-      asked_for: open,
-      accepted: @parts(deduction).accepted,
-      settled_before: @settled(id),
-    })
+  reply = office.file(deduction.id, date(day))
+  if @filing_refusal(deduction, day) is some(code) {
+    expect is_refused(reply, 409, code)
+    return
   }
+
+  Parts { open, accepted, .. } = @parts(deduction)
+  expect cents_at(reply, "amount") == open
+  expect reply.text_at("letter").contains(@shown(deduction).words)
+  @filings.push(Filing {
+    id: created(reply),
+    deduction: deduction.id,
+    asked_for: open,
+    accepted,
+    settled_before: @settled(deduction.id),
+  })
 }
 
 fn Model.standing(self, kind: Kind) -> List<Int> {
@@ -591,17 +700,6 @@ fn Model.standing(self, kind: Kind) -> List<Int> {
     :deduction => @deductions.map(each => each.id)
     :settlement => @settlements.map(each => each.id)
     :filing => @filings.map(each => each.id)
-  }
-}
-
-// Whether another entry keeps this one from being voided.
-fn Model.is_cited(self, kind: Kind, id: Int) -> Bool {
-  match kind {
-    :invoice => @receipts.any(each => each.invoice == id)
-      or @credits.any(each => each.invoice == id)
-      or @deductions.any(each => each.cites is :invoice(cited) and cited.id == id)
-    :deduction => @settlements.any(each => each.deduction == id)
-    :receipt | :promotion | :credit | :settlement | :filing => false
   }
 }
 
@@ -619,12 +717,14 @@ fn Model.remove(edit self, kind: Kind, id: Int) {
 
 fn Model.void(edit self, office: Office, kind: Kind, which: Which) {
   id = chosen(@standing(kind), which) else return
-  if @is_cited(kind, id) {
-    expect office.try_void(kind, id).status() == 409
-  } else {
-    office.void(kind, id)
-    @remove(kind, id)
+  can_void = match kind {
+    :invoice => @can_void_invoice(id)
+    :deduction => @can_void_deduction(id)
+    :receipt | :promotion | :credit | :settlement | :filing => true
   }
+
+  expect office.try_void(kind, id).status() == if can_void { 204 } else { 409 }
+  if can_void { @remove(kind, id) }
 }
 
 fn Model.step(edit self, office: Office, reference: Str, step: Step) {
@@ -700,29 +800,6 @@ fn Model.compare_billback(self, office: Office, billback: Deduction, dispute: Re
   expect cents_at(dispute, "facts.support.withheld") == uncredited - available
 }
 
-// The lines of a letter that name earlier deductions. A billback's only names billbacks.
-fn Model.names_earlier(self, later: Deduction) -> List<Text> {
-  var lines = List<Text>()
-  for earlier in @deductions.filter(
-    each => each.id < later.id and each.sum.about == later.sum.about
-  ) {
-    met = @turns_of(earlier).filter(each => later.cites.covers(each.invoice))
-    amount = Money.units(match (earlier.cites, later.cites) {
-      (:period(_), _) => met.sum(each => each.used)
-      (_, :invoice(_)) if not met.is_empty() => earlier.sum.cents - total(@repayments(earlier.id))
-      else => 0
-    })
-
-    if amount == 0 { continue }
-    lines.push(match later.cites {
-      :invoice(_) => "You have already withheld {amount} for this, under {earlier.reference}."
-      :period(_) => "That includes {amount} under {earlier.reference}."
-    })
-  }
-
-  lines
-}
-
 fn Model.compare_dispute(self, office: Office, deduction: Deduction) {
   (shown, open) = (@shown(deduction), @parts(deduction).open)
   dispute = office.analyst.get("/deductions/{deduction.id}/dispute")
@@ -743,16 +820,6 @@ fn Model.compare_dispute(self, office: Office, deduction: Deduction) {
 
   naming = letter.lines().filter(line => line.contains(" under ") and not line.contains("credited"))
   expect naming.join("\n") == @names_earlier(deduction).join("\n")
-}
-
-// The harm: money is shown as filed, when every letter that was sent said that it was accepted,
-// repaid or written off. So all that some letter didn't ask for has to be accounted for still.
-fn Model.has_asked_for_all(self, deduction: Deduction) -> Bool {
-  accepted = @parts(deduction).accepted
-  @filings.any(filing => {
-    undone = total(filing.settled_before.filter(each => not @settlements.has(each)))
-    filing.deduction == deduction.id and filing.accepted + undone <= accepted
-  })
 }
 
 // Reads a few at a time, so that a page often ends among those with one deadline.
