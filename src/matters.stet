@@ -143,6 +143,13 @@ pub fn Taker.id(self) -> Int {
   }
 }
 
+fn Taker.invoice_id(self) -> Int {
+  match self {
+    :deduction(deduction) => deduction.invoice_id
+    :billback(share) => share.invoice_id
+  }
+}
+
 fn Taker.kept(self) -> Total {
   match self {
     :deduction(deduction) => deduction.kept()
@@ -165,7 +172,7 @@ fn Taker.subject(self) -> Subject {
 // There's one for each ground that a deduction cites or a billback covers. `only` is a promotion's
 // code, if the other grounds aren't wanted.
 pub fn from_evidence(edit tx: Tx, invoice_ids: [Int], only: Code? = none) -> List<Matter> {
-  var takers = takers_on(edit tx, invoice_ids, only)
+  var takers = takers_on(edit tx, invoice_ids, only).group_by(each => each.subject())
   covered = tx.all<Allowance>("""
     select * from {access.allowances()}
     where invoice_id = any({invoice_ids}) and ({only}::text is null or promotion_code = {only})
@@ -198,11 +205,18 @@ pub fn from_allowances(edit tx: Tx, period: Period) -> List<Matter> {
   allowances =
     tx.all<Allowance>("select * from {allowances_in(period)} order by shipped_on, invoice_id")
   var takers = takers_on(edit tx, allowances.map(each => each.invoice_id), period.promotion_code)
-  allowances.map(allowance => {
-    Allowance { invoice_id, shipped_on, units, owed, credited, .. } = allowance
-    own = takers.swap_remove(allowance.subject()) else []
-    Matter { invoice_id, shipped_on, units, owed, credited, takers: own, allowance }
-  })
+    .group_by(each => each.invoice_id())
+
+  var covered = List<Matter>()
+  covered.reserve(allowances.size)
+  for allowance in take allowances {
+    (invoice_id, shipped_on) = (allowance.invoice_id, allowance.shipped_on)
+    (units, owed, credited) = (allowance.units, allowance.owed, allowance.credited)
+    own = takers.swap_remove(invoice_id) else []
+    covered.push(Matter { invoice_id, shipped_on, units, owed, credited, takers: own, allowance })
+  }
+
+  covered
 }
 
 pub fn allowances_in(period: Period) -> sql.Rows<access.Allowances> {
@@ -212,15 +226,15 @@ pub fn allowances_in(period: Period) -> sql.Rows<access.Allowances> {
     """)
 }
 
-// Each subject's are in the order that they were entered.
-fn takers_on(edit tx: Tx, invoice_ids: [Int], only: Code?) -> Map<Subject, List<Taker>> {
+// They're in the order that they were entered.
+fn takers_on(edit tx: Tx, invoice_ids: [Int], only: Code?) -> List<Taker> {
   standing = deductions_on(edit tx, invoice_ids, only)
   shares = tx.all<Share>("""
     select * from {access.shares()}
     where invoice_id = any({invoice_ids}) and ({only}::text is null or promotion_code = {only})
     """)
   takers = standing.map(each => Taker.deduction(each)) + shares.map(each => Taker.billback(each))
-  takers.sorted_by(each => each.id()).group_by(each => each.subject())
+  takers.sorted_by(each => each.id())
 }
 
 pub fn deductions_on(edit tx: Tx, invoice_ids: [Int], only: Code? = none) -> List<Standing> {
